@@ -1,0 +1,40 @@
+// Points on the board, with y upward. They're whole micrometers, so that obstacles and energy can
+// be judged exactly.
+
+pub const micrometers_per_meter = 1_000_000
+
+// A kilometer each way. Within it, the test for touching a circle fits in 128 bits.
+pub const max_coordinate = 1_000_000_000
+
+pub type Coordinate = Int where -max_coordinate <= it <= max_coordinate
+pub data Point { x: Coordinate, y: Coordinate }
+
+// A position or a direction that isn't rounded yet, also in micrometers.
+pub data Vector { x: F64, y: F64 }
+
+pub Vector is vector
+
+pub fn Point.vector(self) -> Vector { Vector { x: F64(@x), y: F64(@y) } }
+
+pub fn Point.offset_to(self, other: Point) -> Vector { other.vector() - @vector() }
+
+// Returns none if the point is off the board.
+pub fn Vector.nearest_point(self) -> Point? {
+  x = try @x.round().to_int(-max_coordinate, max_coordinate)
+  y = try @y.round().to_int(-max_coordinate, max_coordinate)
+  Point { x, y }
+}
+
+pub fn Vector.dot(self, other: Vector) -> F64 { @x * other.x + @y * other.y }
+
+pub fn Vector.length(self) -> F64 { @dot(self).sqrt() }
+
+// The angle from this direction to the other, in radians, counterclockwise.
+pub fn Vector.angle_to(self, other: Vector) -> F64 {
+  (@x * other.y - @y * other.x).atan2(@dot(other))
+}
+
+expect Vector { x: 1.4, y: -2.6 }.nearest_point() == Point { x: 1, y: -3 }
+expect Vector { x: 2e9, y: 0.0 }.nearest_point() is none
+expect Point { x: 1, y: 1 }.offset_to(Point { x: 4, y: 5 }).length() == 5.0
+expect Vector { x: 1.0, y: 0.0 }.angle_to(Vector { x: 0.0, y: 2.0 }).is_near(1.5708, 1e-4)

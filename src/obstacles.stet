@@ -1,0 +1,248 @@
+// Obstacles, and the exact test of whether a track touches one. An obstacle includes its edge.
+import ./geometry { Point, max_coordinate }
+
+pub type Radius = Int where 0 <= it <= max_coordinate
+pub data Circle { center: Point, radius: Radius }
+pub data Rectangle { low: Point, high: Point } where low.x <= high.x and low.y <= high.y
+pub type Obstacle = circle(Circle) | rectangle(Rectangle)
+
+// Whether the obstacle covers the point that's `part / whole` of the way from a to b. Both sides of
+// each comparison are multiplied by `whole`, so nothing is rounded.
+pub spec fn covers(obstacle: Obstacle, a: Point, b: Point, part: Int, whole: Int) -> Bool {
+  x = a.x * whole + (b.x - a.x) * part
+  y = a.y * whole + (b.y - a.y) * part
+  match obstacle {
+    :circle(circle) => {
+      across = x - circle.center.x * whole
+      up = y - circle.center.y * whole
+      across * across + up * up <= circle.radius * circle.radius * whole * whole
+    }
+    :rectangle(box) =>
+      box.low.x * whole <= x <= box.high.x * whole and box.low.y * whole <= y <= box.high.y * whole
+  }
+}
+
+// Whether any point of the straight line from a to b is in the obstacle.
+pub fn Obstacle.touches(self, a: Point, b: Point) -> Bool {
+  match self {
+    :circle(circle) => circle.touches(a, b)
+    :rectangle(rectangle) => rectangle.touches(a, b)
+  }
+}
+
+// A line that passes the test has no point in the obstacle, at its ends or anywhere between.
+pub proof fn untouched_means_outside(
+  obstacle: Obstacle,
+  a: Point,
+  b: Point,
+  part: Int,
+  whole: Int,
+) {
+  require 0 <= part <= whole, whole > 0
+
+  claim if not obstacle.touches(a, b) { not covers(obstacle, a, b, part, whole) }
+
+  between(a.x, b.x, part, whole)
+  between(a.y, b.y, part, whole)
+  match obstacle {
+    :circle(circle) => if not circle.touches(a, b) { outside_circle(circle, a, b, part, whole) }
+    :rectangle(box) => if not box.touches(a, b) { outside_rectangle(box, a, b, part, whole) }
+  }
+}
+
+fn Circle.touches(self, a: Point, b: Point) -> Bool {
+  // Most lines are far away, and this settles those without multiplying.
+  if min(a.x, b.x) > @center.x + @radius or max(a.x, b.x) < @center.x - @radius { return false }
+
+  (x, y) = (i128(a.x - @center.x), i128(a.y - @center.y))
+  (run, rise) = (i128(b.x - a.x), i128(b.y - a.y))
+  radius_squared = i128(@radius) * @radius
+  length_squared = run * run + rise * rise
+
+  // The nearest point to the center is a, b, or the foot of the perpendicular between them.
+  along = -(x * run + y * rise)
+  if along <= 0 { return x * x + y * y <= radius_squared }
+  if along >= length_squared {
+    return (x + run) * (x + run) + (y + rise) * (y + rise) <= radius_squared
+  }
+
+  aside = x * rise - y * run
+  aside * aside <= radius_squared * length_squared
+}
+
+fn Rectangle.touches(self, a: Point, b: Point) -> Bool {
+  if max(a.x, b.x) < @low.x or min(a.x, b.x) > @high.x { return false }
+  if max(a.y, b.y) < @low.y or min(a.y, b.y) > @high.y { return false }
+
+  // Now the line only misses if all four corners are on one side of it.
+  first = side(a, b, @low.x, @low.y)
+  second = side(a, b, @low.x, @high.y)
+  third = side(a, b, @high.x, @low.y)
+  fourth = side(a, b, @high.x, @high.y)
+  is_left = first > 0 and second > 0 and third > 0 and fourth > 0
+  is_right = first < 0 and second < 0 and third < 0 and fourth < 0
+  not is_left and not is_right
+}
+
+// Positive if (x, y) is to the left of the line from a to b, and negative if it's to the right.
+fn side(a: Point, b: Point, x: geometry.Coordinate, y: geometry.Coordinate) -> Int {
+  (b.x - a.x) * (y - a.y) - (b.y - a.y) * (x - a.x)
+}
+
+// Whether no line between two neighboring points touches any obstacle.
+pub spec fn avoids(points: [Point], obstacles: [Obstacle]) -> Bool {
+  every obstacle in obstacles {
+    every i in 1..points.size { not obstacle.touches(points[i - 1], points[i]) }
+  }
+}
+
+// Returns the position in the list of the first obstacle that the track touches.
+pub fn first_touched(points: [Point], obstacles: [Obstacle]) -> Size? {
+  claim (result is none) == avoids(points, obstacles)
+
+  for index, obstacle in obstacles {
+    for i in 1..points.size {
+      if obstacle.touches(points[i - 1], points[i]) { return index }
+    }
+  }
+
+  none
+}
+
+// The rest of this file is the proof of `untouched_means_outside`.
+
+spec fn squared(x: Int, y: Int) -> Int { x * x + y * y }
+
+proof fn between(from: Int, to: Int, part: Int, whole: Int) {
+  require 0 <= part <= whole
+
+  claim min(from, to) * whole <= from * whole + (to - from) * part <= max(from, to) * whole
+}
+
+proof fn outside_circle(circle: Circle, a: Point, b: Point, part: Int, whole: Int) {
+  require 0 <= part <= whole, whole > 0, not circle.touches(a, b)
+
+  claim not covers(:circle(circle), a, b, part, whole)
+
+  (x, y, run, rise) = (a.x - circle.center.x, a.y - circle.center.y, b.x - a.x, b.y - a.y)
+  radius = circle.radius
+  along = -(x * run + y * rise)
+  if min(x, x + run) > radius or max(x, x + run) < -radius {
+    beside(x, y, run, rise, radius, part, whole)
+  } else if along <= 0 {
+    heading_away(x, y, run, rise, radius, part, whole)
+  } else if along >= squared(run, rise) {
+    heading_away(x + run, y + rise, -run, -rise, radius, whole - part, whole)
+  } else {
+    passing_by(x, y, run, rise, radius, part, whole)
+  }
+}
+
+// Whether the point that's `part / whole` of (run, rise) from (x, y) is outside a circle at (0, 0).
+spec fn is_beyond(x: Int, y: Int, run: Int, rise: Int, radius: Int, part: Int, whole: Int) -> Bool {
+  squared(x * whole + run * part, y * whole + rise * part) > radius * radius * whole * whole
+}
+
+proof fn beside(x: Int, y: Int, run: Int, rise: Int, radius: Int, part: Int, whole: Int) {
+  require 0 <= part <= whole, whole > 0, radius >= 0
+  require min(x, x + run) > radius or max(x, x + run) < -radius
+
+  claim is_beyond(x, y, run, rise, radius, part, whole)
+
+  between(x, x + run, part, whole)
+  prove (x * whole + run * part).abs() > radius * whole
+  longer(x * whole + run * part, y * whole + rise * part, radius * whole)
+}
+
+proof fn longer(x: Int, y: Int, radius: Int) {
+  require x.abs() > radius >= 0
+
+  claim squared(x, y) > radius * radius
+}
+
+proof fn heading_away(x: Int, y: Int, run: Int, rise: Int, radius: Int, part: Int, whole: Int) {
+  require part >= 0, whole > 0, x * run + y * rise >= 0, squared(x, y) > radius * radius
+
+  claim is_beyond(x, y, run, rise, radius, part, whole)
+
+  prove squared(x, y) * whole * whole > radius * radius * whole * whole
+  prove (x * run + y * rise) * whole * part >= 0
+  prove squared(run * part, rise * part) >= 0
+}
+
+proof fn passing_by(x: Int, y: Int, run: Int, rise: Int, radius: Int, part: Int, whole: Int) {
+  require whole > 0
+  require (x * rise - y * run) * (x * rise - y * run) > radius * radius * squared(run, rise)
+
+  claim is_beyond(x, y, run, rise, radius, part, whole)
+
+  (across, up) = (x * whole + run * part, y * whole + rise * part)
+  (aside, along) = (x * rise - y * run, across * run + up * rise)
+  length = squared(run, rise)
+
+  // Lagrange's identity splits the distance into parts along the line and at right angles to it.
+  prove squared(across, up) * length == aside * aside * whole * whole + along * along
+  prove aside * aside * whole * whole > radius * radius * length * whole * whole
+  prove along * along >= 0 and length >= 0
+  cancel(squared(across, up), radius * radius * whole * whole, length)
+}
+
+proof fn cancel(larger: Int, smaller: Int, factor: Int) {
+  require larger * factor > smaller * factor, factor >= 0
+
+  claim larger > smaller
+}
+
+proof fn outside_rectangle(box: Rectangle, a: Point, b: Point, part: Int, whole: Int) {
+  require 0 <= part <= whole, whole > 0, not box.touches(a, b)
+
+  claim not covers(:rectangle(box), a, b, part, whole)
+
+  between(a.x, b.x, part, whole)
+  between(a.y, b.y, part, whole)
+  if covers(:rectangle(box), a, b, part, whole) {
+    (run, rise) = (b.x - a.x, b.y - a.y)
+    (left, right) = (box.low.x - a.x, box.high.x - a.x)
+    (bottom, top) = (box.low.y - a.y, box.high.y - a.y)
+    overlaps(a.x, b.x, box.low.x, box.high.x, part, whole)
+    overlaps(a.y, b.y, box.low.y, box.high.y, part, whole)
+    straddles(run, rise, left, right, bottom, top, part, whole)
+  }
+}
+
+proof fn overlaps(from: Int, to: Int, low: Int, high: Int, part: Int, whole: Int) {
+  require 0 <= part <= whole, whole > 0
+  require low * whole <= from * whole + (to - from) * part <= high * whole
+
+  claim max(from, to) >= low and min(from, to) <= high
+
+  between(from, to, part, whole)
+}
+
+// A line through a point of a rectangle doesn't have all four corners on one side.
+proof fn straddles(
+  run: Int,
+  rise: Int,
+  left: Int,
+  right: Int,
+  bottom: Int,
+  top: Int,
+  part: Int,
+  whole: Int,
+) {
+  require whole > 0
+  require left * whole <= run * part <= right * whole, bottom * whole <= rise * part <= top * whole
+
+  claim min(run * bottom, run * top) <= max(rise * left, rise * right)
+  claim max(run * bottom, run * top) >= min(rise * left, rise * right)
+
+  scaled(run, bottom, top, rise * part, whole)
+  scaled(rise, left, right, run * part, whole)
+}
+
+proof fn scaled(factor: Int, low: Int, high: Int, value: Int, whole: Int) {
+  require whole > 0, low * whole <= value <= high * whole
+
+  claim min(factor * low, factor * high) * whole <= factor * value
+  claim factor * value <= max(factor * low, factor * high) * whole
+}
