@@ -1,0 +1,113 @@
+// A track is a wire that's made of short straight pieces. A curve is many of them.
+import ./geometry { Point, Vector }
+
+// How the pieces of a track meet: at corners, or as parts of one curve.
+pub type Lines = smooth | straight
+
+// A turn that's sharper than this, in radians (20 degrees), is a corner even on a smooth track.
+const max_smooth_turn = 0.35
+
+// A smooth drawing is cut into about this many pieces, or more if it has many points.
+const pieces_per_curve = 240
+const min_pieces_per_span = 4
+
+// Neighboring points are different, so that every piece has a direction.
+pub type Track {
+  pub readonly points: List<Point>,
+  turns: List<Turn>,  // one for each point
+}
+  claim @points.size >= 2 and @turns.size == @points.size
+
+// The change of direction at a point, in radians. One of the two is always zero.
+data Turn { corner: F64 = 0.0, bend: F64 = 0.0 }
+
+// Joins the points with straight pieces. Returns none if they're all the same.
+pub fn Track.joining(path: [Point], lines: Lines) -> Track? {
+  var points = copy path
+  points.dedup()
+  if points.size < 2 { return none }
+  turns = List.filled_by(points.size, i => turn_at(points, i, lines))
+  Track { points, turns }
+}
+
+fn turn_at(points: [Point], i: Int, lines: Lines) -> Turn {
+  if i == 0 or i == points.size - 1 { return Turn {} }
+  angle = points[i - 1].offset_to(points[i]).angle_to(points[i].offset_to(points[i + 1]))
+  is_bend = lines is :smooth and angle.abs() <= max_smooth_turn
+  if is_bend { Turn { bend: angle } } else { Turn { corner: angle.abs() } }
+}
+
+// The track through a student's points. Returns none if they're all the same, or if the curve
+// through them leaves the board.
+pub fn Track.drawn(path: [Point], lines: Lines) -> Track? {
+  outline = try Track.joining(path, :straight)
+  if lines is :straight or outline.points.size == 2 { return outline }
+  Track.joining(try spline(outline.points), :smooth)
+}
+
+pub fn Track.start(self) -> Point { @points[0] }
+
+pub fn Track.finish(self) -> Point { @points[@points.size - 1] }
+
+// The angle of the corner at a point, which is zero on a curve.
+pub fn Track.corner(self, point: Int) -> F64 { @turns[point].corner }
+
+// How far the curve turns left between two neighboring points, in radians for each micrometer.
+// Each piece takes half of the bend at either end.
+pub fn Track.curvature(self, from: Int, to: Int) -> F64 {
+  bend = (@turns[from].bend + @turns[to].bend) / 2.0
+  F64(to - from) * bend / @points[from].offset_to(@points[to]).length()
+}
+
+// Points along a curve through the knots, which is one cubic Bezier curve between each two.
+fn spline(knots: [Point]) -> List<Point>? {
+  spans = knots.size - 1
+  pieces = max(pieces_per_curve.ceil_div(spans), min_pieces_per_span)
+  var points: List<Point> = [knots[0]]
+  for span in 0..spans {
+    (from, to) = (knots[span].vector(), knots[span + 1].vector())
+    reach = (to - from).length() / 3.0
+    leaving = from + tangent(knots, span) * reach
+    arriving = to - tangent(knots, span + 1) * reach
+    for piece in 1..pieces {
+      t = F64(piece) / F64(pieces)
+      s = 1.0 - t
+      position = s * s * s * from + 3.0 * s * t * (s * leaving + t * arriving) + t * t * t * to
+      points.push(try position.nearest_point())
+    }
+
+    points.push(knots[span + 1])
+  }
+
+  points
+}
+
+// The curve's direction at a knot. Its length is at most 1, and less where the drawing turns
+// sharply, so the curve never swings out by more than a third of the distance between two knots.
+fn tangent(knots: [Point], i: Int) -> Vector {
+  require knots.size >= 3
+
+  last = knots.size - 1
+  if i == 0 {
+    return mirrored(inner_tangent(knots, 1), knots[0].offset_to(knots[1]))
+  }
+
+  if i == last {
+    return mirrored(inner_tangent(knots, i - 1), knots[i - 1].offset_to(knots[i]))
+  }
+
+  inner_tangent(knots, i)
+}
+
+// Leans toward the shorter of the two chords, as a centripetal Catmull-Rom spline does.
+fn inner_tangent(knots: [Point], i: Int) -> Vector {
+  (before, after) = (knots[i - 1].offset_to(knots[i]), knots[i].offset_to(knots[i + 1]))
+  (weight_before, weight_after) = (after.length().sqrt(), before.length().sqrt())
+  sum = before * (weight_before / before.length()) + after * (weight_after / after.length())
+  sum / (weight_before + weight_after)
+}
+
+// Reflects a direction in a chord, which makes the first and last spans symmetric, like arcs.
+fn mirrored(direction: Vector, chord: Vector) -> Vector {
+  chord * (2.0 * direction.dot(chord) / chord.dot(chord)) - direction
+}
