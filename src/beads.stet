@@ -1,0 +1,92 @@
+// A bead that's threaded on a wire, and its energy.
+//
+// Energy is counted as the height that it could lift the bead, in whole micrometers, so the bead's
+// mass doesn't matter. Floats only estimate what friction takes. The accounts themselves are exact,
+// so no rounding can give a bead energy.
+import ./geometry { Coordinate, Point, micrometers_per_meter }
+
+// In micrometers per second squared.
+const gravity = 9.81 * F64(micrometers_per_meter)
+
+// The coefficient of friction, at rest and when sliding. Much above 1, the estimate in
+// `friction_loss` could stop a bead on a bend where a real one would carry on.
+pub type Friction = F64 where 0.0 <= it <= 1.0
+
+pub type Bead {
+  pub readonly at: Point,
+  pub readonly motion: Int,  // its kinetic energy
+  pub readonly heat: Int,    // what friction has taken so far
+  pub readonly release_height: Coordinate,
+}
+  // Energy only changes form.
+  claim @at.y + @motion + @heat == @release_height
+  claim @motion >= 0 and @heat >= 0
+
+pub fn Bead.released_at(start: Point) -> Bead {
+  Bead { at: start, motion: 0, heat: 0, release_height: start.y }
+}
+
+// In micrometers per second.
+pub fn Bead.speed(self) -> F64 { (2.0 * gravity * F64(@motion)).sqrt() }
+
+// The bead after it has slid along a straight piece of wire to `target`, or as far as it can.
+pub fn Bead.slid_toward(self, target: Point, curvature: F64, friction: Friction) -> Bead {
+  claim result.release_height == @release_height and result.heat >= @heat
+  claim result.at.y <= @at.y + @motion
+  claim result.at == target or result.motion == 0
+  claim if friction == 0.0 and target.y <= @at.y + @motion and (@motion > 0 or target.y < @at.y) {
+    result.at == target and result.heat == @heat
+  }
+
+  loss = @friction_loss(target, curvature, friction)
+  left = @motion + @at.y - target.y - loss
+  if left > 0 or (left == 0 and @motion > 0) {
+    return Bead { ..self, at: target, motion: left, heat: @heat + loss }
+  }
+
+  if @motion == 0 { return self }
+
+  // It slows steadily, and stops when its motion is used up.
+  at = partway(@at, target, @motion, @motion - left)
+  Bead { ..self, at, motion: 0, heat: @release_height - at.y }
+}
+
+// The point that's `part / whole` of the way. It's rounded toward `from`, so that a bead never
+// gets further than its energy pays for.
+fn partway(from: Point, to: Point, part: Int, whole: Int) -> Point {
+  Point { x: from.x + (to.x - from.x) * part / whole, y: from.y + (to.y - from.y) * part / whole }
+}
+
+// What friction takes on the way to `target`. The wire presses on the bead to hold up its weight,
+// and to turn it. Those add up in a dip, and offset each other over a hump.
+fn Bead.friction_loss(self, target: Point, curvature: F64, friction: Friction) -> Int {
+  claim result >= 0
+  claim if friction == 0.0 { result == 0 }
+
+  if friction == 0.0 { return 0 }
+  path = @at.offset_to(target)
+  bend = curvature * path.length()
+  at_first = friction * (path.x + 2.0 * F64(@motion) * bend).abs()
+  motion_halfway = max(F64(@motion) - (path.y + at_first) / 2.0, 0.0)
+  loss = friction * (path.x + 2.0 * motion_halfway * bend).abs()
+  loss.round().to_int(0, 1 << 40) else panic("a loss is a few times the board's size at most")
+}
+
+// The bead after it has turned a corner. However tight a bend is, it multiplies the speed by
+// exp(-friction * angle), so a corner slows a bead and never stops it.
+pub fn Bead.cornered(self, angle: F64, friction: Friction) -> Bead {
+  claim result.at == @at and result.release_height == @release_height and result.heat >= @heat
+  claim (result.motion == 0) == (@motion == 0)
+  claim if friction == 0.0 { result.heat == @heat }
+
+  if friction == 0.0 or angle == 0.0 or @motion == 0 { return self }
+  kept = F64(@motion) * (-2.0 * friction * angle).exp()
+  motion = kept.ceil().to_int(1, @motion) else panic("a corner's angle is from 0 to pi")
+  Bead { ..self, motion, heat: @heat + @motion - motion }
+}
+
+// How long it takes to become `later` on one piece, where the acceleration is steady.
+pub fn Bead.seconds_until(self, later: Bead) -> F64 {
+  if later.at == @at { return 0.0 }
+  2.0 * @at.offset_to(later.at).length() / (@speed() + later.speed())
+}

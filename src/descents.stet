@@ -1,0 +1,65 @@
+// Times a bead from its release until it finishes or first stops. A bead that has stopped once
+// can't finish later, since it never again has the energy to pass that place.
+import ./beads { Bead, Friction }
+import ./geometry { Point }
+import ./tracks { Track }
+
+pub type Microseconds = Int where 0 <= it <= 1 << 62
+pub type Outcome = finished(Microseconds) | stalled(Stall)
+pub data Stall { after: Microseconds, at: Point, slides_back: Bool }
+
+pub fn Outcome.finishing_time(self) -> Microseconds? {
+  match self {
+    :finished(time) => time
+    :stalled(_) => none
+  }
+}
+
+// Whether the track stays below its start until the finish, which may be level with it.
+pub spec fn stays_low(points: [Point]) -> Bool {
+  every i in 1..points.size {
+    points[i].y < points[0].y or (i > 1 and i == points.size - 1 and points[i].y == points[0].y)
+  }
+}
+
+pub fn descend(track: Track, friction: Friction) -> Outcome {
+  // A bead gets no time if its track climbs back to where it would have to stand still.
+  claim if result is :finished(_) { stays_low(track.points) }
+
+  // Nothing but friction stops a bead on any other track.
+  claim if friction == 0.0 and stays_low(track.points) { result is :finished(_) }
+  claim if result is :stalled(stall) { stall.at.y <= track.start().y }
+
+  last = track.points.size - 1
+  var bead = Bead.released_at(track.start()), seconds = 0.0
+  for to in 1..track.points.size {
+    invariant bead.release_height == track.points[0].y and bead.at == track.points[to - 1]
+    invariant (to == 1) == (bead.motion == 0) or to > last
+    invariant if friction == 0.0 { bead.heat == 0 }
+    invariant every i in 1..to {
+      track.points[i].y < track.points[0].y
+        or (i > 1 and i == last and track.points[i].y == track.points[0].y)
+    }
+
+    next = slide(bead, track, to - 1, to, friction)
+    seconds += bead.seconds_until(next)
+    has_arrived = to == last and next.at == track.finish() and bead.at != next.at
+    if next.motion == 0 and not has_arrived {
+      slides_back = slide(next, track, to, to - 1, friction).at != next.at
+      return :stalled(Stall { after: microseconds(seconds), at: next.at, slides_back })
+    }
+
+    bead = next.cornered(track.corner(to), friction)
+  }
+
+  :finished(microseconds(seconds))
+}
+
+// Slides a bead that's on the piece between two neighboring points toward the second.
+fn slide(bead: Bead, track: Track, from: Int, to: Int, friction: Friction) -> Bead {
+  bead.slid_toward(track.points[to], track.curvature(from, to), friction)
+}
+
+fn microseconds(seconds: F64) -> Microseconds {
+  (seconds * 1e6).round().to_int(0, 1 << 62) else panic("no track takes 100,000 years")
+}

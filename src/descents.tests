@@ -1,0 +1,109 @@
+import math { pi }
+import ./helpers { point, track }
+
+const g = 9.81
+
+fn seconds(slide: Track, friction: Friction) -> F64 {
+  :finished(time) = descend(slide, friction) else panic("the bead stalled")
+  F64(time) / 1e6
+}
+
+fn stall(slide: Track, friction: Friction) -> Stall {
+  :stalled(found) = descend(slide, friction) else panic("the bead finished")
+  found
+}
+
+test "a fall and a ramp take the textbook's times" {
+  expect seconds(track([(0.0, 5.0), (0.0, 0.0)]), 1.0).is_near((10.0 / g).sqrt(), 1e-6)
+
+  friction = each(0.0, 0.1, 0.7)
+  acceleration = g * (0.6 - friction * 0.8)
+  ramp = track([(0.0, 3.0), (each(4.0, -4.0), 0.0)])
+  expect seconds(ramp, friction).is_near((10.0 / acceleration).sqrt(), 1e-6)
+}
+
+test "half a cycloid takes pi times the root of r over g" {
+  cycloid = track(
+    List.filled_by(41, i => {
+      angle = pi * F64(i) / 40.0
+      (angle - angle.sin(), angle.cos() - 1.0)
+    }),
+    :smooth,
+  )
+
+  expect seconds(cycloid, 0.0).is_near(pi / g.sqrt(), 1e-4)
+}
+
+test "a corner multiplies the speed by exp(-friction * angle)" {
+  speed = (2.0 * g * 5.0).sqrt() * (-0.2 * pi / 2.0).exp()
+  on_the_flat = (speed - (speed * speed - 2.0 * 0.2 * g * 4.0).sqrt()) / (0.2 * g)
+  elbow = track([(0.0, 5.0), (0.0, 0.0), (4.0, 0.0)])
+  expect seconds(elbow, 0.2).is_near((10.0 / g).sqrt() + on_the_flat, 1e-5)
+}
+
+test "a bead stalls at the height that it started from, and slides back" {
+  hill = stall(track([(0.0, 2.0), (1.0, 0.0), (3.0, 4.0), (9.0, -9.0)]), 0.0)
+  expect hill.at == point(2.0, 2.0) and hill.slides_back
+}
+
+test "a bead stalls on a hilltop that's level with the start, but may finish on one" {
+  expect stall(track([(0.0, 2.0), (1.0, 0.0), (2.0, 2.0), (3.0, 0.0)]), 0.0).at == point(2.0, 2.0)
+  expect seconds(track([(0.0, 1.0), (1.0, 0.0), (2.0, 1.0)]), 0.0).is_near(4.0 / g.sqrt(), 1e-6)
+}
+
+test "a bead that's a micrometer short doesn't finish" {
+  expect descend(track([(0.0, 1.0), (1.0, 0.0), (2.0, 1.000001)]), 0.0) is :stalled(_)
+}
+
+test "friction holds a bead on a slope that's no steeper than its coefficient" {
+  never_moves = Stall { after: 0, at: point(0.0, 1.0), slides_back: false }
+  expect stall(track([(0.0, 1.0), (10.0, 0.0)]), 0.1) == never_moves
+  expect stall(track([(0.0, 1.0), (10.0, 1.0)]), 0.0) == never_moves
+  expect stall(track([(0.0, 1.0), (1.0, 2.0), (2.0, 0.0)]), 0.0) == never_moves
+  expect not stall(track([(0.0, 1.0), (0.0, 0.0), (10.0, 0.5)]), 0.3).slides_back
+}
+
+// The model: Newton's law for a bead on the curve y = -x/2 - sin(x) * waviness, in small steps of
+// time. It returns when and where the bead reaches x = 12 or stops.
+fn newton(waviness: F64, friction: F64) -> (F64, F64) {
+  step = 2e-5
+  var x = 0.0, speed = 0.0, time = 0.0
+  while x < 12.0 and speed >= 0.0 {
+    slope = -0.5 - waviness * x.cos()
+    stretch = (1.0 + slope * slope).sqrt()
+    curvature = waviness * x.sin() / stretch.powi(3)
+    pressure = g / stretch + speed * speed * curvature
+    speed += (-g * slope / stretch - friction * pressure.abs()) * step
+    x += speed / stretch * step
+    time += step
+  }
+
+  (time, x)
+}
+
+test "dips and humps agree with Newton's law, whether the bead finishes or stalls" {
+  (waviness, friction) = (each(0.3, 0.8, 1.5), each(0.0, 0.1, 0.25, 0.6))
+  waves = track(
+    List.filled_by(61, i => {
+      x = F64(i) / 5.0
+      (x, -x / 2.0 - x.sin() * waviness)
+    }),
+    :smooth,
+  )
+
+  (time, x) = newton(waviness, friction)
+  if x >= 12.0 {
+    expect seconds(waves, friction).is_near(time, 0.002)
+  } else {
+    stop = stall(waves, friction)
+    expect (F64(stop.at.x) / 1e6).is_near(x, 0.005)
+    expect (F64(stop.after) / 1e6).is_near(time, 0.01)
+  }
+}
+
+type Percent = Int where 0 <= it <= 100
+
+test "any track on the board can be timed" (path: List<Point>, lines: tracks.Lines, grip: Percent) {
+  any_track = Track.drawn(path, lines) else return
+  _ = descend(any_track, F64(grip) / 100.0)
+}
