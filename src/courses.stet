@@ -1,0 +1,119 @@
+// The teacher's file, in meters, and the course that it describes.
+import json { Json }
+import unicode
+import ./beads { Friction }
+import ./geometry { Point, micrometers_per_meter }
+import ./obstacles { Circle, Obstacle, Rectangle }
+import ./tracks { Lines, Track }
+
+pub const challenger_name = "Challenger"
+
+pub data Entry { name: Text, track: Track }
+
+pub data Course {
+  title: Text,
+  start: Point,
+  finish: Point,
+  friction: Friction,
+  obstacles: List<Obstacle>,
+  entries: List<Entry>,
+}
+  where start != finish and every entry in entries {
+    entry.track.start() == start and entry.track.finish() == finish
+  }
+
+pub data BadCourse { message: Text }
+
+// Half of the board, which leaves room for a smooth curve to swing out past its points.
+type Meters = F64 where -500.0 <= it <= 500.0, "must be from -500 to 500 meters"
+type RadiusMeters = F64 where 0.0 <= it <= 500.0, "must be from 0 to 500 meters"
+type Coefficient = F64 where 0.0 <= it <= 1.0, "must be from 0 to 1"
+type Place = (Meters, Meters)
+
+data CourseFile is Json {
+  title: Text = "The Fastest Slide",
+  start: Place,
+  finish: Place,
+  friction: Coefficient,
+  obstacles: List<ObstacleFile> = [],
+  entries: List<EntryFile> = [],
+}
+
+type ObstacleFile = circle(CircleFile) | rectangle(RectangleFile)
+ObstacleFile is Json { tag = :member("shape") }
+
+data CircleFile { center: Place, radius: RadiusMeters }
+data RectangleFile { from: Place, to: Place }
+data EntryFile { name: Text, through: List<Place>, lines: Lines = :smooth }
+
+pub fn parse(source: [u8]) -> Course {
+  file = json.decode_strict<CourseFile>(source) catch e { fail BadCourse { message: "{e}" } }
+  (start, finish) = (to_point(file.start), to_point(file.finish))
+  if start == finish {
+    fail BadCourse { message: "the start and the finish are the same place" }
+  }
+
+  in_the_way = file.obstacles.map(obstacle => to_obstacle(obstacle))
+  for index, obstacle in in_the_way {
+    if obstacle.touches(start, start) or obstacle.touches(finish, finish) {
+      fail BadCourse { message: "obstacle {index + 1} covers the start or the finish" }
+    }
+  }
+
+  check_names(file.entries)
+  entries = file.entries.map(entry => to_entry(entry, start, finish))
+  Course {
+    title: file.title,
+    start,
+    finish,
+    friction: file.friction,
+    obstacles: in_the_way,
+    entries,
+  }
+}
+
+// The results are only readable if each name stands for one bead.
+fn check_names(entries: [EntryFile]) {
+  var taken = Set.of([unicode.name_key(challenger_name)])
+  for index, entry in entries {
+    key = unicode.name_key(entry.name)
+    if key.is_empty() {
+      fail BadCourse { message: "entry {index + 1} has a blank name" }
+    }
+
+    if not taken.add(key) {
+      fail BadCourse { message: "entry {index + 1}: the name \"{entry.name}\" is taken" }
+    }
+  }
+}
+
+fn to_entry(entry: EntryFile, start: Point, finish: Point) -> Entry {
+  var path: List<Point> = [start]
+  for place in entry.through { path.push(to_point(place)) }
+  path.push(finish)
+  track = Track.drawn(path, entry.lines) else panic("the ends differ, and the curve has room")
+  Entry { name: unicode.trim(entry.name), track }
+}
+
+fn to_obstacle(obstacle: ObstacleFile) -> Obstacle {
+  match obstacle {
+    :circle(circle) => {
+      radius = to_micrometers(circle.radius)
+      :circle(Circle { center: to_point(circle.center), radius })
+    }
+    :rectangle(corners) => {
+      (from, to) = (to_point(corners.from), to_point(corners.to))
+      low = Point { x: min(from.x, to.x), y: min(from.y, to.y) }
+      high = Point { x: max(from.x, to.x), y: max(from.y, to.y) }
+      :rectangle(Rectangle { low, high })
+    }
+  }
+}
+
+fn to_point(place: Place) -> Point {
+  Point { x: to_micrometers(place.0), y: to_micrometers(place.1) }
+}
+
+fn to_micrometers(meters: Meters) -> Int {
+  (meters * F64(micrometers_per_meter)).round().to_int() else panic("it's at most 500 meters")
+}

@@ -1,0 +1,66 @@
+import ./helpers { point }
+
+fn file_with(fields: Str) -> Text {
+  `{"start": [0, 2], "finish": [4, 0], "friction": 0.1, ` + fields + "}"
+}
+
+fn complaint(source: Str) -> Text {
+  _ = parse(source) catch e { return e.message }
+  "accepted"
+}
+
+test "a course is read in meters, and each track gets the start and the finish" {
+  course = parse(file_with("""
+    "obstacles": [
+      \{"shape": "circle", "center": [1, 0.5], "radius": 0.25},
+      \{"shape": "rectangle", "from": [3, 1], "to": [2, 2]}
+    ],
+    "entries": [
+      \{"name": " Ann ", "through": [[0, 2], [0, 0]], "lines": "straight"},
+      \{"name": "Bo", "through": [[1, 0]]}
+    ]
+    """))
+
+  expect course.friction == 0.1
+  expect course.obstacles[0] == :circle(Circle { center: point(1.0, 0.5), radius: 250_000 })
+  expect course.obstacles[1]
+    == :rectangle(Rectangle { low: point(2.0, 1.0), high: point(3.0, 2.0) })
+  expect course.entries[0].name == "Ann"
+  expect course.entries[0].track.points == [point(0.0, 2.0), point(0.0, 0.0), point(4.0, 0.0)]
+  expect course.entries[1].track.points.size > 100
+}
+
+test "a number that's out of range is refused, with its place in the file" {
+  expect complaint(`{"start": [0, 2], "finish": [4, 0], "friction": -0.1}`)
+    == `"friction": must be from 0 to 1`
+  expect complaint(file_with(`"entries": [{"name": "A", "through": [[1, 501]]}]`))
+    == `"entries[0].through[0][1]": must be from -500 to 500 meters`
+  expect complaint(`{"start": [0, "NaN"], "finish": [4, 0], "friction": 0}`) != "accepted"
+}
+
+test "a misspelled field is refused, so that an obstacle can't go missing" {
+  expect complaint(file_with(`"obstacle": []`))
+    == "line 1: obstacle isn't allowed here. Did you mean obstacles?"
+}
+
+test "a course that nobody could run is refused" {
+  expect complaint(`{"start": [1, 1], "finish": [1, 1], "friction": 0}`)
+    == "the start and the finish are the same place"
+  expect complaint(file_with(`"obstacles": [{"shape": "circle", "center": [4, 1], "radius": 1}]`))
+    == "obstacle 1 covers the start or the finish"
+}
+
+test "names have to tell the beads apart" {
+  entries = `"entries": [{"name": "Zoë", "through": []}, {"name": "NAME", "through": []}]`
+  expect complaint(file_with(entries.replace("NAME", "ZOË"))) == `entry 2: the name "ZOË" is taken`
+  expect complaint(file_with(entries.replace("NAME", "challenger"))).ends_with("is taken")
+  expect complaint(file_with(entries.replace("NAME", " "))) == "entry 2 has a blank name"
+}
+
+type Edge = Int where -1 <= it <= 1
+
+test "a curve through the furthest points stays on the board" (corners: List<(Edge, Edge, Bool)>) {
+  through = corners.map(((x, y, is_inset)) => "[{x * if is_inset { 499 } else { 500 }}, {y * 500}]")
+  source = file_with(`"entries": [{"name": "A", "through": [` + through.join(",") + "]}]")
+  expect complaint(source) == "accepted"
+}
