@@ -1,0 +1,93 @@
+// Times each entry, checks it against the obstacles, and ranks it.
+import ./courses { Course, Entry }
+import ./descents { Microseconds, Outcome }
+import ./obstacles
+
+pub data Run {
+  entry: Entry,
+  outcome: Outcome,
+  touched: Size?,  // the first obstacle in the way, which makes the entry illegal
+}
+
+pub data Standing { run: Run, rank: Int? }
+
+// The time that counts: none if the entry is illegal or its bead stalled.
+pub fn Run.legal_time(self) -> Microseconds? {
+  if @touched is none { @outcome.finishing_time() } else { none }
+}
+
+// Times are shown and ranked to the nearest millisecond, and a half goes up.
+pub fn milliseconds(time: Microseconds) -> Int {
+  claim result * 1000 - 500 <= time < result * 1000 + 500
+
+  (time + 500) / 1000
+}
+
+pub fn run_entry(entry: Entry, course: Course) -> Run {
+  Run {
+    entry,
+    outcome: descents.descend(entry.track, course.friction),
+    touched: obstacles.first_touched(entry.track.points, course.obstacles),
+  }
+}
+
+// Ranks are as in sport: after two share first place, the next is third. The order is kept.
+pub fn ranked(runs: [Run]) -> List<Standing> {
+  claim result.size == runs.size
+  claim every i in 0..runs.size { identical(result[i].run, runs[i]) }
+
+  // Just the legal finishers have a rank, so a bead that stalled never does.
+  claim every standing in result {
+    (standing.rank is not none)
+      == (standing.run.touched is none and standing.run.outcome is :finished(_))
+  }
+
+  // Equal rounded times share a rank, and a quicker one is ranked ahead.
+  claim every a in result {
+    every b in result {
+      if a.run.outcome is :finished(time_a)
+          and b.run.outcome is :finished(time_b)
+          and a.rank is some(rank_a)
+          and b.rank is some(rank_b) {
+        (rank_a == rank_b) == (milliseconds(time_a) == milliseconds(time_b))
+          and (rank_a < rank_b) == (milliseconds(time_a) < milliseconds(time_b))
+      }
+    }
+  }
+
+  times = runs.map(run => run.legal_time().map(time => milliseconds(time)))
+  prove every i in 0..runs.size {
+    every j in 0..runs.size {
+      if times[i] is some(a) and times[j] is some(b) and a < b {
+        rank_among(times, a) < rank_among(times, b)
+      }
+    }
+  } by {
+    if times[i] is some(a) and times[j] is some(b) and a < b { quicker_is_ahead(times, a, b) }
+  }
+
+  List.filled_by(runs.size, i => Standing {
+    run: runs[i],
+    rank: times[i].map(time => rank_among(times, time)),
+  })
+}
+
+fn rank_among(times: [Int?], time: Int) -> Int {
+  1 + times.count(other => other is some(rival) and rival < time)
+}
+
+proof fn quicker_is_ahead(times: [Int?], quick: Int, slow: Int) {
+  require quick < slow
+
+  claim rank_among(times, quick) <= rank_among(times, slow)
+  claim if times.has(quick) { rank_among(times, quick) < rank_among(times, slow) }
+
+  if times.size > 0 { quicker_is_ahead(times[..times.size - 1], quick, slow) }
+}
+
+// Ranked entries first, then those that stalled, then the illegal ones. Ties keep the file's order.
+pub fn in_display_order(standings: [Standing]) -> List<Standing> {
+  standings.sorted_by(
+    standing => (standing.run.touched is not none, standing.rank is none, standing.rank else 0)
+  )
+}
