@@ -3,13 +3,14 @@
 // Energy is counted as the height that it could lift the bead, in whole micrometers, so the bead's
 // mass doesn't matter. Floats only estimate what friction takes. The accounts themselves are exact,
 // so no rounding can give a bead energy.
-import ./geometry { Coordinate, Point, micrometers_per_meter }
+import ./geometry { Coordinate, Point, Vector, micrometers_per_meter }
+import ./tracks { Curvature }
 
 // In micrometers per second squared.
 const gravity = 9.81 * F64(micrometers_per_meter)
 
 // The coefficient of friction, at rest and when sliding. Much above 1, the estimate in
-// `friction_loss` could stop a bead on a bend where a real one would carry on.
+// `loss_along` could stop a bead on a bend where a real one would carry on.
 pub type Friction = F64 where 0.0 <= it <= 1.0
 
 pub type Bead {
@@ -30,7 +31,7 @@ pub fn Bead.released_at(start: Point) -> Bead {
 pub fn Bead.speed(self) -> F64 { (2.0 * gravity * F64(@motion)).sqrt() }
 
 // The bead after it has slid along a straight piece of wire to `target`, or as far as it can.
-pub fn Bead.slid_toward(self, target: Point, curvature: F64, friction: Friction) -> Bead {
+pub fn Bead.slid_toward(self, target: Point, curvature: Curvature, friction: Friction) -> Bead {
   claim result.release_height == @release_height and result.heat >= @heat
   claim result.at.y <= @at.y + @motion
   claim result.at == target or result.motion == 0
@@ -57,19 +58,26 @@ fn partway(from: Point, to: Point, part: Int, whole: Int) -> Point {
   Point { x: from.x + (to.x - from.x) * part / whole, y: from.y + (to.y - from.y) * part / whole }
 }
 
-// What friction takes on the way to `target`. The wire presses on the bead to hold up its weight,
-// and to turn it. Those add up in a dip, and offset each other over a hump.
-fn Bead.friction_loss(self, target: Point, curvature: F64, friction: Friction) -> Int {
+// What friction takes on the way to `target`.
+fn Bead.friction_loss(self, target: Point, curvature: Curvature, friction: Friction) -> Int {
   claim result >= 0
   claim if friction == 0.0 { result == 0 }
 
   if friction == 0.0 { return 0 }
-  path = @at.offset_to(target)
+  half = @at.offset_to(target) / 2.0
+  first = loss_along(half, curvature.first_half, F64(@motion), friction)
+  second =
+    loss_along(half, curvature.second_half, max(F64(@motion) - half.y - first, 0.0), friction)
+  (first + second).round().to_int(0, 1 << 40) else panic("a loss is a few kilometers at most")
+}
+
+// The wire presses on the bead to hold up its weight, and to turn it. Those add up in a dip, and
+// offset each other over a hump. The second grows with speed, so this uses the speed halfway along.
+fn loss_along(path: Vector, curvature: F64, motion: F64, friction: Friction) -> F64 {
   bend = curvature * path.length()
-  at_first = friction * (path.x + 2.0 * F64(@motion) * bend).abs()
-  motion_halfway = max(F64(@motion) - (path.y + at_first) / 2.0, 0.0)
-  loss = friction * (path.x + 2.0 * motion_halfway * bend).abs()
-  loss.round().to_int(0, 1 << 40) else panic("a loss is a few times the board's size at most")
+  at_first = friction * (path.x + 2.0 * motion * bend).abs()
+  motion_halfway = max(motion - (path.y + at_first) / 2.0, 0.0)
+  friction * (path.x + 2.0 * motion_halfway * bend).abs()
 }
 
 // The bead after it has turned a corner. However tight a bend is, it multiplies the speed by

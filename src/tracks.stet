@@ -21,6 +21,10 @@ pub type Track {
 // The change of direction at a point, in radians. One of the two is always zero.
 data Turn { corner: F64 = 0.0, bend: F64 = 0.0 }
 
+// How fast a piece turns left, in radians for each micrometer. The halves are kept apart, since in
+// an average, the left and right turns of a wrinkle would cancel and cost no friction.
+pub data Curvature { first_half: F64, second_half: F64 }
+
 // Joins the points with straight pieces. Returns none if they're all the same.
 pub fn Track.joining(path: [Point], lines: Lines) -> Track? {
   var points = copy path
@@ -52,11 +56,11 @@ pub fn Track.finish(self) -> Point { @points[@points.size - 1] }
 // The angle of the corner at a point, which is zero on a curve.
 pub fn Track.corner(self, point: Int) -> F64 { @turns[point].corner }
 
-// How far the curve turns left between two neighboring points, in radians for each micrometer.
-// Each piece takes half of the bend at either end.
-pub fn Track.curvature(self, from: Int, to: Int) -> F64 {
-  bend = (@turns[from].bend + @turns[to].bend) / 2.0
-  F64(to - from) * bend / @points[from].offset_to(@points[to]).length()
+// The curvature on the way between two neighboring points. The bend at a point is spread from the
+// middle of the piece before it to the middle of the piece after.
+pub fn Track.curvature(self, from: Int, to: Int) -> Curvature {
+  scale = F64(to - from) / @points[from].offset_to(@points[to]).length()
+  Curvature { first_half: @turns[from].bend * scale, second_half: @turns[to].bend * scale }
 }
 
 // Points along a curve through the knots, which is one cubic Bezier curve between each two.

@@ -7,7 +7,7 @@ test "a straight drawing keeps its corners, and drops a repeated point" {
   ramp = track([(0.0, 1.0), (0.0, 0.0), (0.0, 0.0), (2.0, 0.0)])
   expect ramp.points == [point(0.0, 1.0), point(0.0, 0.0), point(2.0, 0.0)]
   expect ramp.corner(1).is_near(pi / 2.0, 1e-12)
-  expect ramp.curvature(0, 1) == 0.0
+  expect ramp.curvature(0, 1) == Curvature { first_half: 0.0, second_half: 0.0 }
 }
 
 test "one place isn't a track" {
@@ -29,8 +29,8 @@ test "a smooth drawing through points of a circle follows the circle" {
     expect bowl.corner(i) == 0.0
   }
 
-  expect (bowl.curvature(100, 101) * 2e6).is_near(1.0, 0.05)
-  expect bowl.curvature(101, 100) == -bowl.curvature(100, 101)
+  expect (bowl.curvature(100, 101).first_half * 2e6).is_near(1.0, 0.05)
+  expect bowl.curvature(101, 100).first_half == -bowl.curvature(100, 101).second_half
 }
 
 test "a smooth drawing that doubles back has a corner there" {
