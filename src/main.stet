@@ -2,17 +2,23 @@
 import cli
 import io
 import system
+import ./challengers { Effort }
 import ./courses
 import ./races
 import ./report
 
 // Races beads down the tracks in COURSE, a JSON file, and prints the results.
-data Options { course: cli.File }
+data Options {
+  course: cli.File,
+  tries: Size = 20_000,  // how many adjustments the challenger tries on each starting track
+  seed: Int = 1,         // chooses the adjustments
+}
 
 Options is cli.Cli { course as "COURSE" }
 
 fn run(options: Options) {
-  race = races.hold(courses.parse(io.read(options.course.path())))
+  course = courses.parse(io.read(options.course.path()))
+  race = races.hold(course, Effort { adjustments: options.tries, seed: options.seed })
   io.with_stdout(add => add(report.text(race)))
 }
 

@@ -21,14 +21,16 @@ fn with_tool(scene: fn()) {
   scenarios.run(main, autostart: false, files: files, scene)
 }
 
+// The cycloid for this course takes 1.136 s.
 test "the results have ties, stalls and illegal entries" with scenarios {
   expected = """
-    Rank  Name      Time  Notes
-       1  Ramp   1.303 s
-       1  Twin   1.303 s
-       -  Hill         -  stalls at (1.50, 3.00) after 1.143 s and slides back
-       -  Flat         -  never leaves the start
-       -  Elbow  1.303 s  illegal: touches obstacle 1
+    Rank  Name           Time  Notes
+          Challenger  1.136 s  down from 1.303 s after 461 adjustments
+       1  Ramp        1.303 s
+       1  Twin        1.303 s
+       -  Hill              -  stalls at (1.50, 3.00) after 1.143 s and slides back
+       -  Flat              -  never leaves the start
+       -  Elbow       1.303 s  illegal: touches obstacle 1
 
     """
 
@@ -55,6 +57,6 @@ test "a damaged course is refused or raced, with no panic or hang" (position: u1
   course = courses.parse(source) catch _ { return }
   _ = tasks.isolated(
     limits: tasks.Limits { cpu: :total(10s), memory: 1 << 28 },
-    () => report.text(races.hold(course)).size,
+    () => report.text(races.hold(course, Effort { adjustments: 20, seed: 1 })).size,
   )
 }

@@ -1,5 +1,7 @@
 // The results, in words.
 import unicode
+import ./challengers { Challenger }
+import ./courses
 import ./descents { Microseconds, Outcome }
 import ./geometry { Point, micrometers_per_meter }
 import ./races { Race }
@@ -7,6 +9,7 @@ import ./standings { Run }
 
 pub fn text(race: Race) -> Text {
   var rows: List<List<Text>> = [["Rank", "Name", "Time", "Notes"]]
+  rows.push(challenger_row(race.challenger))
   for standing in standings.in_display_order(race.standings) {
     run = standing.run
     rank = if standing.rank is some(place) { "{place}" } else { "-" }
@@ -14,6 +17,17 @@ pub fn text(race: Race) -> Text {
   }
 
   unicode.format_table(rows, [:right, :left, :right])
+}
+
+fn challenger_row(challenger: Challenger?) -> List<Text> {
+  own = challenger else return ["", courses.challenger_name, "-", "found no track that finishes"]
+  progress = if own.kept == 0 {
+    "no adjustment helped"
+  } else {
+    "down from {seconds(own.first_time)} after {own.kept.with_noun("adjustment", "adjustments")}"
+  }
+
+  ["", courses.challenger_name, seconds(own.time), progress]
 }
 
 pub fn seconds(time: Microseconds) -> Text {

@@ -31,6 +31,19 @@ pub fn run_entry(entry: Entry, course: Course) -> Run {
   }
 }
 
+// The position of the quickest legal finisher.
+pub fn winner(runs: [Run]) -> Size? {
+  claim if result is some(best) { best < runs.size }
+  claim every run in runs {
+    if run.legal_time() is some(time) {
+      result is some(best) and runs[best].legal_time() is some(record) and record <= time
+    }
+  }
+
+  best = try runs.find_min_by(run => run.legal_time() else Int.max_value())
+  if runs[best].legal_time() is none { none } else { best }
+}
+
 // Ranks are as in sport: after two share first place, the next is third. The order is kept.
 pub fn ranked(runs: [Run]) -> List<Standing> {
   claim result.size == runs.size
