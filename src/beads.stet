@@ -9,6 +9,9 @@ import ./tracks { Curvature }
 // In micrometers per second squared.
 const gravity = 9.81 * F64(micrometers_per_meter)
 
+// How finely a place between the ends of a piece is found.
+const path_steps = 1 << 30
+
 // The coefficient of friction, at rest and when sliding. Much above 1, the estimate in
 // `loss_along` could stop a bead on a bend where a real one would carry on.
 pub type Friction = F64 where 0.0 <= it <= 1.0
@@ -97,4 +100,19 @@ pub fn Bead.cornered(self, angle: F64, friction: Friction) -> Bead {
 pub fn Bead.seconds_until(self, later: Bead) -> F64 {
   if later.at == @at { return 0.0 }
   2.0 * @at.offset_to(later.at).length() / (@speed() + later.speed())
+}
+
+// The bead when `share` of the time until `later` has passed. Both are on one piece.
+pub fn Bead.on_way_to(self, later: Bead, share: F64) -> Bead {
+  proved require later.release_height == @release_height and later.heat >= @heat
+  claim result.release_height == @release_height
+
+  if later.at == @at { return self }
+  (first, last) = (@speed(), later.speed())
+  covered = share * (2.0 * first + (last - first) * share) / (first + last)
+  part =
+    (covered * F64(path_steps)).round().to_int(0, path_steps) else panic("the share is from 0 to 1")
+  at = partway(@at, later.at, part, path_steps)
+  heat = @heat + (later.heat - @heat) * part / path_steps
+  Bead { ..self, at, motion: @release_height - at.y - heat, heat }
 }

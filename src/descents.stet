@@ -56,7 +56,7 @@ pub fn descend(track: Track, friction: Friction) -> Outcome {
 }
 
 // Slides a bead that's on the piece between two neighboring points toward the second.
-fn slide(bead: Bead, track: Track, from: Int, to: Int, friction: Friction) -> Bead {
+pub fn slide(bead: Bead, track: Track, from: Int, to: Int, friction: Friction) -> Bead {
   bead.slid_toward(track.points[to], track.curvature(from, to), friction)
 }
 

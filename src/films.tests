@@ -1,0 +1,68 @@
+import ./helpers { point, track }
+
+const g = 9.81
+
+test "a falling bead is where the textbook says, and keeps its speed at the finish" {
+  frames = shoot(track([(0.0, 5.0), (0.0, 0.0)]), 0.5, 0.25, 5)
+  for i in 0..=4 {
+    fallen = g * (F64(i) / 4.0).powi(2) / 2.0 * 1e6
+    expect F64(frames[i].bead.motion).is_near(fallen, 1.0) and frames[i].phase is :descending
+  }
+
+  expect frames[5].phase is :finished and frames[5].bead.motion == 5_000_000
+}
+
+test "with no friction, a stalled bead swings back to the start, again and again" {
+  // Each slope of this V takes 2 / sqrt(g) seconds.
+  frames = shoot(track([(0.0, 1.0), (1.0, 0.0), (3.0, 2.0)]), 0.0, 4.0 / g.sqrt(), 20)
+  for i, frame in frames {
+    expect frame.bead.at.offset_to(point(2.0 * F64(i % 2), 1.0)).length() <= 2.0
+    expect frame.bead.heat == 0
+  }
+}
+
+test "with friction, each swing is lower, and the bead ends at the bottom" {
+  frames = shoot(track([(0.0, 1.0), (1.0, 0.0), (3.0, 2.0)]), 0.1, 0.001, 20_000)
+  var peaks = List<F64>()
+  for i in 1..frames.size - 1 {
+    height = frames[i].bead.at.y
+    if frames[i - 1].bead.at.y < height and height >= frames[i + 1].bead.at.y {
+      peaks.push(F64(height))
+    }
+  }
+
+  // A swing keeps 0.9 on the way down, exp(-0.1 pi) at the corner, and 1 / 1.1 on the way up.
+  kept = 0.9 * 0.730403 / 1.1
+  for i in 0..5 { expect peaks[i].is_near(1e6 * kept.powi(i + 1), 5.0) }
+  expect frames[20_000].phase is :resting
+  expect frames[20_000].bead.at.offset_to(point(1.0, 0.0)).length() <= 5.0
+}
+
+type Small = Int where -4 <= it <= 4
+type Percent = Int where 0 <= it <= 100
+
+test "the film shows the race that was timed" (
+  through: List<(Small, Small)>,
+  lines: tracks.Lines,
+  grip: Percent,
+) {
+  middle = through.first_items(12).map(((x, y)) => (F64(x), F64(y)))
+  slide = track([(0.0, 3.0)] + middle + [(5.0, 0.0)], lines)
+  friction = (F64(grip) / 100.0).powi(2)
+  frames = shoot(slide, friction, 0.05, 600)
+  outcome = descents.descend(slide, friction)
+  for i, frame in frames {
+    now = i * 50_000
+    expect i == 0 or frame.bead.heat >= frames[i - 1].bead.heat
+    match outcome {
+      :finished(time) => if now != time {
+        expect frame.phase == if now < time { :descending } else { :finished }
+      }
+      :stalled(stall) => {
+        expect frame.phase is not :finished
+        if now < stall.after { expect frame.phase is :descending }
+        if now > stall.after and not stall.slides_back { expect frame.bead.at == stall.at }
+      }
+    }
+  }
+}
