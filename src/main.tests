@@ -1,6 +1,6 @@
 // These tests run the real main on a simulated machine.
 import tasks
-import server/scenarios { CommandResult, run_command }
+import server/scenarios { CommandResult, read_file, run_command }
 
 const class: [u8] = embed "../examples/class.json"
 
@@ -35,17 +35,28 @@ test "the results have ties, stalls and illegal entries" with scenarios {
     """
 
   with_tool(() => {
-    expect run_command("small.json") == CommandResult { stdout: expected }
+    expect run_command("small.json out.svg") == CommandResult { stdout: expected }
   })
 }
 
 test "a bad course exits with 1, and a missing file with 2" with scenarios {
   with_tool(() => {
-    expect run_command("bad.json")
+    expect run_command("bad.json out.svg")
       == CommandResult { exit_code: 1, stderr: "slide: \"finish\": is needed\n" }
-    expect run_command("x")
+    expect run_command("x out.svg")
       == CommandResult { exit_code: 2, stderr: "slide: \"x\": no such file or folder\n" }
+    expect read_file("out.svg") is none
     expect run_command("--help").stdout.contains("usage")
+  })
+}
+
+test "the picture is saved, but never over the course" with scenarios {
+  with_tool(() => {
+    expect run_command("small.json out.svg --tries 10").exit_code == 0
+    expect read_file("out.svg") is some(svg) and svg.starts_with("<svg ")
+    expect run_command("small.json ./small.json")
+      == CommandResult { exit_code: 2, stderr: "slide: the picture would overwrite the course\n" }
+    expect read_file("small.json") == small
   })
 }
 
@@ -55,8 +66,8 @@ test "a damaged course is refused or raced, with no panic or hang" (position: u1
   index = Int(position) % source.size
   if new_byte is some(byte) { source[index] = byte } else { source.truncate(index) }
   course = courses.parse(source) catch _ { return }
-  _ = tasks.isolated(
-    limits: tasks.Limits { cpu: :total(10s), memory: 1 << 28 },
-    () => report.text(races.hold(course, Effort { adjustments: 20, seed: 1 })).size,
-  )
+  _ = tasks.isolated(limits: tasks.Limits { cpu: :total(10s), memory: 1 << 28 }, () => {
+    race = races.hold(course, Effort { adjustments: 20, seed: 1 })
+    report.text(race).size + picture.svg(race).size
+  })
 }

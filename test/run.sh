@@ -20,10 +20,11 @@ expect_text() {
 
 echo '{"start": [0, 3], "finish": [4, 0], "friction": 0,
   "entries": [{"name": "Ramp", "through": []}]}' > ramp.json
-expect_exit 0 "$PROGRAM" ramp.json
+expect_exit 0 "$PROGRAM" ramp.json race.svg
 expect_text out '1.303 s'
+expect_text race.svg '<polyline'
 
-expect_exit 2 "$PROGRAM" missing
+expect_exit 2 "$PROGRAM" missing race.svg
 expect_text err 'no such file or folder'
 
 expect_exit 0 "$PROGRAM" --help

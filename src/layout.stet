@@ -1,0 +1,78 @@
+// What the picture covers, in space and in time, and where that falls on the page.
+import ./descents { Outcome }
+import ./geometry { Point, Vector }
+
+pub const page_width = 1100.0
+pub const margin = 30.0
+pub const inner_width = page_width - 2.0 * margin
+
+const padding = 46.0
+const max_view_height = 560.0
+const min_view_height = 240.0
+
+// The part of the board that's drawn. It has one scale for both axes, so slopes look true.
+pub data View { center: Vector, pixels_per_micrometer: F64, height: F64 }
+
+// The view that fits these points, of which two have to differ.
+pub fn View.around(points: [Point]) -> View {
+  var low = points[0].vector(), high = points[0].vector()
+  for point in points {
+    low = Vector { x: min(low.x, F64(point.x)), y: min(low.y, F64(point.y)) }
+    high = Vector { x: max(high.x, F64(point.x)), y: max(high.y, F64(point.y)) }
+  }
+
+  size = high - low
+  room = Vector { x: inner_width, y: max_view_height } - Vector { x: padding, y: padding } * 2.0
+  scale = 1.0 / max(size.x / room.x, size.y / room.y)
+  height = max((size.y * scale + 2.0 * padding).round(), min_view_height)
+  View { center: (low + high) / 2.0, pixels_per_micrometer: scale, height }
+}
+
+// In pixels from the view's top left corner.
+pub fn View.pixel(self, position: Vector) -> Vector {
+  offset = (position - @center) * @pixels_per_micrometer
+  Vector { x: tenths(inner_width / 2.0 + offset.x), y: tenths(@height / 2.0 - offset.y) }
+}
+
+pub fn tenths(pixels: F64) -> F64 { pixels.round_to(1) }
+
+// The part of the race that's shown, and the time between two marks, both in seconds.
+pub data Span { seconds: F64, mark_interval: F64 }
+
+// A bead that only creeps would shrink the rest of the race to a blink, so the picture ends first.
+const max_times_quickest = 5.0
+const max_seconds = 600.0
+
+pub fn Span.covering(outcomes: [Outcome]) -> Span {
+  var seconds = 0.0, quickest = F64.infinity()
+  for outcome in outcomes {
+    seconds = max(seconds, seconds_of_interest(outcome))
+    if outcome is :finished(time) { quickest = min(quickest, F64(time) / 1e6) }
+  }
+
+  if seconds == 0.0 { seconds = 1.0 }  // Nothing moves.
+  seconds = min(seconds * 1.02, min(quickest * max_times_quickest, max_seconds))
+  Span { seconds, mark_interval: round_step(min(quickest, seconds) / 14.0) }
+}
+
+fn seconds_of_interest(outcome: Outcome) -> F64 {
+  match outcome {
+    :finished(time) => F64(time) / 1e6
+    // Sliding back takes about as long as getting there did.
+    :stalled(stall) => F64(stall.after) / 1e6 * if stall.slides_back { 2.2 } else { 1.0 }
+  }
+}
+
+// How many whole intervals fit in the span.
+pub fn Span.marks(self) -> Size {
+  (@seconds / @mark_interval).floor().to_int(0, 100) else panic("there are at most 5 * 14")
+}
+
+// The least of 1, 2 or 5 times a power of ten that's at least `least`.
+pub fn round_step(least: F64) -> F64 {
+  power = 10.0.pow(least.log10().floor())
+  power * ([1.0, 2.0, 5.0].first_where(factor => factor * power >= least) else 10.0)
+}
+
+// A multiple of a round step, without the noise of floats.
+pub fn label(number: F64) -> Text { (number.round_to(9) + 0.0).without_exponent() }
