@@ -5,3 +5,4 @@ limits src/main.stet
   may read $1
   may edit $2
   only src/main may use files
+  only src/animation may use markup.any_html

@@ -1,14 +1,26 @@
 // One bead of a race, as the picture sees it.
+import markup
 import unicode
+import ./animation
 import ./courses
 import ./descents { Outcome }
+import ./films { Frame }
+import ./layout { Span }
 import ./races { Race }
 import ./standings
 import ./tracks { Track }
 
 pub type Role = challenger | legal | illegal
 
-pub data Lane { name: Text, role: Role, rank: Int?, color: Text, track: Track, outcome: Outcome }
+pub data Lane {
+  name: Text,
+  role: Role,
+  rank: Int?,
+  color: Text,
+  track: Track,
+  outcome: Outcome,
+  film: List<Frame>,
+}
 
 const palette: List<Text> = [
   "#d7263d", "#1d6fd1", "#12915a", "#e07b00", "#8e44c9", "#00929f",
@@ -16,7 +28,7 @@ const palette: List<Text> = [
 ]
 
 // In the order of the printed results.
-pub fn of(race: Race) -> List<Lane> {
+pub fn of(race: Race, span: Span) -> List<Lane> {
   var lanes = List<Lane>()
   if race.challenger is some(own) {
     lanes.push(Lane {
@@ -26,6 +38,7 @@ pub fn of(race: Race) -> List<Lane> {
       color: "#16202c",
       track: own.track,
       outcome: :finished(own.time),
+      film: film(own.track, race, span),
     })
   }
 
@@ -38,13 +51,21 @@ pub fn of(race: Race) -> List<Lane> {
       color: palette[index % palette.size],
       track: run.entry.track,
       outcome: run.outcome,
+      film: film(run.entry.track, race, span),
     })
   }
 
   lanes
 }
 
-// What's written on the bead, since a class has more students than the palette has colors.
-pub fn Lane.initials(self) -> Text {
-  if @role is :challenger { "★" } else { unicode.first_graphemes(@name, 2) }
+fn film(track: Track, race: Race, span: Span) -> List<Frame> {
+  films.shoot(track, race.course.friction, animation.interval(span), animation.intervals)
+}
+
+// The bead, centered on (0, 0). It has initials, since a class outnumbers the palette.
+pub fn Lane.badge(self) -> Html {
+  initials = if @role is :challenger { "★" } else { unicode.first_graphemes(@name, 2) }
+  """
+    <g class='bead {@role.name}'><circle r='11' fill='{@color}'/><text y='4'>{initials}</text></g>
+    """
 }

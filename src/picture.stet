@@ -1,5 +1,7 @@
 // The whole SVG file.
 import markup
+import ./animation
+import ./board
 import ./lanes
 import ./layout { Span, View, inner_width, margin, page_width }
 import ./races { Race }
@@ -10,10 +12,19 @@ const header_height = 84.0
 
 pub fn svg(race: Race) -> Text {
   course = race.course
-  field = lanes.of(race)
-  view = View.around([course.start, course.finish] + field.flat_map(lane => lane.track.points))
-  span = Span.covering(field.map(lane => lane.outcome))
-  height = header_height + view.height + margin
+  var outcomes = race.standings.map(standing => standing.run.outcome)
+  if race.challenger is some(own) { outcomes.push(:finished(own.time)) }
+  span = Span.covering(outcomes)
+  field = lanes.of(race, span)
+  points = [course.start, course.finish] + field.flat_map(lane => lane.track.points)
+  view = View.around(points)
+
+  // The floor is below the start even if no track is, so that a bar is never of nothing.
+  var floor = course.start.y - 1
+  for point in points { floor = min(floor, point.y) }
+
+  board_top = header_height + view.height
+  height = board_top + board.height(field.size) + margin / 2.0
   page: Html = """
     <svg xmlns='http://www.w3.org/2000/svg' viewBox='0 0 {page_width} {height}'>
     <title>{course.title}</title>
@@ -25,6 +36,9 @@ pub fn svg(race: Race) -> Text {
     <rect width='{inner_width}' height='{view.height}' fill='#fff'/>
     {scene.draw(course, field, view, span)}
     </svg>
+    <g transform='translate({margin} {board_top})'>
+    {board.draw(field, floor, span)}
+    </g>
     </svg>
 
     """
@@ -36,5 +50,6 @@ fn caption(race: Race, span: Span) -> Text {
   """
     Friction {layout.label(race.course.friction)}. Dots are {layout.label(span.mark_interval)} s apart, and hollow after a stall.
     A dashed track touches an obstacle.
+    The clock's {span.seconds.to_fixed(2)} s take {animation.playing_seconds} s to play.
     """
 }

@@ -1,5 +1,6 @@
-// The drawing of the course: a grid, the obstacles, and the tracks with their marks.
+// The drawing of the course: a grid, the obstacles, and the tracks with their marks and beads.
 import markup
+import ./animation { animate }
 import ./courses { Course }
 import ./films
 import ./geometry { Point, Vector }
@@ -16,6 +17,7 @@ pub fn draw(course: Course, field: [Lane], view: View, span: Span) -> Html {
   for lane in reverse field { parts.push(marks(lane, course, view, span)) }
   parts.push(post(course.start, "Start", view))
   parts.push(post(course.finish, "Finish", view))
+  for lane in reverse field { parts.push(bead(lane, view)) }
   Html.join(parts)
 }
 
@@ -99,6 +101,19 @@ fn marks(lane: Lane, course: Course, view: View, span: Span) -> Html {
   }
 
   "<g class='marks {lane.role.name}' stroke='{lane.color}'>{dots}</g>\n"
+}
+
+// A viewer that can't animate shows the last frame.
+fn bead(lane: Lane, view: View) -> Html {
+  path = lane.film.map(frame => view.pixel(frame.bead.at.vector()))
+  end = path[path.size - 1]
+  """
+    <svg x='{end.x}' y='{end.y}' overflow='visible'>{lane.badge()}
+    {animate(:x, path.map(pixel => pixel.x))}
+    {animate(:y, path.map(pixel => pixel.y))}
+    </svg>
+
+    """
 }
 
 fn post(point: Point, name: Str, view: View) -> Html {

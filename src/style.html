@@ -13,4 +13,12 @@ text { font: 14px Helvetica, Arial, sans-serif; fill: #16202c }
 .marks { stroke-width: 1.4 }
 .post { fill: #fff; stroke: #16202c; stroke-width: 2 }
 .place { font-weight: bold; text-anchor: middle; stroke: #fff; stroke-width: 4; paint-order: stroke }
+.bead circle { stroke: #fff; stroke-width: 1.5 }
+.bead text { font-size: 11px; font-weight: bold; fill: #fff; text-anchor: middle }
+.notch { stroke: #566270 }
+.time { text-anchor: middle }
+.rank { font-weight: bold; text-anchor: end }
+.height { fill: #3b7dd8 }
+.motion { fill: #f5c02c }
+.heat { fill: #b8352c }
 </style>

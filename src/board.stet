@@ -1,0 +1,99 @@
+// Below the course: a clock, and a row for each bead with its result and its energy bar.
+import markup
+import unicode
+import ./animation { animate }
+import ./beads { Bead }
+import ./films { Frame }
+import ./lanes { Lane }
+import ./layout { Span, inner_width, tenths }
+import ./report
+
+const rows_top = 98.0
+const row_height = 30.0
+const column_width = inner_width / 2.0 + 10.0
+const bar_left = 176.0
+const bar_width = 210.0
+
+pub fn height(lane_count: Size) -> F64 { rows_top + F64(lane_count.ceil_div(2)) * row_height }
+
+// Energy of height is measured from `floor`, which is below the start and no higher than any track.
+pub fn draw(field: [Lane], floor: Int, span: Span) -> Html {
+  var parts: List<Html> = [clock(span), legend()]
+  rows = field.size.ceil_div(2)
+  for index, lane in field {
+    (x, y) = (F64(index / rows) * column_width, rows_top + F64(index % rows) * row_height)
+    parts.push("<g transform='translate({x} {y})'>\n{row(lane, floor)}</g>\n")
+  }
+
+  Html.join(parts)
+}
+
+// The race's own time, with a tick for each of the marks on the tracks.
+fn clock(span: Span) -> Html {
+  var ticks = List<Html>()
+  labeled = span.marks() / 24 + 1
+  for mark in 0..=span.marks() {
+    seconds = F64(mark) * span.mark_interval
+    x = tenths(inner_width * seconds / span.seconds)
+    ticks.push("<path class='notch' d='M{x} 16v14'/>")
+    if mark % labeled == 0 {
+      ticks.push("<text class='tick time' x='{x}' y='43'>{layout.label(seconds)} s</text>\n")
+    }
+  }
+
+  widths = List.filled_by(animation.intervals + 1, frame => {
+    tenths(inner_width * F64(frame) / F64(animation.intervals))
+  })
+
+  """
+    <rect y='16' width='{inner_width}' height='8' fill='#dde3ea'/>
+    <rect y='16' width='{inner_width}' height='8' fill='#566270'>{animate(:width, widths)}</rect>
+    {ticks}
+    """
+}
+
+fn legend() -> Html {
+  """
+    <text class='note' y='78'>Where the energy is:</text>
+    <rect class='height' x='176' y='66' width='14' height='14'/><text x='196' y='78'>height</text>
+    <rect class='motion' x='256' y='66' width='14' height='14'/><text x='276' y='78'>motion</text>
+    <rect class='heat' x='338' y='66' width='14' height='14'/><text x='358' y='78'>heat from friction</text>
+
+    """
+}
+
+fn row(lane: Lane, floor: Int) -> Html {
+  rank = lane.rank.map(place => "{place}") else ""
+
+  // The result is faint until the bead gets there.
+  strengths = lane.film.map(frame => if frame.phase is :descending { 0.25 } else { 1.0 })
+  """
+    <text class='rank' x='18' y='14'>{rank}</text>
+    <g transform='translate(38 9)'>{lane.badge()}</g>
+    <text x='56' y='14'>{unicode.truncate(lane.name, 14)}<title>{lane.name}</title></text>
+    <g transform='translate({bar_left} 0)'>{energy_bar(lane.film, floor)}</g>
+    <text x='{bar_left + bar_width + 10.0}' y='14'>{verdict(lane)}{animate(:opacity, strengths)}</text>
+
+    """
+}
+
+fn verdict(lane: Lane) -> Text {
+  outcome = lane.outcome.finishing_time().map(time => report.seconds(time)) else "stalls"
+  if lane.role is :illegal { "{outcome}, illegal" } else { outcome }
+}
+
+// Three bars from one edge, each over the last, so that the parts always add up to the whole.
+fn energy_bar(film: [Frame], floor: Int) -> Html {
+  unspent = film.map(frame => bar_share(frame.bead, frame.bead.at.y + frame.bead.motion, floor))
+  heights = film.map(frame => bar_share(frame.bead, frame.bead.at.y, floor))
+  last = film.size - 1
+  """
+    <rect class='heat' width='{bar_width}' height='18'/>
+    <rect class='motion' width='{unspent[last]}' height='18'>{animate(:width, unspent)}</rect>
+    <rect class='height' width='{heights[last]}' height='18'>{animate(:width, heights)}</rect>
+    """
+}
+
+fn bar_share(bead: Bead, level: Int, floor: Int) -> F64 {
+  tenths(bar_width * F64(level - floor) / F64(bead.release_height - floor))
+}
