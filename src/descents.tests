@@ -101,6 +101,22 @@ test "dips and humps agree with Newton's law, whether the bead finishes or stall
   }
 }
 
+fn parabola(points: Size, scale: F64) -> Track {
+  track(
+    List.filled_by(points + 1, i => {
+      share = F64(i) / F64(points)
+      (10.0 * share * share * scale, -5.0 * share * scale)
+    }),
+    :smooth,
+  )
+}
+
+test "a curve takes the same time however densely it's traced, and scales with its size" {
+  (points, scale) = (each(300, 2000, 50_000), each(0.01, 1.0, 40.0))
+  expected = seconds(parabola(60, 1.0), 0.2) * scale.sqrt()
+  expect seconds(parabola(points, scale), 0.2).is_near(expected, expected / 2000.0)
+}
+
 type Percent = Int where 0 <= it <= 100
 
 test "any track on the board can be timed" (path: List<Point>, lines: tracks.Lines, grip: Percent) {

@@ -45,8 +45,9 @@ fn turn_at(points: [Point], i: Int, lines: Lines) -> Turn {
 // through them leaves the board.
 pub fn Track.drawn(path: [Point], lines: Lines) -> Track? {
   outline = try Track.joining(path, :straight)
-  if lines is :straight or outline.points.size == 2 { return outline }
-  Track.joining(try spline(outline.points), :smooth)
+  if lines is :straight { return outline }
+  knots = thinned(outline.points)
+  Track.joining(if knots.size == 2 { knots } else { try spline(knots) }, :smooth)
 }
 
 pub fn Track.start(self) -> Point { @points[0] }
@@ -63,13 +64,38 @@ pub fn Track.curvature(self, from: Int, to: Int) -> Curvature {
   Curvature { first_half: @turns[from].bend * scale, second_half: @turns[to].bend * scale }
 }
 
+// Rounding to micrometers wrinkles a curve, and a fast bead pays friction for each wrinkle. At this
+// length, the wrinkles press on it with less than a twentieth of its weight. It's 12 mm at 5 m
+// down.
+fn shortest_piece(start: Point, point: Point) -> F64 {
+  (30.0 * F64(max(start.y - point.y, 1))).sqrt()
+}
+
+// Leaves out the points that are too close to their neighbors, but never the start or the finish.
+fn thinned(points: [Point]) -> List<Point> {
+  (start, finish) = (points[0], points[points.size - 1])
+  var kept: List<Point> = [start]
+  for point in points[1..points.size - 1] {
+    if has_room(kept, point) { kept.push(point) }
+  }
+
+  while kept.size > 1 and not has_room(kept, finish) { _ = kept.pop() }
+  kept + [finish]
+}
+
+fn has_room(kept: [Point], next: Point) -> Bool {
+  kept[kept.size - 1].offset_to(next).length() >= shortest_piece(kept[0], next)
+}
+
 // Points along a curve through the knots, which is one cubic Bezier curve between each two.
 fn spline(knots: [Point]) -> List<Point>? {
   spans = knots.size - 1
-  pieces = max(pieces_per_curve.ceil_div(spans), min_pieces_per_span)
+  wanted = max(pieces_per_curve.ceil_div(spans), min_pieces_per_span)
   var points: List<Point> = [knots[0]]
   for span in 0..spans {
     (from, to) = (knots[span].vector(), knots[span + 1].vector())
+    fitting = (to - from).length() / shortest_piece(knots[0], knots[span + 1])
+    pieces = fitting.to_int_clamped(1, wanted)
     reach = (to - from).length() / 3.0
     leaving = from + tangent(knots, span) * reach
     arriving = to - tangent(knots, span + 1) * reach

@@ -38,6 +38,11 @@ test "a smooth drawing that doubles back has a corner there" {
   expect hairpin.corner(hairpin.points.size / 2) > 3.0
 }
 
+test "a smooth drawing may pass its finish on the way" {
+  there_and_back = track([(0.0, 0.0), (0.0, 1.0), (0.0, 0.0), (0.0, 1.0)], :smooth)
+  expect there_and_back.points.count(each => each == point(0.0, 1.0)) == 2
+}
+
 test "a smooth drawing passes through its points, in order" (places: List<(Small, Small)>) {
   var knots = places.map(((x, y)) => point(F64(x), F64(y)))
   knots.dedup()
