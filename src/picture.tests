@@ -1,6 +1,6 @@
 import ./challengers { Effort }
 import ./courses { Course, Entry }
-import ./helpers { course_to, track }
+import ./helpers { box, course_to, track }
 
 // One bead falls 4.905 m, which takes a second. The view makes that 468 pixels, from y = 46.
 fn free_fall(name: Str = "Ann") -> Text {
@@ -56,4 +56,10 @@ test "a name can't add markup" {
 test "a race with no beads still has a picture" {
   picture = svg(races.hold(course_to(1.0, 1.0, 0.0), Effort { adjustments: 0, seed: 1 }))
   expect picture.contains(">Finish<") and not picture.contains("NaN")
+}
+
+test "a wall that runs out of the view is numbered where it shows" {
+  course = course_to(0.0, -2.0, 0.0, [box(-900.0, -1.0, 50.0, -1.0)])
+  race = Race { course, standings: [], challenger: none }
+  expect svg(race).contains("<text class='number' x='520' y='285'>1</text>")
 }

@@ -69,7 +69,14 @@ fn shape(obstacle: Obstacle, number: Int, view: View) -> Html {
     }
     :rectangle(box) => {
       (low, high) = (view.pixel(box.low.vector()), view.pixel(box.high.vector()))
-      center = view.pixel((box.low.vector() + box.high.vector()) / 2.0)
+
+      // A wall may run far out of the view, so its number goes in the middle of the part that
+      // shows.
+      center = Vector {
+        x: tenths((max(low.x, 0.0) + min(high.x, inner_width)) / 2.0),
+        y: tenths((max(high.y, 0.0) + min(low.y, view.height)) / 2.0),
+      }
+
       """
         <path class='obstacle' d='M{low.x} {low.y}H{high.x}V{high.y}H{low.x}Z'/>
         <text class='number' x='{center.x}' y='{center.y + 5.0}'>{number}</text>
