@@ -1,0 +1,27 @@
+#!/bin/sh
+# Races a whole school through the built program, $PROGRAM: 300 entries, 100 obstacles, and one
+# curve that's traced with 10,000 points.
+set -eu
+
+awk 'BEGIN {
+  printf "{\"start\": [0, 5], \"finish\": [10, 0], \"friction\": 0.1, \"obstacles\": ["
+  for (i = 0; i < 100; i++) {
+    printf "%s{\"shape\": \"circle\", \"center\": [%f, %f], \"radius\": 0.03}", i ? "," : "",
+      0.6 + i % 10 * 0.9, -1.3 + int(i / 10) * 0.61
+  }
+  printf "], \"entries\": [{\"name\": \"Traced\", \"through\": ["
+  for (i = 1; i < 10000; i++) printf "%s[%f, %f]", (i > 1) ? "," : "", i / 1000, 5 - sqrt(i) / 20
+  printf "]}"
+  for (i = 1; i < 300; i++) {
+    printf ",{\"name\": \"Student %d\", \"through\": [[2, %f], [6, %f]]}", i, 1 + i / 80, i % 7 / 2 - 1
+  }
+  printf "]}"
+}' > school.json
+
+"$PROGRAM" school.json race.svg > results
+test "$(wc -l < results)" -eq 302
+test "$(grep -c '<polyline' race.svg)" -eq 301
+
+# Somebody wins, and the challenger is no slower.
+awk '$1 == "Challenger" { own = $2 } $1 == "1" { best = $(NF - 1) }
+  END { exit !(own > 0 && own <= best) }' results
