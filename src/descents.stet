@@ -22,7 +22,23 @@ pub spec fn stays_low(points: [Point]) -> Bool {
   }
 }
 
+// The bead as it leaves a point, if it has slid along every piece before it.
+pub spec fn bead_leaving(point: Int, track: Track, friction: Friction) -> Bead {
+  if point <= 0 or point >= track.points.size { return Bead.released_at(track.start()) }
+  before = bead_leaving(point - 1, track, friction)
+  slide(before, track, point - 1, point, friction).cornered(track.corner(point), friction)
+}
+
 pub fn descend(track: Track, friction: Friction) -> Outcome {
+  // With any friction, a bead only gets a time if it reaches each point, still moving until the
+  // last.
+  claim if result is :finished(_) {
+    every i in 1..track.points.size {
+      bead_leaving(i, track, friction).at == track.points[i]
+        and (bead_leaving(i, track, friction).motion > 0 or i == track.points.size - 1)
+    }
+  }
+
   // A bead gets no time if its track climbs back to where it would have to stand still.
   claim if result is :finished(_) { stays_low(track.points) }
 
@@ -35,6 +51,12 @@ pub fn descend(track: Track, friction: Friction) -> Outcome {
   for to in 1..track.points.size {
     invariant bead.release_height == track.points[0].y and bead.at == track.points[to - 1]
     invariant (to == 1) == (bead.motion == 0) or to > last
+    invariant bead == bead_leaving(to - 1, track, friction)
+    invariant every i in 1..to {
+      bead_leaving(i, track, friction).at == track.points[i]
+        and (bead_leaving(i, track, friction).motion > 0 or i == last)
+    }
+
     invariant if friction == 0.0 { bead.heat == 0 }
     invariant every i in 1..to {
       track.points[i].y < track.points[0].y
