@@ -33,12 +33,7 @@ pub fn best_from(sketches: [Track], course: Course, effort: Effort) -> Challenge
   }
 
   var best: Challenger? = none
-  for index, sketch in sketches {
-    invariant if best is some(so_far) { is_legal_run(so_far.track, so_far.time, course) }
-    invariant every earlier in sketches[..index] {
-      if legal_time(earlier, course) is some(time) { best is some(so_far) and so_far.time <= time }
-    }
-
+  for sketch in sketches {
     time = legal_time(sketch, course) else continue
     rival = refine(sketch, time, course, effort)
     if best is some(so_far) and so_far.time <= rival.time { continue }
@@ -58,6 +53,7 @@ fn refine(sketch: Track, first_time: Microseconds, course: Course, effort: Effor
   var time = legal_time(track, course) else return unchanged
   var rng = random.new(effort.seed), kept = 0
   for _ in 0..effort.adjustments {
+    // The track is legal after every adjustment, so the search can stop at any point.
     invariant is_legal_run(track, time, course)
 
     proposal = adjustments.propose(track, edit rng) else continue

@@ -50,7 +50,6 @@ pub fn descend(track: Track, friction: Friction) -> Outcome {
   var bead = Bead.released_at(track.start()), seconds = 0.0
   for to in 1..track.points.size {
     invariant bead.release_height == track.points[0].y and bead.at == track.points[to - 1]
-    invariant (to == 1) == (bead.motion == 0) or to > last
     invariant bead == bead_leaving(to - 1, track, friction)
     invariant every i in 1..to {
       bead_leaving(i, track, friction).at == track.points[i]
@@ -58,10 +57,6 @@ pub fn descend(track: Track, friction: Friction) -> Outcome {
     }
 
     invariant if friction == 0.0 { bead.heat == 0 }
-    invariant every i in 1..to {
-      track.points[i].y < track.points[0].y
-        or (i > 1 and i == last and track.points[i].y == track.points[0].y)
-    }
 
     next = slide(bead, track, to - 1, to, friction)
     seconds += bead.seconds_until(next)

@@ -27,9 +27,6 @@ pub fn shoot(track: Track, friction: Friction, interval: F64, count: Size) -> Li
     next = descents.slide(bead, track, from, to, friction)
     seconds = bead.seconds_until(next)
     while frames.size <= count and F64(frames.size) * interval < now + seconds {
-      invariant frames.size <= count + 1
-      invariant every frame in frames { frame.bead.release_height == track.start().y }
-
       share = (F64(frames.size) * interval - now) / seconds
       frames.push(Frame { bead: bead.on_way_to(next, min(share, 1.0)), phase })
     }

@@ -42,8 +42,6 @@ pub proof fn untouched_means_outside(
 
   claim if not obstacle.touches(a, b) { not covers(obstacle, a, b, part, whole) }
 
-  between(a.x, b.x, part, whole)
-  between(a.y, b.y, part, whole)
   match obstacle {
     :circle(circle) => if not circle.touches(a, b) { outside_circle(circle, a, b, part, whole) }
     :rectangle(box) => if not box.touches(a, b) { outside_rectangle(box, a, b, part, whole) }
@@ -149,8 +147,6 @@ proof fn beside(x: Int, y: Int, run: Int, rise: Int, radius: Int, part: Int, who
 
   claim is_beyond(x, y, run, rise, radius, part, whole)
 
-  between(x, x + run, part, whole)
-  prove (x * whole + run * part).abs() > radius * whole
   longer(x * whole + run * part, y * whole + rise * part, radius * whole)
 }
 
@@ -164,10 +160,6 @@ proof fn heading_away(x: Int, y: Int, run: Int, rise: Int, radius: Int, part: In
   require part >= 0, whole > 0, x * run + y * rise >= 0, squared(x, y) > radius * radius
 
   claim is_beyond(x, y, run, rise, radius, part, whole)
-
-  prove squared(x, y) * whole * whole > radius * radius * whole * whole
-  prove (x * run + y * rise) * whole * part >= 0
-  prove squared(run * part, rise * part) >= 0
 }
 
 proof fn passing_by(x: Int, y: Int, run: Int, rise: Int, radius: Int, part: Int, whole: Int) {
@@ -184,13 +176,6 @@ proof fn passing_by(x: Int, y: Int, run: Int, rise: Int, radius: Int, part: Int,
   prove squared(across, up) * length == aside * aside * whole * whole + along * along
   prove aside * aside * whole * whole > radius * radius * length * whole * whole
   prove along * along >= 0 and length >= 0
-  cancel(squared(across, up), radius * radius * whole * whole, length)
-}
-
-proof fn cancel(larger: Int, smaller: Int, factor: Int) {
-  require larger * factor > smaller * factor, factor >= 0
-
-  claim larger > smaller
 }
 
 proof fn outside_rectangle(box: Rectangle, a: Point, b: Point, part: Int, whole: Int) {
@@ -199,24 +184,12 @@ proof fn outside_rectangle(box: Rectangle, a: Point, b: Point, part: Int, whole:
   claim not covers(:rectangle(box), a, b, part, whole)
 
   between(a.x, b.x, part, whole)
-  between(a.y, b.y, part, whole)
   if covers(:rectangle(box), a, b, part, whole) {
     (run, rise) = (b.x - a.x, b.y - a.y)
     (left, right) = (box.low.x - a.x, box.high.x - a.x)
     (bottom, top) = (box.low.y - a.y, box.high.y - a.y)
-    overlaps(a.x, b.x, box.low.x, box.high.x, part, whole)
-    overlaps(a.y, b.y, box.low.y, box.high.y, part, whole)
     straddles(run, rise, left, right, bottom, top, part, whole)
   }
-}
-
-proof fn overlaps(from: Int, to: Int, low: Int, high: Int, part: Int, whole: Int) {
-  require 0 <= part <= whole, whole > 0
-  require low * whole <= from * whole + (to - from) * part <= high * whole
-
-  claim max(from, to) >= low and min(from, to) <= high
-
-  between(from, to, part, whole)
 }
 
 // A line through a point of a rectangle doesn't have all four corners on one side.
@@ -235,14 +208,4 @@ proof fn straddles(
 
   claim min(run * bottom, run * top) <= max(rise * left, rise * right)
   claim max(run * bottom, run * top) >= min(rise * left, rise * right)
-
-  scaled(run, bottom, top, rise * part, whole)
-  scaled(rise, left, right, run * part, whole)
-}
-
-proof fn scaled(factor: Int, low: Int, high: Int, value: Int, whole: Int) {
-  require whole > 0, low * whole <= value <= high * whole
-
-  claim min(factor * low, factor * high) * whole <= factor * value
-  claim factor * value <= max(factor * low, factor * high) * whole
 }

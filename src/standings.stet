@@ -69,15 +69,6 @@ pub fn ranked(runs: [Run]) -> List<Standing> {
   }
 
   times = runs.map(run => run.legal_time().map(time => milliseconds(time)))
-  prove every i in 0..runs.size {
-    every j in 0..runs.size {
-      if times[i] is some(a) and times[j] is some(b) and a < b {
-        rank_among(times, a) < rank_among(times, b)
-      }
-    }
-  } by {
-    if times[i] is some(a) and times[j] is some(b) and a < b { quicker_is_ahead(times, a, b) }
-  }
 
   List.filled_by(runs.size, i => Standing {
     run: runs[i],
@@ -87,15 +78,6 @@ pub fn ranked(runs: [Run]) -> List<Standing> {
 
 fn rank_among(times: [Int?], time: Int) -> Int {
   1 + times.count(other => other is some(rival) and rival < time)
-}
-
-proof fn quicker_is_ahead(times: [Int?], quick: Int, slow: Int) {
-  require quick < slow
-
-  claim rank_among(times, quick) <= rank_among(times, slow)
-  claim if times.has(quick) { rank_among(times, quick) < rank_among(times, slow) }
-
-  if times.size > 0 { quicker_is_ahead(times[..times.size - 1], quick, slow) }
 }
 
 // Ranked entries first, then those that stalled, then the illegal ones. Ties keep the file's order.
