@@ -15,3 +15,26 @@
 4. The challenger is never slower than the best legal entry.
 5. Entries with equal rounded times share a rank, and a quicker one is never ranked behind.
 6. The times are those that a real bead would take, and the picture shows the race that was timed.
+
+## Other rules
+- Places are rounded to micrometers. An obstacle includes its edge, and may have no thickness.
+- A course is refused if its start and finish are the same, or an obstacle covers either. A finish
+  that's above the start is accepted, and every bead stalls.
+- Names can't be blank or be "Challenger", and have to differ by more than case.
+- An unknown field in the course is refused, and so is a picture that would overwrite the course.
+- The results list ranked entries, then stalled ones, then illegal ones. After two share first place
+  the next is third, and ties keep the file's order. Half a millisecond rounds up.
+- An illegal entry's note names the first obstacle in the file that it touches.
+- A bead that stops anywhere but the finish has stalled, even exactly on a hilltop. One that reaches
+  the finish with no speed left has finished.
+- A bead at rest stays put on a slope that's no steeper than the friction coefficient.
+- A corner multiplies the speed by exp(-friction × angle), as a very tight bend would.
+- A smooth track skips a place that's very near the one before: within 5 mm at 1 m below the start,
+  and 12 mm at 5 m. A straight track keeps every place.
+- The challenger starts from the best legal entry and from two routes of its own. The same course
+  and options always give the same race.
+- The animation takes 10 s and repeats. It runs until the last bead has finished or had time to slide
+  back, but for at most five times the quickest time, or 10 minutes. The printed times aren't cut off.
+- The marks are 1, 2 or 5 times a power of ten seconds apart, and at most 14 are on the quickest track.
+- The picture fits the tracks, so an obstacle that's far from all of them may be out of view.
+- Energy of height is measured from the lowest point of any track, so all the bars have one scale.
