@@ -1,6 +1,8 @@
 import ./challengers { Effort }
 import ./courses { Course, Entry }
 import ./helpers { box, course_to, track }
+import ./samples
+import ./viewer
 
 // One bead falls 4.905 m, which takes a second. The view makes that 468 pixels, from y = 46.
 fn free_fall(name: Str = "Ann") -> Text {
@@ -62,4 +64,15 @@ test "a wall that runs out of the view is numbered where it shows" {
   course = course_to(0.0, -2.0, 0.0, [box(-900.0, -1.0, 50.0, -1.0)])
   race = Race { course, standings: [], challenger: none }
   expect svg(race).contains("<text class='number' x='520' y='285'>1</text>")
+}
+
+// The last bead to stop sticks on its shelf after 2.361 s.
+test "the heading has the title, the friction and the time that's shown" {
+  page = viewer.open(svg(samples.mixed()))
+  expect page.of_class("title")[0].text == "Test"
+  expect page.of_class("note")[0].text.lines() == [
+    "Friction 0.1. Dots are 0.1 s apart, and hollow after a stall.",
+    "A dashed track touches an obstacle.",
+    "The clock's 2.41 s take 10 s to play.",
+  ]
 }

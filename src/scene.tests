@@ -1,0 +1,165 @@
+// These tests read the scene back from a whole picture, and compare it with the race.
+import ./picture
+import ./races { Race }
+import ./samples { Kind, Plan, Racer }
+import ./viewer { Element }
+
+test "the scene shows each kind of race" { check_scene(each(Kind.all).race()) }
+
+test "the scene shows any race" (plan: Plan) { check_scene(plan.race()) }
+
+test "a bead's marks are solid until it stalls, and hollow as it slides back" {
+  // It stalls after 4 / sqrt(g), or 1.28 s. The picture covers 2.87 s, with a mark every 0.5 s.
+  shown = viewer.open(picture.svg(Kind.nobody_finishes.race())).scene()
+  fills = shown.of_class("marks")[0].children.map(dot => dot.get("fill"))
+  expect fills == ["#d7263d", "#d7263d", "#fff", "#fff", "#fff"]
+}
+
+test "just the tracks that touch an obstacle are dashed" {
+  page = viewer.open(picture.svg(samples.mixed()))
+  lines = page.scene().named("polyline").reversed()
+  expect lines.map(line => line.get("class").replace("wire ", "")).join(" ")
+    == "challenger legal legal legal legal legal legal illegal illegal"
+  expect page.named("style")[0].text.lines().filter(rule => rule.contains("dasharray"))
+    == [".wire.illegal \{ stroke-dasharray: 6 5 }"]
+}
+
+// Pixels are rounded to tenths.
+const rounding = 0.051
+
+// Where places belong in the scene. It's worked out here, so that it doesn't rely on `View`.
+data Ruler { origin: Vector, scale: F64 }
+
+// The tracks are centered, and fill 948 pixels across or 468 down.
+fn ruler_for(points: [Point], shown: Element) -> Ruler {
+  (xs, ys) = (points.map(point => point.x).sorted(), points.map(point => point.y).sorted())
+  last = points.size - 1
+  scale = min(948.0 / F64(xs[last] - xs[0]), 468.0 / F64(ys[last] - ys[0]))
+  x = (shown.number("width") - F64(xs[0] + xs[last]) * scale) / 2.0
+  y = (shown.number("height") + F64(ys[0] + ys[last]) * scale) / 2.0
+  Ruler { origin: Vector { x, y }, scale }
+}
+
+fn Ruler.across(self, x: F64) -> F64 { @origin.x + x * @scale }
+
+fn Ruler.down(self, y: F64) -> F64 { @origin.y - y * @scale }
+
+fn Ruler.puts(self, point: Point, x: F64, y: F64) -> Bool {
+  x.is_near(@across(F64(point.x)), rounding) and y.is_near(@down(F64(point.y)), rounding)
+}
+
+fn Ruler.centers(self, circle: Element, point: Point) -> Bool {
+  @puts(point, circle.number("cx"), circle.number("cy"))
+}
+
+fn check_scene(race: Race) {
+  course = race.course
+  page = viewer.open(picture.svg(race))
+  shown = page.scene()
+  field = samples.racers(race)
+  span = samples.span(field)
+  points = [course.start, course.finish] + field.flat_map(racer => racer.track.points)
+  ruler = ruler_for(points, shown)
+  check_grid(shown, ruler)
+  check_course(shown, course, ruler)
+
+  // The leaders are drawn last.
+  (wires, trails) = (shown.of_class("wire").reversed(), shown.of_class("marks").reversed())
+  movers = shown.named("svg").reversed()
+  badges = page.board().named("g").map(row => row.named("g")[0].children[0])
+  expect wires.size == field.size and trails.size == field.size and movers.size == field.size
+  expect Set.of(wires.map(line => line.get("stroke"))).size == field.size
+  for i, racer in field {
+    check_wire(wires[i], racer, ruler, shown)
+    check_marks(trails[i], racer, course, ruler, span)
+    check_bead(movers[i], racer, course, ruler, span)
+
+    // One color and badge tie a track to its marks, its bead and its row of the board.
+    color = wires[i].get("stroke")
+    expect trails[i].get("stroke") == color and badges[i].children[0].get("fill") == color
+    expect movers[i].children[0] == badges[i] and badges[i].get("class") == "bead {racer.role}"
+    expect badges[i].children[1].text
+      == if racer.role == "challenger" { "★" } else { racer.name[..2] }
+  }
+}
+
+// Each line of the grid is where its label says.
+fn check_grid(shown: Element, ruler: Ruler) {
+  (lines, labels) = (shown.of_class("grid"), shown.of_class("tick"))
+  expect lines.size == labels.size
+  expect ["H", "V"].all(direction => lines.any(line => line.get("d").contains(direction)))
+  for i, line in lines {
+    place = viewer.number(labels[i].text.trim_suffix(" m")) * 1e6
+    [x, y, _] = line.numbers("d") else panic("it's a line along one axis")
+    if line.get("d").contains("V") {
+      expect x.is_near(ruler.across(place), rounding) and labels[i].number("x").is_near(x, 5.0)
+    } else {
+      expect y.is_near(ruler.down(place), rounding) and labels[i].number("y").is_near(y, 5.0)
+    }
+  }
+}
+
+fn check_course(shown: Element, course: Course, ruler: Ruler) {
+  [start, finish] = shown.of_class("post") else panic("there are two posts")
+  expect ruler.centers(start, course.start) and ruler.centers(finish, course.finish)
+  expect shown.of_class("place").map(label => label.text) == ["Start", "Finish"]
+
+  (shapes, labels) = (shown.of_class("obstacle"), shown.of_class("number"))
+  expect shapes.size == course.obstacles.size
+  for i, obstacle in course.obstacles {
+    expect labels[i].text == "{i + 1}"
+    match obstacle {
+      :circle(circle) => {
+        expect shapes[i].name == "circle" and ruler.centers(shapes[i], circle.center)
+        expect shapes[i].number("r").is_near(max(F64(circle.radius) * ruler.scale, 0.5), rounding)
+        expect ruler.puts(circle.center, labels[i].number("x"), labels[i].number("y") - 5.0)
+      }
+      :rectangle(box) => {
+        [left, bottom, right, top, _] = shapes[i].numbers("d") else panic("it has four sides")
+        expect shapes[i].get("d") == "M{left} {bottom}H{right}V{top}H{left}Z"
+        expect ruler.puts(box.low, left, bottom) and ruler.puts(box.high, right, top)
+      }
+    }
+  }
+}
+
+// The line has all of the track's points, in order and in view, and no others. Neighbors may share
+// a pixel.
+fn check_wire(line: Element, racer: Racer, ruler: Ruler, shown: Element) {
+  expect line.get("class") == "wire {racer.role}"
+  (width, height) = (shown.number("width"), shown.number("height"))
+  drawn = line.numbers("points")
+  var at = 0
+  for point in racer.track.points {
+    if at + 2 < drawn.size and ruler.puts(point, drawn[at + 2], drawn[at + 3]) { at += 2 }
+    expect ruler.puts(point, drawn[at], drawn[at + 1])
+    expect 0.0 < drawn[at] < width and 0.0 < drawn[at + 1] < height
+  }
+
+  expect at + 2 == drawn.size
+}
+
+// There's a dot for each interval at which the bead is still under way.
+fn check_marks(trail: Element, racer: Racer, course: Course, ruler: Ruler, span: Span) {
+  expect trail.get("class") == "marks {racer.role}"
+  film = films.shoot(racer.track, course.friction, span.mark_interval, span.marks())
+  expect trail.children.size == film[1..].count(frame => frame.phase is :descending | :swinging)
+  for i, dot in trail.children {
+    expect ruler.centers(dot, film[i + 1].bead.at)
+
+    now = F64(i + 1) * span.mark_interval * 1e6
+    is_hollow = racer.outcome is :stalled(stall) and now > F64(stall.after)
+    expect dot.get("fill") == if is_hollow { "#fff" } else { trail.get("stroke") }
+  }
+}
+
+fn check_bead(mover: Element, racer: Racer, course: Course, ruler: Ruler, span: Span) {
+  (xs, ys) = (mover.frames("x"), mover.frames("y"))
+  for i, frame in films.shoot(racer.track, course.friction, span.seconds / 250.0, 250) {
+    expect ruler.puts(frame.bead.at, xs[i], ys[i])
+  }
+
+  expect ruler.puts(course.start, xs[0], ys[0])
+  expect mover.number("x") == xs[250] and mover.number("y") == ys[250]
+  expect mover.get("overflow") == "visible"
+}
