@@ -1,5 +1,5 @@
 // Obstacles, and the exact test of whether a track touches one. An obstacle includes its edge.
-part proofs/outside
+part proofs/inside, proofs/outside
 
 import ./geometry { Point, max_coordinate }
 
@@ -24,7 +24,17 @@ pub spec fn covers(obstacle: Obstacle, a: Point, b: Point, part: Int, whole: Int
   }
 }
 
-// Whether any point of the straight line from a to b is in the obstacle.
+// A share of the way along a line. Its numbers have no limit, so it can be any fraction.
+pub spec data Fraction { part: Int, whole: Int }
+
+// What it means to touch: the obstacle covers some point of the straight line from a to b.
+pub spec fn meets(obstacle: Obstacle, a: Point, b: Point) -> Bool {
+  opaque
+  any way: Fraction {
+    0 <= way.part <= way.whole and way.whole > 0 and covers(obstacle, a, b, way.part, way.whole)
+  }
+}
+
 pub fn Obstacle.touches(self, a: Point, b: Point) -> Bool {
   match self {
     :circle(circle) => circle.touches(a, b)
@@ -32,21 +42,23 @@ pub fn Obstacle.touches(self, a: Point, b: Point) -> Bool {
   }
 }
 
-// A line that passes the test has no point in the obstacle, at its ends or anywhere between.
-pub proof fn untouched_means_outside(
-  obstacle: Obstacle,
-  a: Point,
-  b: Point,
-  part: Int,
-  whole: Int,
-) {
-  require 0 <= part <= whole, whole > 0
+// The test misses no contact, and makes none up.
+pub proof fn touches_is_exact(obstacle: Obstacle, a: Point, b: Point) {
+  claim obstacle.touches(a, b) == meets(obstacle, a, b)
 
-  claim if not obstacle.touches(a, b) { not covers(obstacle, a, b, part, whole) }
-
-  match obstacle {
-    :circle(circle) => if not circle.touches(a, b) { outside_circle(circle, a, b, part, whole) }
-    :rectangle(box) => if not box.touches(a, b) { outside_rectangle(box, a, b, part, whole) }
+  if obstacle.touches(a, b) {
+    match obstacle {
+      :circle(circle) => inside_circle(circle, a, b)
+      :rectangle(box) => inside_rectangle(box, a, b)
+    }
+  } else {
+    prove every way: Fraction {
+      if 0 <= way.part <= way.whole and way.whole > 0 {
+        not covers(obstacle, a, b, way.part, way.whole)
+      }
+    } by {
+      untouched_means_outside(obstacle, a, b, way.part, way.whole)
+    }
   }
 }
 
@@ -89,10 +101,10 @@ fn side(a: Point, b: Point, x: geometry.Coordinate, y: geometry.Coordinate) -> I
   (b.x - a.x) * (y - a.y) - (b.y - a.y) * (x - a.x)
 }
 
-// Whether no line between two neighboring points touches any obstacle.
+// Whether no obstacle covers any point of the track.
 pub spec fn avoids(points: [Point], obstacles: [Obstacle]) -> Bool {
   every obstacle in obstacles {
-    every i in 1..points.size { not obstacle.touches(points[i - 1], points[i]) }
+    every i in 1..points.size { not meets(obstacle, points[i - 1], points[i]) }
   }
 }
 
@@ -100,8 +112,16 @@ pub spec fn avoids(points: [Point], obstacles: [Obstacle]) -> Bool {
 pub fn first_touched(points: [Point], obstacles: [Obstacle]) -> Size? {
   claim (result is none) == avoids(points, obstacles)
 
+  // The track really has a point in the obstacle that's named, and in no earlier one.
+  claim if result is some(first) {
+    first < obstacles.size
+      and avoids(points, obstacles[..first])
+      and any i in 1..points.size { meets(obstacles[first], points[i - 1], points[i]) }
+  }
+
   for index, obstacle in obstacles {
     for i in 1..points.size {
+      proof touches_is_exact(obstacle, points[i - 1], points[i])
       if obstacle.touches(points[i - 1], points[i]) { return index }
     }
   }

@@ -1,5 +1,17 @@
-// The proof of `untouched_means_outside`.
+// Half of `touches_is_exact`: the test misses no contact.
 part of obstacles
+
+// A line that passes the test has no point in the obstacle, at its ends or anywhere between.
+proof fn untouched_means_outside(obstacle: Obstacle, a: Point, b: Point, part: Int, whole: Int) {
+  require 0 <= part <= whole, whole > 0
+
+  claim if not obstacle.touches(a, b) { not covers(obstacle, a, b, part, whole) }
+
+  match obstacle {
+    :circle(circle) => if not circle.touches(a, b) { outside_circle(circle, a, b, part, whole) }
+    :rectangle(box) => if not box.touches(a, b) { outside_rectangle(box, a, b, part, whole) }
+  }
+}
 
 spec fn squared(x: Int, y: Int) -> Int { x * x + y * y }
 
