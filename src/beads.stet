@@ -3,6 +3,8 @@
 // Energy is counted as the height that it could lift the bead, in whole micrometers, so the bead's
 // mass doesn't matter. Floats only estimate what friction takes. The accounts themselves are exact,
 // so no rounding can give a bead energy.
+part proofs/rounding
+
 import ./geometry { Coordinate, Point, Vector, micrometers_per_meter }
 import ./tracks { Curvature }
 
@@ -38,6 +40,8 @@ pub fn Bead.slid_toward(self, target: Point, curvature: Curvature, friction: Fri
   claim result.release_height == @release_height and result.heat >= @heat
   claim result.at.y <= @at.y + @motion
   claim result.at == target or result.motion == 0
+  claim result.at.is_between(@at, target, 1)
+  claim if @motion == 0 { result.at == @at or result.at == target }
   claim if friction == 0.0 and target.y <= @at.y + @motion and (@motion > 0 or target.y < @at.y) {
     result.at == target and result.heat == @heat
   }
@@ -52,12 +56,17 @@ pub fn Bead.slid_toward(self, target: Point, curvature: Curvature, friction: Fri
 
   // It slows steadily, and stops when its motion is used up.
   at = partway(@at, target, @motion, @motion - left)
+  proof strays_by_one(at, @at, target, @motion, @motion - left, @at, target, 0)
   Bead { ..self, at, motion: 0, heat: @release_height - at.y }
 }
 
 // The point that's `part / whole` of the way. It's rounded toward `from`, so that a bead never
 // gets further than its energy pays for.
 fn partway(from: Point, to: Point, part: Int, whole: Int) -> Point {
+  proved require 0 <= part <= whole and whole > 0
+  claim is_rounded(result.x, from.x, to.x, part, whole)
+  claim is_rounded(result.y, from.y, to.y, part, whole)
+
   Point { x: from.x + (to.x - from.x) * part / whole, y: from.y + (to.y - from.y) * part / whole }
 }
 
@@ -106,6 +115,11 @@ pub fn Bead.seconds_until(self, later: Bead) -> F64 {
 pub fn Bead.on_way_to(self, later: Bead, share: F64) -> Bead {
   proved require later.release_height == @release_height and later.heat >= @heat
   claim result.release_height == @release_height
+  claim every a: Point {
+    every b: Point {
+      if @at.is_between(a, b, 1) and later.at.is_between(a, b, 1) { result.at.is_between(a, b, 2) }
+    }
+  }
 
   if later.at == @at { return self }
   (first, last) = (@speed(), later.speed())
@@ -113,6 +127,14 @@ pub fn Bead.on_way_to(self, later: Bead, share: F64) -> Bead {
   part =
     (covered * F64(path_steps)).round().to_int(0, path_steps) else panic("the share is from 0 to 1")
   at = partway(@at, later.at, part, path_steps)
+  prove every a: Point {
+    every b: Point {
+      if @at.is_between(a, b, 1) and later.at.is_between(a, b, 1) { at.is_between(a, b, 2) }
+    }
+  } by {
+    strays_by_one(at, @at, later.at, part, path_steps, a, b, 1)
+  }
+
   heat = @heat + (later.heat - @heat) * part / path_steps
   Bead { ..self, at, motion: @release_height - at.y - heat, heat }
 }

@@ -15,6 +15,9 @@ pub fn shoot(track: Track, friction: Friction, interval: F64, count: Size) -> Li
     frame.bead.heat >= 0 and frame.bead.at.y <= track.start().y - frame.bead.heat
   }
 
+  // The bead never leaves its track.
+  claim every frame in result { track.holds(frame.bead.at) }
+
   var frames = List<Frame>(), phase = Phase.descending
   var bead = Bead.released_at(track.start()), now = 0.0
 
@@ -23,6 +26,12 @@ pub fn shoot(track: Track, friction: Friction, interval: F64, count: Size) -> Li
   while frames.size <= count and phase is :descending | :swinging {
     invariant bead.release_height == track.start().y and frames.size <= count + 1
     invariant every frame in frames { frame.bead.release_height == track.start().y }
+    invariant 0 <= from < track.points.size
+      and 0 <= to < track.points.size
+      and (to - from).abs() == 1
+    invariant bead.at.is_between(track.points[min(from, to)], track.points[max(from, to)], 1)
+    invariant bead.motion == 0 or bead.at == track.points[from] or phase is :finished
+    invariant every frame in frames { track.holds(frame.bead.at) }
 
     next = descents.slide(bead, track, from, to, friction)
     seconds = bead.seconds_until(next)

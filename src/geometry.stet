@@ -18,6 +18,19 @@ pub fn Point.vector(self) -> Vector { Vector { x: F64(@x), y: F64(@y) } }
 
 pub fn Point.offset_to(self, other: Point) -> Vector { other.vector() - @vector() }
 
+// Whether the point is between a and b, and moving it by at most `slack` micrometers along each
+// axis would put it on the line through them.
+pub spec fn Point.is_between(self, a: Point, b: Point, slack: Int) -> Bool {
+  min(a.x, b.x) <= @x <= max(a.x, b.x)
+    and min(a.y, b.y) <= @y <= max(a.y, b.y)
+    and @aside(a, b).abs() <= slack * ((b.x - a.x).abs() + (b.y - a.y).abs())
+}
+
+// How far the point is to the left of the line from a to b, times that line's length.
+pub spec fn Point.aside(self, a: Point, b: Point) -> Int {
+  (b.x - a.x) * (@y - a.y) - (b.y - a.y) * (@x - a.x)
+}
+
 // Returns none if the point is off the board.
 pub fn Vector.nearest_point(self) -> Point? {
   x = try @x.round().to_int(-max_coordinate, max_coordinate)

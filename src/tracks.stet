@@ -54,6 +54,12 @@ pub fn Track.start(self) -> Point { @points[0] }
 
 pub fn Track.finish(self) -> Point { @points[@points.size - 1] }
 
+// Whether a place is on the wire, but for two roundings to micrometers: one where a bead stops, and
+// one on its way back from there.
+pub spec fn Track.holds(self, place: Point) -> Bool {
+  any i in 1..@points.size { place.is_between(@points[i - 1], @points[i], 2) }
+}
+
 // The angle of the corner at a point, which is zero on a curve.
 pub fn Track.corner(self, point: Int) -> F64 { @turns[point].corner }
 

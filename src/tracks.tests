@@ -57,3 +57,10 @@ test "a smooth drawing passes through its points, in order" (places: List<(Small
 
   expect passed == knots.size
 }
+
+test "a place is only on a track if it's within a few micrometers of a piece" {
+  vee = track([(0.0, 1.0), (1.0, 0.0), (2.0, 1.0)])
+  claim vee.holds(point(0.5, 0.5)) and vee.holds(point(1.500002, 0.499998))
+  claim not vee.holds(point(1.500003, 0.499998))
+  claim not vee.holds(point(1.0, 1.0)) and not vee.holds(point(2.000001, 1.000001))
+}
