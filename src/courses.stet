@@ -88,6 +88,8 @@ fn check_names(entries: [EntryFile]) {
 }
 
 fn to_entry(entry: EntryFile, start: Point, finish: Point) -> Entry {
+  claim result.track.start() == start and result.track.finish() == finish
+
   var path: List<Point> = [start]
   for place in entry.through { path.push(to_point(place)) }
   path.push(finish)

@@ -11,12 +11,14 @@ const max_smooth_turn = 0.35
 const pieces_per_curve = 240
 const min_pieces_per_span = 4
 
-// Neighboring points are different, so that every piece has a direction.
 pub type Track {
   pub readonly points: List<Point>,
   turns: List<Turn>,  // one for each point
 }
   claim @points.size >= 2 and @turns.size == @points.size
+
+  // Every piece has a direction.
+  claim every i in 1..@points.size { @points[i - 1] != @points[i] }
 
 // The change of direction at a point, in radians. One of the two is always zero.
 data Turn { corner: F64 = 0.0, bend: F64 = 0.0 }
@@ -27,6 +29,10 @@ pub data Curvature { first_half: F64, second_half: F64 }
 
 // Joins the points with straight pieces. Returns none if they're all the same.
 pub fn Track.joining(path: [Point], lines: Lines) -> Track? {
+  claim if result is some(track) {
+    track.start() == path.first() and track.finish() == path.last()
+  }
+
   var points = copy path
   points.dedup()
   if points.size < 2 { return none }
@@ -44,6 +50,13 @@ fn turn_at(points: [Point], i: Int, lines: Lines) -> Turn {
 // The track through a student's points. Returns none if they're all the same, or if the curve
 // through them leaves the board.
 pub fn Track.drawn(path: [Point], lines: Lines) -> Track? {
+  claim if result is some(track) {
+    track.start() == path.first() and track.finish() == path.last()
+  }
+
+  // A straight track has just the student's points, in order.
+  claim if lines is :straight and result is some(track) { track.points == path.deduped() }
+
   outline = try Track.joining(path, :straight)
   if lines is :straight { return outline }
   knots = thinned(outline.points)
@@ -79,6 +92,8 @@ fn shortest_piece(start: Point, point: Point) -> F64 {
 
 // Leaves out the points that are too close to their neighbors, but never the start or the finish.
 fn thinned(points: [Point]) -> List<Point> {
+  claim result.size >= 2 and result.first() == points.first() and result.last() == points.last()
+
   (start, finish) = (points[0], points[points.size - 1])
   var kept: List<Point> = [start]
   for point in points[1..points.size - 1] {
@@ -95,6 +110,10 @@ fn has_room(kept: [Point], next: Point) -> Bool {
 
 // Points along a curve through the knots, which is one cubic Bezier curve between each two.
 fn spline(knots: [Point]) -> List<Point>? {
+  claim if result is some(curve) {
+    curve.first() == knots.first() and curve.last() == knots.last()
+  }
+
   spans = knots.size - 1
   wanted = max(pieces_per_curve.ceil_div(spans), min_pieces_per_span)
   var points: List<Point> = [knots[0]]
