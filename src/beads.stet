@@ -41,7 +41,11 @@ pub fn Bead.slid_toward(self, target: Point, curvature: Curvature, friction: Fri
   claim result.at.y <= @at.y + @motion
   claim result.at == target or result.motion == 0
   claim result.at.is_between(@at, target, 1)
-  claim if @motion == 0 { result.at == @at or result.at == target }
+  claim if @motion == 0 {
+    result.at == @at or (result.at == target and target.y < @at.y)
+  }
+
+  claim if result.at != target and result.at.y > @at.y { result.at.y < target.y }
   claim if friction == 0.0 and target.y <= @at.y + @motion and (@motion > 0 or target.y < @at.y) {
     result.at == target and result.heat == @heat
   }
@@ -114,7 +118,7 @@ pub fn Bead.seconds_until(self, later: Bead) -> F64 {
 // The bead when `share` of the time until `later` has passed. Both are on one piece.
 pub fn Bead.on_way_to(self, later: Bead, share: F64) -> Bead {
   proved require later.release_height == @release_height and later.heat >= @heat
-  claim result.release_height == @release_height
+  claim result.release_height == @release_height and result.heat >= @heat
   claim every a: Point {
     every b: Point {
       if @at.is_between(a, b, 1) and later.at.is_between(a, b, 1) { result.at.is_between(a, b, 2) }

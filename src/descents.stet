@@ -29,31 +29,50 @@ pub spec fn bead_leaving(point: Int, track: Track, friction: Friction) -> Bead {
   slide(before, track, point - 1, point, friction).cornered(track.corner(point), friction)
 }
 
+// Whether the bead gets to a point, and is still moving there unless that's the finish.
+pub spec fn passes(point: Int, track: Track, friction: Friction) -> Bool {
+  bead = bead_leaving(point, track, friction)
+  bead.at == track.points.get(point) and (bead.motion > 0 or point == track.points.size - 1)
+}
+
+pub spec fn never_stalls(track: Track, friction: Friction) -> Bool {
+  every i in 1..track.points.size { passes(i, track, friction) }
+}
+
+// Whether this is the first point that the bead doesn't pass.
+pub spec fn first_misses(point: Int, track: Track, friction: Friction) -> Bool {
+  not passes(point, track, friction) and every i in 1..point { passes(i, track, friction) }
+}
+
 pub fn descend(track: Track, friction: Friction) -> Outcome {
-  // With any friction, a bead only gets a time if it reaches each point, still moving until the
+  // With any friction, a bead gets a time just if it reaches each point, still moving until the
   // last.
-  claim if result is :finished(_) {
-    every i in 1..track.points.size {
-      bead_leaving(i, track, friction).at == track.points[i]
-        and (bead_leaving(i, track, friction).motion > 0 or i == track.points.size - 1)
-    }
-  }
+  claim (result is :finished(_)) == never_stalls(track, friction)
 
   // A bead gets no time if its track climbs back to where it would have to stand still.
   claim if result is :finished(_) { stays_low(track.points) }
 
   // Nothing but friction stops a bead on any other track.
   claim if friction == 0.0 and stays_low(track.points) { result is :finished(_) }
-  claim if result is :stalled(stall) { stall.at.y <= track.start().y }
+
+  // A stall is reported where the bead first stops.
+  claim every i in 1..track.points.size {
+    if first_misses(i, track, friction) {
+      result is :stalled(stall) and stall.at == bead_leaving(i, track, friction).at
+    }
+  }
+
+  claim if result is :stalled(stall) { stall.at.y <= track.start().y and track.holds(stall.at) }
 
   last = track.points.size - 1
   var bead = Bead.released_at(track.start()), seconds = 0.0
   for to in 1..track.points.size {
     invariant bead.release_height == track.points[0].y and bead.at == track.points[to - 1]
     invariant bead == bead_leaving(to - 1, track, friction)
+    invariant every i in 1..to { passes(i, track, friction) }
     invariant every i in 1..to {
-      bead_leaving(i, track, friction).at == track.points[i]
-        and (bead_leaving(i, track, friction).motion > 0 or i == last)
+      track.points[i].y < track.points[0].y
+        or (i > 1 and i == last and track.points[i].y == track.points[0].y)
     }
 
     invariant if friction == 0.0 { bead.heat == 0 }
