@@ -10,6 +10,8 @@ import ./tracks { Track }
 pub data Race { course: Course, standings: List<Standing>, challenger: Challenger? }
 
 pub fn hold(course: Course, effort: Effort) -> Race {
+  claim identical(result.course, course)
+
   // Each entry gets the outcome of its own track, and is legal just if that avoids the obstacles.
   claim result.standings.size == course.entries.size
   claim every i, entry in course.entries {
@@ -17,7 +19,12 @@ pub fn hold(course: Course, effort: Effort) -> Race {
     identical(run.entry, entry)
       and run.outcome == descents.descend(entry.track, course.friction)
       and (run.touched is none) == obstacles.avoids(entry.track.points, course.obstacles)
+      and run.touched == obstacles.first_touched(entry.track.points, course.obstacles)
   }
+
+  claim standings.ranks_legal_finishers(result.standings)
+  claim standings.ranks_by_time(result.standings)
+  claim standings.ranks_count_those_ahead(result.standings)
 
   // The challenger joins the start to the finish, avoids every obstacle and has its true time.
   claim if result.challenger is some(own) { challengers.is_legal_run(own.track, own.time, course) }

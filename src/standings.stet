@@ -44,20 +44,18 @@ pub fn winner(runs: [Run]) -> Size? {
   if runs[best].legal_time() is none { none } else { best }
 }
 
-// Ranks are as in sport: after two share first place, the next is third. The order is kept.
-pub fn ranked(runs: [Run]) -> List<Standing> {
-  claim result.size == runs.size
-  claim every i in 0..runs.size { identical(result[i].run, runs[i]) }
-
-  // Just the legal finishers have a rank, so a bead that stalled never does.
-  claim every standing in result {
+// Just the legal finishers have a rank, so a bead that stalled never does.
+pub spec fn ranks_legal_finishers(standings: [Standing]) -> Bool {
+  every standing in standings {
     (standing.rank is not none)
       == (standing.run.touched is none and standing.run.outcome is :finished(_))
   }
+}
 
-  // Equal rounded times share a rank, and a quicker one is ranked ahead.
-  claim every a in result {
-    every b in result {
+// Equal rounded times share a rank, and a quicker one is ranked ahead.
+pub spec fn ranks_by_time(standings: [Standing]) -> Bool {
+  every a in standings {
+    every b in standings {
       if a.run.outcome is :finished(time_a)
           and b.run.outcome is :finished(time_b)
           and a.rank is some(rank_a)
@@ -67,6 +65,29 @@ pub fn ranked(runs: [Run]) -> List<Standing> {
       }
     }
   }
+}
+
+// Ranks are as in sport: the best is first, and after two share first place, the next is third.
+pub spec fn ranks_count_those_ahead(standings: [Standing]) -> Bool {
+  every standing in standings {
+    if standing.run.legal_time() is some(time) {
+      standing.rank is some(rank)
+        and rank == 1 + standings.count(other => other.run.is_ahead_of(time))
+    }
+  }
+}
+
+spec fn Run.is_ahead_of(self, time: Microseconds) -> Bool {
+  @touched is none and @outcome is :finished(own) and milliseconds(own) < milliseconds(time)
+}
+
+// The order is kept.
+pub fn ranked(runs: [Run]) -> List<Standing> {
+  claim result.size == runs.size
+  claim every i in 0..runs.size { identical(result[i].run, runs[i]) }
+  claim ranks_legal_finishers(result)
+  claim ranks_by_time(result)
+  claim ranks_count_those_ahead(result)
 
   times = runs.map(run => run.legal_time().map(time => milliseconds(time)))
 
@@ -82,6 +103,9 @@ fn rank_among(times: [Int?], time: Int) -> Int {
 
 // Ranked entries first, then those that stalled, then the illegal ones. Ties keep the file's order.
 pub fn in_display_order(standings: [Standing]) -> List<Standing> {
+  // Nobody is left out or listed twice.
+  claim is_permutation(result, standings)
+
   standings.sorted_by(
     standing => (standing.run.touched is not none, standing.rank is none, standing.rank else 0)
   )
