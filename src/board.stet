@@ -78,6 +78,12 @@ fn row(lane: Lane, floor: Int) -> Html {
 }
 
 fn verdict(lane: Lane) -> Text {
+  // A bead that stalled is shown no number at all.
+  claim match lane.outcome {
+    :finished(time) => result.starts_with(report.seconds(time))
+    :stalled(_) => result == "stalls" or result == "stalls, illegal"
+  }
+
   outcome = lane.outcome.finishing_time().map(time => report.seconds(time)) else "stalls"
   if lane.role is :illegal { "{outcome}, illegal" } else { outcome }
 }

@@ -7,7 +7,7 @@ import ./descents { Outcome }
 import ./films { Frame }
 import ./layout { Span }
 import ./races { Race }
-import ./standings
+import ./standings { Standing }
 import ./tracks { Track }
 
 pub type Role = challenger | legal | illegal
@@ -27,8 +27,42 @@ const palette: List<Text> = [
   "#d1479b", "#7d8a00", "#8a5a2b", "#4b4fc4", "#b5480f", "#52708a",
 ]
 
+// Whether the lane is that entry's, with its result.
+pub spec fn Lane.shows(self, standing: Standing) -> Bool {
+  run = standing.run
+  @name == run.entry.name
+    and identical(@track, run.entry.track)
+    and @outcome == run.outcome
+    and @rank == standing.rank
+    and @role == if run.touched is none { :legal } else { :illegal }
+}
+
 // In the order of the printed results.
 pub fn of(race: Race, span: Span) -> List<Lane> {
+  spec first_entry = if race.challenger is none { 0 } else { 1 }
+  claim result.size == first_entry + race.standings.size
+  claim every i, standing in standings.in_display_order(race.standings) {
+    result[first_entry + i].shows(standing)
+  }
+
+  claim if race.challenger is some(own) {
+    lane = result[0]
+    lane.role is :challenger
+      and lane.rank is none
+      and identical(lane.track, own.track)
+      and lane.outcome == :finished(own.time)
+  }
+
+  // Each bead is filmed on its own track, with the course's friction.
+  claim every lane in result {
+    lane.film == films.shoot(
+      lane.track,
+      race.course.friction,
+      animation.interval(span),
+      animation.intervals,
+    )
+  }
+
   var lanes = List<Lane>()
   if race.challenger is some(own) {
     lanes.push(Lane {

@@ -36,6 +36,8 @@ pub fn seconds(time: Microseconds) -> Text {
 }
 
 fn time_or_dash(outcome: Outcome) -> Text {
+  claim if outcome is :finished(time) { result == seconds(time) } else { result == "-" }
+
   outcome.finishing_time().map(time => seconds(time)) else "-"
 }
 
