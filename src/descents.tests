@@ -1,4 +1,5 @@
 import math { pi }
+import ./geometry { Vector }
 import ./helpers { point, track }
 
 const g = 9.81
@@ -122,4 +123,49 @@ type Percent = Int where 0 <= it <= 100
 test "any track on the board can be timed" (path: List<Point>, lines: tracks.Lines, grip: Percent) {
   any_track = Track.drawn(path, lines) else return
   _ = descend(any_track, F64(grip) / 100.0)
+}
+
+// The model: the textbook's steady acceleration on each straight piece, in meters. It returns when
+// and where the bead finishes or stops. That's none if it has within a centimeter of just enough
+// energy for a piece, since rounding then matters. The tests above have those cases.
+fn textbook(path: [Vector], friction: F64) -> (F64, Vector, Bool)? {
+  var speed = 0.0, time = 0.0
+  for i in 1..path.size {
+    piece = path[i] - path[i - 1]
+    if i > 1 {
+      before = path[i - 1] - path[i - 2]
+      cosine = before.dot(piece) / before.length() / piece.length()
+      speed *= (-friction * cosine.clamp(-1.0, 1.0).acos()).exp()
+    }
+
+    acceleration = -g * (piece.y + friction * piece.x.abs()) / piece.length()
+    squared = speed * speed + 2.0 * acceleration * piece.length()
+    if squared.abs() < 2.0 * g * 0.01 { return none }
+    if squared < 0.0 {
+      share = speed * speed / (speed * speed - squared)
+      return (time - speed / acceleration, path[i - 1] + piece * share, false)
+    }
+
+    time += 2.0 * piece.length() / (speed + squared.sqrt())
+    speed = squared.sqrt()
+  }
+
+  (time, path[path.size - 1], true)
+}
+
+type Small = Int where -4 <= it <= 4
+type Corners = List<(Small, Small)> where it.size <= 5
+
+test "any track with corners agrees with the textbook" (corners: Corners, grip: Percent) {
+  zigzag = track([(0.0, 3.0)] + corners.map(((x, y)) => (F64(x), F64(y))) + [(2.0, -5.0)])
+  friction = (F64(grip) / 100.0).powi(2)
+  (time, place, finishes) =
+    textbook(zigzag.points.map(at => at.vector() / 1e6), friction) else return
+  if finishes {
+    expect seconds(zigzag, friction).is_near(time, time / 2000.0)
+  } else {
+    stop = stall(zigzag, friction)
+    expect (stop.at.vector() / 1e6 - place).length() <= 0.001
+    expect (F64(stop.after) / 1e6).is_near(time, time / 2000.0)
+  }
 }

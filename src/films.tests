@@ -66,3 +66,40 @@ test "the film shows the race that was timed" (
     }
   }
 }
+
+// A coil that sinks as it goes, in meters. It's upside down at the top of each turn.
+fn coil(angle: F64, sinking: F64) -> (F64, F64) {
+  (angle / 2.0 + 1.0 - angle.cos(), -angle.sin() - sinking * angle)
+}
+
+const coil_angle = 9.0
+
+// The model: Newton's law for a bead on the coil, in small steps of time. It returns the angle that
+// the bead is at after each tenth of a second. The speed is negative while it slides back.
+fn newton(sinking: F64, friction: F64) -> List<F64> {
+  step = 2e-5
+  var angles = List<F64>(), angle = 0.0, speed = 0.0
+  for i in 0..=200_000 {
+    if i % 5000 == 0 { angles.push(min(angle, coil_angle)) }
+    if angle >= coil_angle { continue }
+    (run, rise) = (0.5 + angle.sin(), -angle.cos() - sinking)
+    stretch = (run * run + rise * rise).sqrt()
+    curvature = (run * angle.sin() - rise * angle.cos()) / stretch.powi(3)
+    braking = friction * (g * run / stretch + speed * speed * curvature).abs() * step
+    speed -= g * rise / stretch * step
+    speed -= speed.clamp(-braking, braking)
+    angle += speed / stretch * step
+  }
+
+  angles
+}
+
+test "loops and slides back agree with Newton's law, to the left and to the right" {
+  (sinking, friction, side) = (each(0.1, 0.5), each(0.0, 0.05, 0.3), each(1.0, -1.0))
+  places = List.filled_by(91, i => coil(coil_angle * F64(i) / 90.0, sinking))
+  frames = shoot(track(places.map(((x, y)) => (side * x, y)), :smooth), friction, 0.1, 40)
+  for i, angle in newton(sinking, friction) {
+    (x, y) = coil(angle, sinking)
+    expect frames[i].bead.at.offset_to(point(side * x, y)).length() <= 10_000.0
+  }
+}
