@@ -1,6 +1,7 @@
 // These tests run the real main on a simulated machine.
 import tasks
 import server/scenarios { CommandResult, read_file, run_command }
+import ./viewer
 
 const class: [u8] = embed "../examples/class.json"
 
@@ -57,6 +58,30 @@ test "the picture is saved, but never over the course" with scenarios {
     expect run_command("small.json ./small.json")
       == CommandResult { exit_code: 2, stderr: "slide: the picture would overwrite the course\n" }
     expect read_file("small.json") == small
+  })
+}
+
+test "the saved picture has the printed results, for the options that were given" with scenarios {
+  with_tool(() => {
+    var times = Set<Text>()
+    for options in ["--tries 0", "--tries 40", "--tries 40 --seed 2"] {
+      printed = run_command("small.json out.svg {options}").stdout
+      time = printed.lines()[1].words().get(1) else panic("the challenger has a time")
+      saved = read_file("out.svg") else panic("it was saved")
+      expect viewer.open(saved).board().results() == [
+        "|Challenger|{time} s",
+        "1|Ramp|1.303 s",
+        "1|Twin|1.303 s",
+        "|Hill|stalls",
+        "|Flat|stalls",
+        "|Elbow|1.303 s, illegal",
+      ]
+
+      expect printed.contains("no adjustment helped") == (options == "--tries 0")
+      times.add(time)
+    }
+
+    expect times.size == 3
   })
 }
 
