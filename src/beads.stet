@@ -109,6 +109,13 @@ pub fn Bead.cornered(self, angle: F64, friction: Friction) -> Bead {
   Bead { ..self, motion, heat: @heat + @motion - motion }
 }
 
+// The bead at rest at a place that's no higher. What it would have gained on the way is heat.
+pub fn Bead.settled_at(self, place: Point) -> Bead {
+  proved require place.y <= @at.y
+
+  Bead { ..self, at: place, motion: 0, heat: @release_height - place.y }
+}
+
 // How long it takes to become `later` on one piece, where the acceleration is steady.
 pub fn Bead.seconds_until(self, later: Bead) -> F64 {
   if later.at == @at { return 0.0 }

@@ -81,7 +81,8 @@ pub fn descend(track: Track, friction: Friction) -> Outcome {
     seconds += bead.seconds_until(next)
     has_arrived = to == last and next.at == track.finish() and bead.at != next.at
     if next.motion == 0 and not has_arrived {
-      slides_back = slide(next, track, to, to - 1, friction).at != next.at
+      slides_back = moves(next, track, to, to - 1, friction)
+        or slips_past_joint(next, track, to - 1, to, friction)
       return :stalled(Stall { after: microseconds(seconds), at: next.at, slides_back })
     }
 
@@ -94,6 +95,31 @@ pub fn descend(track: Track, friction: Friction) -> Outcome {
 // Slides a bead that's on the piece between two neighboring points toward the second.
 pub fn slide(bead: Bead, track: Track, from: Int, to: Int, friction: Friction) -> Bead {
   bead.slid_toward(track.points[to], track.curvature(from, to), friction)
+}
+
+fn moves(bead: Bead, track: Track, from: Int, to: Int, friction: Friction) -> Bool {
+  slide(bead, track, from, to, friction).at != bead.at
+}
+
+// In micrometers. Over a longer way than this, rounding changes a slope by about a degree at most.
+const joint_reach = 100.0
+
+// A bead may stop so soon after the joint at `from` that rounding hides the slope back to it. This
+// says whether such a bead slides back all the same, in which case it sets off from the joint.
+pub fn slips_past_joint(
+  stopped: Bead,
+  track: Track,
+  from: Int,
+  to: Int,
+  friction: Friction,
+) -> Bool {
+  (joint, behind) = (track.points[from], from + from - to)
+  0 <= behind < track.points.size
+    and joint.y <= stopped.at.y
+    and joint.offset_to(stopped.at).length() <= joint_reach
+    and not moves(stopped, track, to, from, friction)
+    and moves(Bead.released_at(track.points[to]), track, to, from, friction)
+    and moves(stopped.settled_at(joint), track, from, behind, friction)
 }
 
 fn microseconds(seconds: F64) -> Microseconds {

@@ -169,3 +169,10 @@ test "any track with corners agrees with the textbook" (corners: Corners, grip: 
     expect (F64(stop.after) / 1e6).is_near(time, time / 2000.0)
   }
 }
+
+test "a bead that stops just past the edge of a shelf stays there" {
+  bottom = [(0.0, 1.0), (1.0, 0.0)]
+  edge = F64(stall(track(bottom + [(3.0, 2.0)]), 0.1).at.y - each(2..=8)) / 1e6
+  stop = stall(track(bottom + [(1.0 + edge, edge), (3.0, edge)]), 0.1)
+  expect 0 < stop.at.x - point(1.0 + edge, edge).x <= 100 and not stop.slides_back
+}

@@ -71,7 +71,12 @@ pub fn shoot(track: Track, friction: Friction, interval: F64, count: Size) -> Li
       spec furthest = max(furthest, to)
     } else if has_moved {
       phase = :swinging
-      (from, to) = (to, from)
+      if descents.slips_past_joint(bead, track, from, to, friction) {
+        bead = bead.settled_at(track.points[from])
+        to = from + from - to
+      } else {
+        (from, to) = (to, from)
+      }
     } else {
       phase = :resting
     }
@@ -101,6 +106,8 @@ spec fn is_under_way(
       and bead == descents.bead_leaving(from, track, friction)
       and every i in 1..to { descents.passes(i, track, friction) }
   }
+
+  if from == furthest and bead.motion > 0 { return false }
 
   // After that, it either lacks the energy to get any further, or is stuck on a downward slope.
   (reach, top) = (bead.at.y + bead.motion, track.points[furthest].y)

@@ -103,3 +103,30 @@ test "loops and slides back agree with Newton's law, to the left and to the righ
     expect frames[i].bead.at.offset_to(point(side * x, y)).length() <= 10_000.0
   }
 }
+
+test "a bead that stops just past a joint slides back, as it does with no joint there" {
+  slope = each(0.2, 1.0, 5.0)
+  bottom = [(0.0, 1.0), (1.0, 0.0)]
+  top = (11.0, 10.0 * slope)
+  plain = track(bottom + [top])
+  :stalled(stall) = descents.descend(plain, 0.1) else panic("the hill is above the start")
+  expected = shoot(plain, 0.1, 0.1, 40)
+
+  for short in 0..=30 {
+    y = F64(stall.at.y - short) / 1e6
+    jointed = track(bottom + [(1.0 + y / slope, y), top])
+    expect descents.descend(jointed, 0.1) is :stalled(own) and own.slides_back
+    for i, frame in shoot(jointed, 0.1, 0.1, 40) {
+      // Near rest, a micrometer of energy is 4 mm/s, so rounding can shift the turn by a few ms.
+      expect frame.bead.at.offset_to(expected[i].bead.at).length() <= 10_000.0
+    }
+  }
+}
+
+test "a bead doesn't come to rest on the side of a bowl" {
+  size = F64(each(1..=100)) / 100.0
+  bowl = track([(0.0, size), (size, 0.0), (2.5 * size, 2.0 * size)], :smooth)
+  end = shoot(bowl, 0.02, 600.0, 1)[1]
+  lowest = bowl.points.map(at => at.y).min() else panic("a track has points")
+  expect end.phase is :resting and F64(end.bead.at.y - lowest) / 1e6 <= size / 1000.0
+}
