@@ -84,6 +84,8 @@ fn check_rows_fit(page: Element) {
 fn check_result(shown: Element, racer: Racer, span: Span) {
   [rank, name, outcome] = shown.named("text") else panic("a row has three cells")
   expect rank.text.to_int() == racer.rank and name.text == racer.name
+  bar_start = shown.named("g")[1].numbers("transform")[0]
+  expect rank.number("x") < name.number("x") < bar_start < outcome.number("x") - bar_width
   expect outcome.text.ends_with(", illegal") == (racer.role == "illegal")
 
   said = outcome.text.trim_suffix(", illegal")

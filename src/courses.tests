@@ -64,3 +64,27 @@ test "a curve through the furthest points stays on the board" (corners: List<(Ed
   source = file_with(`"entries": [{"name": "A", "through": [` + through.join(",") + "]}]")
   expect complaint(source) == "accepted"
 }
+
+test "an obstacle can't cover the start either" {
+  wall = `"obstacles": [{"shape": "rectangle", "from": [0, 2], "to": [0, 3]}]`
+  expect complaint(file_with(wall)) == "obstacle 1 covers the start or the finish"
+}
+
+test "a rectangle is the same from any two opposite corners" {
+  (x, y) = (each(1, 3), each(5, 8))
+  corners = "\"from\": [{x}, {y}], \"to\": [{4 - x}, {13 - y}]"
+  expect parse(file_with(`"obstacles": [{"shape": "rectangle", ` + corners + "}]")).obstacles
+    == [helpers.box(1.0, 5.0, 3.0, 8.0)]
+}
+
+test "the title is kept, and the ends of each range are accepted" {
+  (friction, radius) = (each(0.0, 1.0), each(0.0, 500.0))
+  course = parse("""
+    \{"title": "Edges", "start": [-500, 500], "finish": [500, -500], "friction": {friction},
+     "obstacles": [\{"shape": "circle", "center": [0, 0], "radius": {radius}}]}
+    """)
+
+  expect course.title == "Edges" and course.friction == friction
+  expect course.start == point(-500.0, 500.0) and course.finish == point(500.0, -500.0)
+  expect course.obstacles == [helpers.disk(0.0, 0.0, radius)]
+}

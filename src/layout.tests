@@ -22,5 +22,15 @@ test "the span has every finish and a slide back, but doesn't wait for a creepin
 test "steps are round" {
   expect [0.014, 0.2, 0.21, 6.0, 1000.0].map(x => label(round_step(x))).join(" ")
     == "0.02 0.2 0.5 10 1000"
-  expect label(0.1 * 3.0) == "0.3"
+  expect label(0.1 * 3.0) == "0.3" and label(-0.0) == "0"
+}
+
+test "the span is ten minutes at most" {
+  expect Span.covering([:finished(900_000_000)]).seconds == 600.0
+}
+
+test "the quickest track has from 5 to 14 marks" {
+  time = (500.0 * 1.1.powi(each(0..=146))).round().to_int() else panic("it's under ten minutes")
+  span = Span.covering([:finished(3 * time), :finished(time)])
+  expect 5.0 <= F64(time) / 1e6 / span.mark_interval <= 14.0
 }

@@ -26,3 +26,10 @@ test "the challenger finds its own way when every entry is illegal" {
 test "there's no challenger if the finish is above the start" {
   expect hold(course_to(4.0, 1.0, 0.0), quick).challenger is none
 }
+
+test "the challenger starts from both of its own routes" {
+  course = each(course_to(4.0, -3.0, 0.1), course_to(10.0, -3.1, 0.3, [disk(5.0, -1.4, 0.2)]))
+  times = Aim.all.filter_map(aim => challengers.legal_time(try routes.find(course, aim), course))
+  expect hold(course, Effort { adjustments: 0, seed: 1 }).challenger is some(own)
+    and own.time == times.min()
+}

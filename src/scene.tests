@@ -24,6 +24,13 @@ test "just the tracks that touch an obstacle are dashed" {
     == [".wire.illegal \{ stroke-dasharray: 6 5 }"]
 }
 
+test "the grid covers the view" {
+  // The tracks run from (-2, -3) to (5, 1), at 117 pixels to a meter.
+  shown = viewer.open(picture.svg(Race { ..samples.mixed(), challenger: none })).scene()
+  expect shown.of_class("tick").map(label => label.text.replace(" m", "")).join(" ")
+    == "-2 -1 0 1 2 3 4 5 -3 -2 -1 0 1"
+}
+
 // Pixels are rounded to tenths.
 const rounding = 0.051
 
@@ -83,12 +90,14 @@ fn check_scene(race: Race) {
   }
 }
 
-// Each line of the grid is where its label says.
+// Each line of the grid is where its label says, and the label is in view.
 fn check_grid(shown: Element, ruler: Ruler) {
   (lines, labels) = (shown.of_class("grid"), shown.of_class("tick"))
   expect lines.size == labels.size
   expect ["H", "V"].all(direction => lines.any(line => line.get("d").contains(direction)))
   for i, line in lines {
+    expect labels[i].number("x") < shown.number("width")
+      and labels[i].number("y") < shown.number("height")
     place = viewer.number(labels[i].text.trim_suffix(" m")) * 1e6
     [x, y, _] = line.numbers("d") else panic("it's a line along one axis")
     if line.get("d").contains("V") {
@@ -103,6 +112,9 @@ fn check_course(shown: Element, course: Course, ruler: Ruler) {
   [start, finish] = shown.of_class("post") else panic("there are two posts")
   expect ruler.centers(start, course.start) and ruler.centers(finish, course.finish)
   expect shown.of_class("place").map(label => label.text) == ["Start", "Finish"]
+  for i, label in shown.of_class("place") {
+    expect ruler.puts([course.start, course.finish][i], label.number("x"), label.number("y") + 22.0)
+  }
 
   (shapes, labels) = (shown.of_class("obstacle"), shown.of_class("number"))
   expect shapes.size == course.obstacles.size

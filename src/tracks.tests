@@ -64,3 +64,24 @@ test "a place is only on a track if it's within a few micrometers of a piece" {
   claim not vee.holds(point(1.500003, 0.499998))
   claim not vee.holds(point(1.0, 1.0)) and not vee.holds(point(2.000001, 1.000001))
 }
+
+fn keeps_place(depth: F64, gap: F64, lines: Lines) -> Bool {
+  track([(0.0, 0.0), (1.0, -depth), (1.0 + gap, -depth), (3.0, -depth)], lines).points
+    .has(point(1.0 + gap, -depth))
+}
+
+test keeps_place {
+  1.0, 0.005, :smooth      => false
+  1.0, 0.006, :smooth      => true
+  5.0, 0.012, :smooth      => false
+  5.0, 0.013, :smooth      => true
+  5.0, 0.000001, :straight => true
+}
+
+test "a turn of more than 20 degrees is a corner, even on a smooth track" {
+  degrees = each(20.0, 21.0, -20.0, -21.0)
+  angle = degrees.to_radians()
+  path = [point(-1.0, 0.0), point(0.0, 0.0), point(angle.cos(), angle.sin())]
+  expect Track.joining(path, :smooth) is some(bent)
+    and (bent.corner(1) > 0.0) == (degrees.abs() > 20.0)
+}
