@@ -5,9 +5,6 @@ proof fn meets_at(obstacle: Obstacle, a: Point, b: Point, part: Int, whole: Int)
   require 0 <= part <= whole, whole > 0, covers(obstacle, a, b, part, whole)
 
   claim meets(obstacle, a, b)
-
-  way = Fraction { part, whole }
-  prove covers(obstacle, a, b, way.part, way.whole)
 }
 
 // The point is the one that's nearest to the center.
@@ -25,6 +22,8 @@ proof fn inside_circle(circle: Circle, a: Point, b: Point) {
   } else {
     foot_is_inside(x, y, run, rise, circle.radius)
     from_center(circle, a, b, along, squared(run, rise))
+
+    // The foot of the perpendicular is this far along.
     meets_at(:circle(circle), a, b, along, squared(run, rise))
   }
 }
@@ -43,8 +42,6 @@ proof fn foot_is_inside(x: Int, y: Int, run: Int, rise: Int, radius: Int) {
 
   (aside, along, length) = (x * rise - y * run, -(x * run + y * rise), squared(run, rise))
   prove squared(x * length + run * along, y * length + rise * along) == aside * aside * length
-  prove length >= 0
-  prove aside * aside * length <= radius * radius * length * length
 }
 
 // The point is the one where the line enters.
@@ -59,6 +56,8 @@ proof fn inside_rectangle(box: Rectangle, a: Point, b: Point) {
   (right, top) = (left + box.high.x - box.low.x, bottom + box.high.y - box.low.y)
   (run, rise) = ((b.x - a.x).abs(), (b.y - a.y).abs())
   entrance_is_inside(run, rise, left, right, bottom, top)
+
+  // Mirroring doesn't change how far along the entrance is.
   way = entrance(run, rise, left, bottom)
   meets_at(:rectangle(box), a, b, way.part, way.whole)
 }

@@ -88,6 +88,8 @@ proof fn outside_rectangle(box: Rectangle, a: Point, b: Point, part: Int, whole:
   claim not covers(:rectangle(box), a, b, part, whole)
 
   between(a.x, b.x, part, whole)
+
+  // A covered point would contradict the test of the four corners.
   if covers(:rectangle(box), a, b, part, whole) {
     (run, rise) = (b.x - a.x, b.y - a.y)
     (left, right) = (box.low.x - a.x, box.high.x - a.x)
