@@ -28,7 +28,8 @@
 - A bead that stops anywhere but the finish has stalled, even exactly on a hilltop. One that reaches
   the finish with no speed left has finished.
 - A bead at rest stays put on a slope that's no steeper than the friction coefficient. On a
-  steeper one it slides back, even if it stopped a micrometer past a joint.
+  steeper one it slides back, even if it stopped a micrometer past a joint. Within about a degree of
+  that slope, rounding may decide.
 - A corner multiplies the speed by exp(-friction × angle), as a very tight bend would.
 - A smooth track skips a place that's very near the one before: within 5 mm at 1 m below the start,
   and 12 mm at 5 m. A straight track keeps every place.

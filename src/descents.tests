@@ -176,3 +176,17 @@ test "a bead that stops just past the edge of a shelf stays there" {
   stop = stall(track(bottom + [(1.0 + edge, edge), (3.0, edge)]), 0.1)
   expect 0 < stop.at.x - point(1.0 + edge, edge).x <= 100 and not stop.slides_back
 }
+
+test "a bead that stops at the foot of a slope is held by the shelf behind it" {
+  drop = [(0.0, 0.3), (0.0, 0.0)]
+  foot = F64(stall(track(drop + [(9.0, 0.0)]), 0.1).at.x - 10) / 1e6
+  stop = stall(track(drop + [(foot, 0.0), (foot + 1.0, 0.2)]), 0.1)
+  expect stop.at.x > point(foot, 0.0).x and stop.at.y == 0 and not stop.slides_back
+}
+
+test "a bead that rounding holds on a borderline slope doesn't jump to a distant joint" {
+  bottom = [(0.0, 1.0), (1.0, 0.0)]
+  edge = F64(stall(track(bottom + [(3.0, 2.0)]), 0.1).at.y - 2000) / 1e6
+  stop = stall(track(bottom + [(1.0 + edge, edge), (11.0 + edge, edge + 1.00001)]), 0.1)
+  expect stop.at.x > point(1.009 + edge, edge).x and not stop.slides_back
+}
