@@ -58,23 +58,37 @@ Proved, for every run that ends without a crash:
 
 - A bead's height, motion and heat always add up to the energy that it started with. So no bead is
   ever higher than its start, less what friction has taken, even as it slides back.
-- A bead only gets a time if it reaches every point of its track without stopping on the way. With
-  no friction, it always gets one if its track stays below the start.
+- A bead gets a time exactly when it reaches every point of its track without stopping on the way.
+  With no friction, it always gets one if its track stays below the start. A stall is placed where
+  the bead first stops.
+- In every frame, a bead is within 3 micrometers of its track. One that got a time never turns back
+  or stops short. One that stalled never finishes on a later swing, or climbs above where it stalled.
+- Each entry's track joins the start to the finish. It's illegal exactly when some point of it is in
+  an obstacle or on its edge, and the obstacle that's named is the first of those in the list.
 - The challenger's track joins the start to the finish, and no part of it touches an obstacle. It's
   timed just as the entries are.
 - If any legal entry finishes, there's a challenger, and it's no slower.
-- Just the legal finishers are ranked. Two share a rank exactly when their times round to the same
-  millisecond, and otherwise the quicker is ahead.
+- Just the legal finishers are ranked. A rank is one more than the number of them with a quicker
+  rounded time, so two share a rank exactly when their times round to the same millisecond.
+- The picture is drawn from a list that has each entry once, with its own track, result, rank and
+  legality, and with frames of that track. The text for a stalled bead's time has no number in it,
+  in the table or the picture.
+
+The proofs start from the course once it's been read, and stop before the results are laid out as a
+table or as SVG. They take the seconds and friction's losses as they're estimated.
 
 Only tested:
 
-- The times, and how much friction takes. They're compared with textbook formulas, and with Newton's
-  law in small steps on wavy tracks, where finishing times agree to 2 ms.
-- That an entry which is called illegal really touches an obstacle.
+- The times, how much friction takes, whether a stalled bead slides back, and how far along its
+  track a bead is at each moment. They're compared with textbook formulas on generated zigzags, and
+  with Newton's law in small steps. Finishing times on wavy tracks agree to 2 ms, and places on
+  loops and slides back agree to 1 cm.
+- That the table and the picture show what was worked out. Tests read both back, for hand-made and
+  generated races from millimeters to hundreds of meters across. They compare each rank, time,
+  obstacle, track and mark, and every frame of each bead, energy bar and the clock. No test opens a
+  browser. Between two frames a browser moves a bead in a straight line, which can cut a corner.
 - How good the challenger is. With no friction or obstacles, it comes within 0.1% of the cycloid,
   which is the best possible. If no legal entry finishes, it may miss a very tight route, and then
   says that it found none.
-- Reading the course, the curve through a student's places, and that the printed results and the
-  picture show what was worked out.
-
-Checked on every run: each entry's track joins the start to the finish.
+- Reading the course, the shape of the curve through a student's places, and the order of the rows.
+- That no course makes the program crash or hang.
