@@ -61,10 +61,12 @@ Proved, for every run that ends without a crash:
 - A bead gets a time exactly when it reaches every point of its track without stopping on the way.
   With no friction, it always gets one if its track stays below the start. A stall is placed where
   the bead first stops.
-- In every frame, a bead is within 3 micrometers of its track. One that got a time never turns back
-  or stops short. One that stalled never finishes on a later swing, or climbs above where it stalled.
-- Each entry's track joins the start to the finish. It's illegal exactly when some point of it is in
-  an obstacle or on its edge, and the obstacle that's named is the first of those in the list.
+- In every frame, a bead is within 3 micrometers of its track. A frame only marks it as finished if
+  it got a time and is at the finish. A frame only marks it as stalled if it got no time, and it's
+  then no higher than where it first stopped.
+- A track that's drawn through a student's places keeps the start and the finish as its ends.
+- An entry is illegal exactly when some point of its track is in an obstacle or on its edge. The
+  obstacle that's named is the first of those in the list.
 - The challenger's track joins the start to the finish, and no part of it touches an obstacle. It's
   timed just as the entries are.
 - If any legal entry finishes, there's a challenger, and it's no slower.
@@ -83,6 +85,7 @@ Only tested:
   track a bead is at each moment. They're compared with textbook formulas on generated zigzags, and
   with Newton's law in small steps. Finishing times on wavy tracks agree to 2 ms, and places on
   loops and slides back agree to 1 cm.
+- That the frames mark a bead as finished or stalled at the moment that was timed.
 - That the table and the picture show what was worked out. Tests read both back, for hand-made and
   generated races from millimeters to hundreds of meters across. They compare each rank, time,
   obstacle, track and mark, and every frame of each bead, energy bar and the clock. No test opens a
@@ -92,3 +95,5 @@ Only tested:
   says that it found none.
 - Reading the course, the shape of the curve through a student's places, and the order of the rows.
 - That no course makes the program crash or hang.
+
+Checked on every run: each entry's track has the course's own start and finish.
