@@ -190,3 +190,9 @@ test "a bead that rounding holds on a borderline slope doesn't jump to a distant
   stop = stall(track(bottom + [(1.0 + edge, edge), (11.0 + edge, edge + 1.00001)]), 0.1)
   expect stop.at.x > point(1.009 + edge, edge).x and not stop.slides_back
 }
+
+test "a gentle ramp on a table takes the same time in 250 pieces as in one" {
+  jointed = track(List.filled_by(251, i => (0.004 * F64(i), -0.00044 * F64(i))))
+  whole = track([(0.0, 0.0), (1.0, -0.11)])
+  expect seconds(jointed, 0.1001).is_near(seconds(whole, 0.1001), 1e-4)
+}

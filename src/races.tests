@@ -34,3 +34,8 @@ test "the challenger starts from both of its own routes" {
   expect hold(course, Effort { adjustments: 0, seed: 1 }).challenger is some(own)
     and own.time == times.min()
 }
+
+test "nothing finishes when friction would take the whole drop" {
+  (run, friction) = each((1.0, 0.03), (1.0, 0.08), (2.0, 0.03))
+  expect hold(course_to(run, -run * friction, friction), quick).challenger is none
+}
