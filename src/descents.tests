@@ -196,3 +196,46 @@ test "a gentle ramp on a table takes the same time in 250 pieces as in one" {
   whole = track([(0.0, 0.0), (1.0, -0.11)])
   expect seconds(jointed, 0.1001).is_near(seconds(whole, 0.1001), 1e-4)
 }
+
+// Each step is a run and what's added to the fall that friction would take, in micrometers.
+type Run = Int where 1 <= it <= 5000
+type Spare = Int where -2 <= it <= 2
+type Steps = List<(Run, Spare)> where 1 <= it.size <= 12
+type Pieces = Int where 1 <= it <= 250
+
+fn near_the_limit(steps: [(Run, Spare)], grip: Percent) -> Track {
+  var at = point(0.0, 0.0), path: List<Point> = [at]
+  for (run, spare) in steps {
+    at = Point { x: at.x + run, y: at.y - run * grip / 100 - spare }
+    path.push(at)
+  }
+
+  Track.joining(path, :straight) else panic("every step has a run")
+}
+
+// On straight pieces, friction takes its coefficient times the run, and a corner only adds to that.
+test "a bead only finishes if its drop pays for the friction" (steps: Steps, grip: Percent) {
+  slope = near_the_limit(steps, grip)
+  (run, drop) = (slope.finish().x, -slope.finish().y)
+  if grip > 0 and descend(slope, F64(grip) / 100.0) is :finished(_) {
+    expect drop * 100 > run * grip
+  }
+}
+
+test "a ramp takes the textbook's time in any number of pieces" (
+  step: (Run, Spare),
+  pieces: Pieces,
+  grip: Percent,
+) {
+  ramp = near_the_limit(List.filled(pieces, step), grip)
+  (run, drop, friction) = (ramp.finish().x, -ramp.finish().y, F64(grip) / 100.0)
+  left = F64(drop * 100 - run * grip) / 100.0
+  if left <= 0.0 {
+    expect stall(ramp, friction).after == 0
+  } else {
+    time = ramp.finish().vector().length() * (2.0 / (g * 1e6 * left)).sqrt()
+
+    // Each piece's loss may be a nanometer out.
+    expect seconds(ramp, friction).is_near(time, time * 0.001 * F64(pieces) / left + 1e-6)
+  }
+}
