@@ -2,7 +2,7 @@
 import markup
 import unicode
 import ./animation { animate }
-import ./beads { Bead }
+import ./beads { Bead, energy_of }
 import ./films { Frame }
 import ./lanes { Lane }
 import ./layout { Span, inner_width, tenths }
@@ -90,8 +90,8 @@ fn verdict(lane: Lane) -> Text {
 
 // Three bars from one edge, each over the last, so that the parts always add up to the whole.
 fn energy_bar(film: [Frame], floor: Int) -> Html {
-  unspent = film.map(frame => bar_share(frame.bead, frame.bead.at.y + frame.bead.motion, floor))
-  heights = film.map(frame => bar_share(frame.bead, frame.bead.at.y, floor))
+  unspent = film.map(frame => bar_share(frame.bead, frame.bead.motion, floor))
+  heights = film.map(frame => bar_share(frame.bead, 0, floor))
   last = film.size - 1
   """
     <rect class='heat' width='{bar_width}' height='18'/>
@@ -100,6 +100,8 @@ fn energy_bar(film: [Frame], floor: Int) -> Html {
     """
 }
 
-fn bar_share(bead: Bead, level: Int, floor: Int) -> F64 {
-  tenths(bar_width * F64(level - floor) / F64(bead.release_height - floor))
+// The width for the bead's energy of height, with `extra` on top.
+fn bar_share(bead: Bead, extra: Int, floor: Int) -> F64 {
+  energy = energy_of(bead.at.y - floor) + extra
+  tenths(bar_width * F64(energy) / F64(energy_of(bead.release_height - floor)))
 }

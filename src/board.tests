@@ -118,8 +118,8 @@ fn check_bar(bar: Element, film: [Frame], floor: Int) {
   for i, frame in film {
     expect 0.0 <= fronts[i] <= middles[i] <= whole
     expect fronts[i].is_near(F64(frame.bead.at.y - floor) * scale, 0.051)
-    expect (middles[i] - fronts[i]).is_near(F64(frame.bead.motion) * scale, 0.101)
-    expect (whole - middles[i]).is_near(F64(frame.bead.heat) * scale, 0.051)
+    expect (middles[i] - fronts[i]).is_near(beads.height_of(frame.bead.motion) * scale, 0.101)
+    expect (whole - middles[i]).is_near(beads.height_of(frame.bead.heat) * scale, 0.051)
   }
 
   // A viewer that can't animate shows the last frame.

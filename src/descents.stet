@@ -1,6 +1,6 @@
 // Times a bead from its release until it finishes or first stops. A bead that has stopped once
 // can't finish later, since it never again has the energy to pass that place.
-import ./beads { Bead, Friction }
+import ./beads { Bead, Friction, energy_of }
 import ./geometry { Point }
 import ./tracks { Track }
 
@@ -104,8 +104,9 @@ fn moves(bead: Bead, track: Track, from: Int, to: Int, friction: Friction) -> Bo
 // In micrometers. Over a longer way than this, rounding changes a slope by about a degree at most.
 const joint_reach = 100.0
 
-// A bead may stop so soon after the joint at `from` that rounding hides the slope back to it. This
-// says whether such a bead slides back all the same, in which case it sets off from the joint.
+// A bead may stop so soon after the joint at `from` that rounding hides the slope back to it, and
+// the way there gains it less than a micrometer. This says whether such a bead slides back all the
+// same, in which case it sets off from the joint.
 pub fn slips_past_joint(
   stopped: Bead,
   track: Track,
@@ -117,7 +118,7 @@ pub fn slips_past_joint(
   0 <= behind < track.points.size
     and joint.y <= stopped.at.y
     and joint.offset_to(stopped.at).length() <= joint_reach
-    and not moves(stopped, track, to, from, friction)
+    and slide(stopped, track, to, from, friction).motion < energy_of(1)
     and moves(Bead.released_at(track.points[to]), track, to, from, friction)
     and moves(stopped.settled_at(joint), track, from, behind, friction)
 }

@@ -1,5 +1,5 @@
 // Follows a bead for the picture: past its first stall, back and forth, until it comes to rest.
-import ./beads { Bead, Friction }
+import ./beads { Bead, Friction, energy_of }
 import ./descents { Outcome }
 import ./tracks { Track }
 
@@ -13,7 +13,7 @@ pub spec fn agrees(frame: Frame, outcome: Outcome, track: Track) -> Bool {
     :descending => true
     :finished => outcome is :finished(_) and frame.bead.at == track.finish()
     :swinging | :resting =>
-      outcome is :stalled(stall) and frame.bead.at.y + frame.bead.motion <= stall.at.y
+      outcome is :stalled(stall) and frame.bead.motion <= energy_of(stall.at.y - frame.bead.at.y)
   }
 }
 
@@ -23,7 +23,7 @@ pub fn shoot(track: Track, friction: Friction, interval: F64, count: Size) -> Li
 
   // In no frame is a bead higher than its start, less what friction has taken.
   claim every frame in result {
-    frame.bead.heat >= 0 and frame.bead.at.y <= track.start().y - frame.bead.heat
+    0 <= frame.bead.heat <= energy_of(track.start().y - frame.bead.at.y)
   }
 
   // The bead never leaves its track.
@@ -110,7 +110,7 @@ spec fn is_under_way(
   if from == furthest and bead.motion > 0 { return false }
 
   // After that, it either lacks the energy to get any further, or is stuck on a downward slope.
-  (reach, top) = (bead.at.y + bead.motion, track.points[furthest].y)
+  (reach, top) = (energy_of(bead.at.y) + bead.motion, energy_of(track.points[furthest].y))
   reach < top
     or (reach == top and furthest < track.points.size - 1)
     or (bead.motion == 0 and to < from and track.points[to].y >= bead.at.y)

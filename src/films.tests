@@ -6,10 +6,11 @@ test "a falling bead is where the textbook says, and keeps its speed at the fini
   frames = shoot(track([(0.0, 5.0), (0.0, 0.0)]), 0.5, 0.25, 5)
   for i in 0..=4 {
     fallen = g * (F64(i) / 4.0).powi(2) / 2.0 * 1e6
-    expect F64(frames[i].bead.motion).is_near(fallen, 1.0) and frames[i].phase is :descending
+    expect beads.height_of(frames[i].bead.motion).is_near(fallen, 1.0)
+      and frames[i].phase is :descending
   }
 
-  expect frames[5].phase is :finished and frames[5].bead.motion == 5_000_000
+  expect frames[5].phase is :finished and frames[5].bead.motion == energy_of(5_000_000)
 }
 
 test "with no friction, a stalled bead swings back to the start, again and again" {
