@@ -239,3 +239,21 @@ test "a ramp takes the textbook's time in any number of pieces" (
     expect seconds(ramp, friction).is_near(time, time * 0.001 * F64(pieces) / left + 1e-6)
   }
 }
+
+// These two results are those of the same curves in 20,000 pieces to a span, with nothing rounded.
+test "a curve that sets off gently takes its true time" {
+  gentle = track([(0.0, 5.0), (3.8, 3.3), (5.1, 1.5), (10.0, 1.0)], :smooth)
+  expect seconds(gentle, 0.1).is_near(4.521, 0.005)
+}
+
+test "a bead gets no time if tight bends would stall it" {
+  bends = [(0.5, 3.8), (2.0, 3.7), (3.4, 3.2), (4.1, 1.1), (4.6, 2.9), (6.3, 0.5)]
+  expect descend(track([(0.0, 5.0)] + bends + [(10.0, 1.0)], :smooth), 0.1) is :stalled(_)
+}
+
+test "a smooth track through places in a line is the straight ramp" {
+  drop = each(0.11, 0.101)
+  ramp = track([(0.0, drop), (1.0, 0.0)])
+  twin = track([(0.0, drop), (0.5, drop / 2.0), (1.0, 0.0)], :smooth)
+  expect seconds(twin, 0.1).is_near(seconds(ramp, 0.1), 1e-4)
+}
