@@ -1,4 +1,5 @@
 import math { pi }
+import ./descents
 import ./helpers { point, track }
 
 type Small = Int where -4 <= it <= 4
@@ -84,4 +85,117 @@ test "a turn of more than 20 degrees is a corner, even on a smooth track" {
   path = [point(-1.0, 0.0), point(0.0, 0.0), point(angle.cos(), angle.sin())]
   expect Track.joining(path, :smooth) is some(bent)
     and (bent.corner(1) > 0.0) == (degrees.abs() > 20.0)
+}
+
+// The curve itself, in meters, in steps that are too short to matter and with nothing rounded.
+fn true_curve(knots: [Point]) -> List<Vector> {
+  var curve: List<Vector> = [knots[0].vector() / 1e6]
+  for span in 0..knots.size - 1 {
+    (from, to) = (knots[span].vector() / 1e6, knots[span + 1].vector() / 1e6)
+    (leaving, arriving) = (tangent(knots, span), tangent(knots, span + 1))
+    for step in 1..=3000 {
+      t = (1.0 - (pi * F64(step) / 3000.0).cos()) / 2.0
+      swing = (leaving * (1.0 - t) - arriving * t) * (t * (1.0 - t) * (to - from).length())
+      curve.push(from + (to - from) * (t * t * (3.0 - 2.0 * t)) + swing)
+    }
+  }
+
+  curve
+}
+
+// The model: Newton's law along the curve. The time is infinite if the bead stalls.
+fn true_seconds(curve: [Vector], friction: F64) -> F64 {
+  g = 9.81
+  var squared_speed = 0.0, time = 0.0
+  for i in 1..curve.size {
+    step = curve[i] - curve[i - 1]
+    turn = if i > 1 { (curve[i - 1] - curve[i - 2]).angle_to(step) } else { 0.0 }
+    pressure = (g * step.x + squared_speed * turn).abs()
+    braking = 2.0 * friction * pressure
+
+    // Friction weakens as it slows the bead, which shows where the curve doubles back at a point.
+    easing = 2.0 * friction * turn.abs()
+    share = if easing.abs() > 1e-6 { (1.0 - (-easing).exp()) / easing } else { 1.0 }
+    next = squared_speed - 2.0 * g * step.y - braking * share
+    if next <= 0.0 { return F64.infinity() }
+    time += 2.0 * step.length() / (squared_speed.sqrt() + next.sqrt())
+    squared_speed = next
+  }
+
+  time
+}
+
+// How far the curve turns before it's a micrometer from its first direction. Places are whole
+// micrometers, so no track can tell the slope at its start more closely than this.
+fn hidden_turn(curve: [Vector]) -> F64 {
+  first = curve[1] - curve[0]
+  for i in 2..curve.size {
+    way = curve[i] - curve[0]
+    if way.length() * first.angle_to(way).abs() > 1e-6 {
+      return first.angle_to(curve[i] - curve[i - 1]).abs()
+    }
+  }
+
+  0.0
+}
+
+// Whether it has a bend with a radius under a millimeter. The tip of one can hook to the side by
+// less than a micrometer, which no track can follow, and friction goes by the angle and not by the
+// size.
+fn has_hairpin(curve: [Vector]) -> Bool {
+  for i in 2..curve.size {
+    step = curve[i] - curve[i - 1]
+    if (curve[i - 1] - curve[i - 2]).angle_to(step).abs() * 0.001 > step.length() { return true }
+  }
+
+  false
+}
+
+type Across = Int where -20 <= it <= 100
+type Down = Int where 1 <= it <= 60
+type Drawing = List<(Across, Down)> where 1 <= it.size <= 6
+type Percent = Int where 0 <= it <= 100
+
+// Near a stall, the least change in friction changes the time a lot. So the time has to be between
+// the true ones for a little less friction and a little more, and that covers stalls too.
+fn check_time(places: Drawing, grip: Percent) {
+  through = places.map(((x, y)) => point(F64(x) / 10.0, F64(-y) / 10.0))
+  var knots = [point(0.0, 0.0)] + through + [point(10.5, -6.5)]
+  knots.dedup()
+  friction = (F64(grip) / 100.0).powi(2)
+  drawn = Track.drawn(knots, :smooth) else panic("it has a length")
+  time = descents.descend(drawn, friction).finishing_time().map(micros => F64(micros) / 1e6)
+    else F64.infinity()
+
+  curve = true_curve(knots)
+  doubt = 0.0005 + hidden_turn(curve) + friction * if has_hairpin(curve) { 0.05 } else { 0.005 }
+  expect true_seconds(curve, friction - doubt) - 0.001 <= time
+  expect time <= true_seconds(curve, friction + doubt) + 0.001
+}
+
+test "any smooth drawing takes the time of its true curve" (places: Drawing, grip: Percent) {
+  check_time(places, grip)
+}
+
+test "a level start, a tight S and hairpins take the times of their true curves" {
+  check_time([(-1, 1), (0, 2)], 0)
+  check_time([(-14, 50), (-14, 51), (-13, 51)], 40)
+  check_time([(3, 2), (100, 60), (99, 59)], 0)
+  check_time([(18, 22), (19, 52), (18, 21)], 17)
+  check_time([(28, 28), (27, 55), (28, 29)], 23)
+  check_time([(0, 5), (8, 5), (0, 5)], 27)
+}
+
+type Step = Int where -1000 <= it <= 1000
+
+test "places in a line make no bends" (step: (Step, Step), gaps: List<Down>) {
+  if step == (0, 0) { return }
+  var knots: List<Point> = [point(0.0, 0.0)], steps = 0
+  for gap in [1] + gaps.first_items(6) {
+    steps += gap
+    knots.push(Point { x: step.0 * steps * 1000, y: step.1 * steps * 1000 })
+  }
+
+  line = Track.drawn(knots, :smooth) else panic("it has a length")
+  expect line.points.all(at => at.x * step.1 == at.y * step.0)
 }
