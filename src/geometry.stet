@@ -42,6 +42,13 @@ pub fn Vector.dot(self, other: Vector) -> F64 { @x * other.x + @y * other.y }
 
 pub fn Vector.length(self) -> F64 { @dot(self).sqrt() }
 
+// The distance to the nearest point of the straight piece from a to b.
+pub fn Vector.distance_to_piece(self, a: Vector, b: Vector) -> F64 {
+  (offset, piece) = (self - a, b - a)
+  share = if a == b { 0.0 } else { (offset.dot(piece) / piece.dot(piece)).clamp(0.0, 1.0) }
+  (offset - piece * share).length()
+}
+
 // The angle from this direction to the other, in radians, counterclockwise.
 pub fn Vector.angle_to(self, other: Vector) -> F64 {
   (@x * other.y - @y * other.x).atan2(@dot(other))
@@ -51,3 +58,10 @@ expect Vector { x: 1.4, y: -2.6 }.nearest_point() == Point { x: 1, y: -3 }
 expect Vector { x: 2e9, y: 0.0 }.nearest_point() is none
 expect Point { x: 1, y: 1 }.offset_to(Point { x: 4, y: 5 }).length() == 5.0
 expect Vector { x: 1.0, y: 0.0 }.angle_to(Vector { x: 0.0, y: 2.0 }).is_near(1.5708, 1e-4)
+
+test "a piece's nearest point is on it or at an end" {
+  (a, b) = (Vector { x: 0.0, y: 0.0 }, Vector { x: 2.0, y: 0.0 })
+  expect Vector { x: 1.0, y: 4.0 }.distance_to_piece(a, b) == 4.0
+  expect Vector { x: 5.0, y: 4.0 }.distance_to_piece(a, b) == 5.0
+  expect Vector { x: 3.0, y: 4.0 }.distance_to_piece(a, a) == 5.0
+}

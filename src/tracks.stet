@@ -4,12 +4,13 @@ import ./geometry { Point, Vector }
 // How the pieces of a track meet: at corners, or as parts of one curve.
 pub type Lines = smooth | straight
 
-// A turn that's sharper than this, in radians (20 degrees), is a corner even on a smooth track.
-const max_smooth_turn = 0.35
+// The most that half of a piece may bend, in radians (10 degrees). A turn that needs more is a
+// corner, even on a smooth track.
+const max_half_bend = 0.175
 
-// A smooth drawing is cut into about this many pieces, or more if it has many points.
-const pieces_per_curve = 240
-const min_pieces_per_span = 4
+// How far a piece may stray from its curve, as a share of its distance from the start. It cuts a
+// student's drawing into a few hundred pieces.
+const max_straying = 2e-5
 
 pub type Track {
   pub readonly points: List<Point>,
@@ -20,8 +21,11 @@ pub type Track {
   // Every piece has a direction.
   claim every i in 1..@points.size { @points[i - 1] != @points[i] }
 
-// The change of direction at a point, in radians. One of the two is always zero.
-data Turn { corner: F64 = 0.0, bend: F64 = 0.0 }
+// The change of direction at a point. One of the two is always zero.
+data Turn {
+  corner: F64 = 0.0,     // in radians
+  curvature: F64 = 0.0,  // in radians for each micrometer
+}
 
 // How fast a piece turns left, in radians for each micrometer. The halves are kept apart, since in
 // an average, the left and right turns of a wrinkle would cancel and cost no friction.
@@ -42,9 +46,12 @@ pub fn Track.joining(path: [Point], lines: Lines) -> Track? {
 
 fn turn_at(points: [Point], i: Int, lines: Lines) -> Turn {
   if i == 0 or i == points.size - 1 { return Turn {} }
-  angle = points[i - 1].offset_to(points[i]).angle_to(points[i].offset_to(points[i + 1]))
-  is_bend = lines is :smooth and angle.abs() <= max_smooth_turn
-  if is_bend { Turn { bend: angle } } else { Turn { corner: angle.abs() } }
+  (before, after) = (points[i - 1].offset_to(points[i]), points[i].offset_to(points[i + 1]))
+  angle = before.angle_to(after)
+  (half_before, half_after) = (before.length() / 2.0, after.length() / 2.0)
+  curvature = angle / (half_before + half_after)
+  is_bend = lines is :smooth and curvature.abs() * max(half_before, half_after) <= max_half_bend
+  if is_bend { Turn { curvature } } else { Turn { corner: angle.abs() } }
 }
 
 // The track through a student's points. Returns none if they're all the same, or if the curve
@@ -76,11 +83,11 @@ pub spec fn Track.holds(self, place: Point) -> Bool {
 // The angle of the corner at a point, which is zero on a curve.
 pub fn Track.corner(self, point: Int) -> F64 { @turns[point].corner }
 
-// The curvature on the way between two neighboring points. The bend at a point is spread from the
-// middle of the piece before it to the middle of the piece after.
+// The curvature on the way between two neighboring points. The bend at a point is spread evenly
+// from the middle of the piece before it to the middle of the piece after.
 pub fn Track.curvature(self, from: Int, to: Int) -> Curvature {
-  scale = F64(to - from) / @points[from].offset_to(@points[to]).length()
-  Curvature { first_half: @turns[from].bend * scale, second_half: @turns[to].bend * scale }
+  way = F64(to - from)
+  Curvature { first_half: @turns[from].curvature * way, second_half: @turns[to].curvature * way }
 }
 
 // Rounding to micrometers wrinkles a curve, and a fast bead pays friction for each wrinkle. At this
@@ -114,27 +121,50 @@ fn spline(knots: [Point]) -> List<Point>? {
     curve.first() == knots.first() and curve.last() == knots.last()
   }
 
-  spans = knots.size - 1
-  wanted = max(pieces_per_curve.ceil_div(spans), min_pieces_per_span)
   var points: List<Point> = [knots[0]]
-  for span in 0..spans {
+  for span in 0..knots.size - 1 {
     (from, to) = (knots[span].vector(), knots[span + 1].vector())
-    fitting = (to - from).length() / shortest_piece(knots[0], knots[span + 1])
-    pieces = fitting.to_int_clamped(1, wanted)
     reach = (to - from).length() / 3.0
     leaving = from + tangent(knots, span) * reach
     arriving = to - tangent(knots, span + 1) * reach
-    for piece in 1..pieces {
-      t = F64(piece) / F64(pieces)
-      s = 1.0 - t
-      position = s * s * s * from + 3.0 * s * t * (s * leaving + t * arriving) + t * t * t * to
-      points.push(try position.nearest_point())
-    }
-
+    curve = Bezier { from, leaving, arriving, to }
+    for cut in curve.cuts(curve, knots[0].vector()) { points.push(try cut.nearest_point()) }
     points.push(knots[span + 1])
   }
 
   points
+}
+
+// A cubic curve, by its ends and the two points that steer it.
+data Bezier { from: Vector, leaving: Vector, arriving: Vector, to: Vector }
+
+// Where to cut this part of a span, in order, so that straight pieces follow it closely. They're
+// shortest in tight bends and near the track's start, where a small error costs a slow bead most.
+fn Bezier.cuts(self, span: Bezier, start: Vector) -> List<Vector> {
+  (first, second) = @halves()
+  middle = first.to
+
+  // The curve may turn sharply or change sides at a knot, and a long piece would hide that.
+  is_at_knot = @from == span.from or @to == span.to
+  allowed = if is_at_knot { 0.0 } else { (middle - start).length() * max_straying }
+
+  // Within a micrometer, rounding the cut would do more harm than good.
+  if @straying() <= max(allowed, 1.0) { return [] }
+  first.cuts(span, start) + [middle] + second.cuts(span, start)
+}
+
+// The curve is at most about this far from the straight piece between its ends.
+fn Bezier.straying(self) -> F64 {
+  0.75 * max(@leaving.distance_to_piece(@from, @to), @arriving.distance_to_piece(@from, @to))
+}
+
+fn Bezier.halves(self) -> (Bezier, Bezier) {
+  (leaving, arriving) = ((@from + @leaving) / 2.0, (@arriving + @to) / 2.0)
+  between = (@leaving + @arriving) / 2.0
+  (before, after) = ((leaving + between) / 2.0, (between + arriving) / 2.0)
+  middle = (before + after) / 2.0
+  first = Bezier { from: @from, leaving, arriving: before, to: middle }
+  (first, Bezier { from: middle, leaving: after, arriving, to: @to })
 }
 
 // The curve's direction at a knot. Its length is at most 1, and less where the drawing turns

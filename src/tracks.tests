@@ -30,8 +30,10 @@ test "a smooth drawing through points of a circle follows the circle" {
     expect bowl.corner(i) == 0.0
   }
 
-  expect (bowl.curvature(100, 101).first_half * 2e6).is_near(1.0, 0.05)
-  expect bowl.curvature(101, 100).first_half == -bowl.curvature(100, 101).second_half
+  // This is midway between two of the points. At one of them, the curve is 5% tighter.
+  at = bowl.points.partition_point(each => each.x < -260_000)
+  expect (bowl.curvature(at, at + 1).first_half * 2e6).is_near(1.0, 0.05)
+  expect bowl.curvature(at + 1, at).first_half == -bowl.curvature(at, at + 1).second_half
 }
 
 test "a smooth drawing that doubles back has a corner there" {
