@@ -29,3 +29,7 @@ expect_text err 'no such file or folder'
 
 expect_exit 0 "$PROGRAM" --help
 expect_text out usage
+
+# A picture that's printed has nothing after it.
+expect_exit 0 "$PROGRAM" ramp.json /dev/stdout
+cmp out race.svg
