@@ -33,3 +33,15 @@ expect_text out usage
 # A picture that's printed has nothing after it.
 expect_exit 0 "$PROGRAM" ramp.json /dev/stdout
 cmp out race.svg
+
+# However the picture shares standard output, both it and the results arrive whole.
+"$PROGRAM" ramp.json race.svg > results
+ln -s /dev/stdout link
+for picture in /dev/stdout /dev/fd/1 link out; do
+  expect_exit 0 "$PROGRAM" ramp.json "$picture"
+  cmp out race.svg
+  cmp err results
+done
+
+"$PROGRAM" ramp.json /dev/stdout 2> err | cmp - race.svg
+cmp err results
