@@ -20,6 +20,8 @@ prints
        -  Emi               -  stalls at (4.74, 4.23) after 1.807 s and slides back
        -  Dev         1.978 s  illegal: touches obstacle 1
 
+To print the picture, name `/dev/stdout` as its file. The results then go to standard error.
+
 `--tries N` sets how many adjustments the challenger tries on each track that it starts from (20,000
 by default), and `--seed N` chooses different ones. The exit code is 1 for a mistake in the course,
 and 2 for a wrong option or a file that can't be read or written. A class takes about a second. A

@@ -25,8 +25,15 @@ fn run(options: Options) {
   if io.is_same_file(options.course.path(), options.picture.path()) { fail WouldOverwrite {} }
   course = courses.parse(io.read(options.course.path()))
   race = races.hold(course, Effort { adjustments: options.tries, seed: options.seed })
+
+  // This is asked first, since saving replaces the file.
+  is_picture_printed = io.is_same_file(options.picture.path(), "/dev/stdout")
   io.save_or_print(options.picture.path(), add => add(picture.svg(race)))
-  io.with_stdout(add => add(report.text(race)))
+  if is_picture_printed {
+    io.print_error(report.text(race).trim_end())
+  } else {
+    io.with_stdout(add => add(report.text(race)))
+  }
 }
 
 fn main() -> u8 {
