@@ -88,3 +88,14 @@ test "the title is kept, and the ends of each range are accepted" {
   expect course.start == point(-500.0, 500.0) and course.finish == point(500.0, -500.0)
   expect course.obstacles == [helpers.disk(0.0, 0.0, radius)]
 }
+
+fn complaint_about(names: [Text]) -> Text {
+  entries = names.map(name => "\{\"name\": {json.encode(name)}, \"through\": []}")
+  complaint(file_with(`"entries": [` + entries.join(",") + "]"))
+}
+
+test "a character that can't be seen doesn't make a name" {
+  expect complaint_about(["\u{200B}"]) == "entry 1 has a blank name"
+  expect complaint_about(["Challenger\u{200B}"]).ends_with("is taken")
+  expect complaint_about(["Ann Lee", "Ann\u{A0}Lee"]).ends_with("is taken")
+}
