@@ -99,3 +99,27 @@ test "a character that can't be seen doesn't make a name" {
   expect complaint_about(["Challenger\u{200B}"]).ends_with("is taken")
   expect complaint_about(["Ann Lee", "Ann\u{A0}Lee"]).ends_with("is taken")
 }
+
+// Every character that shows as nothing or as a gap, from Unicode's own lists.
+fn characters_with(property: Str) -> List<Char> {
+  ranges = unicode.property_ranges(property) else panic("Unicode has that property")
+  var found = List<Char>()
+  for i in 0..ranges.size by 2 {
+    for code in ranges[i]..=ranges[i + 1] {
+      found.push(Char.of(u32(code)) else panic("it's a character"))
+    }
+  }
+
+  found
+}
+
+const unseen = characters_with("Default_Ignorable_Code_Point")
+const gaps = characters_with("White_Space")
+
+test "names are judged by what a reader sees" (first: u16, second: u8) {
+  (mark, gap) = (unseen[Int(first) % unseen.size], gaps[Int(second) % gaps.size])
+  expect complaint_about(["{mark}{gap}{mark}"]) == "entry 1 has a blank name"
+  expect complaint_about(["{mark}{gap}Chall{mark}enger"]).ends_with("is taken")
+  expect complaint_about(["Ann Lee", "Ann{gap}{mark}{gap}Lee"]).ends_with("is taken")
+  expect complaint_about(["Ann{mark}Lee", "Ann{gap}Lee", "Ann{mark}"]) == "accepted"
+}
