@@ -20,7 +20,8 @@
 - Places are rounded to micrometers. An obstacle includes its edge, and may have no thickness.
 - A course is refused if its start and finish are the same, or an obstacle covers either. A finish
   that's above the start is accepted, and every bead stalls.
-- Names can't be blank or be "Challenger", and have to differ by more than case.
+- Names can't be blank or be "Challenger", and have to differ by more than case. Invisible
+  characters don't count, and any run of spaces counts as one.
 - An unknown field in the course is refused, and so is a picture that would overwrite the course.
 - The results list ranked entries, then stalled ones, then illegal ones. After two share first place
   the next is third, and ties keep the file's order. Half a millisecond rounds up.

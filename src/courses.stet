@@ -74,9 +74,9 @@ pub fn parse(source: [u8]) -> Course {
 
 // The results are only readable if each name stands for one bead.
 fn check_names(entries: [EntryFile]) {
-  var taken = Set.of([unicode.name_key(challenger_name)])
+  var taken = Set.of([visible_key(challenger_name)])
   for index, entry in entries {
-    key = unicode.name_key(entry.name)
+    key = visible_key(entry.name)
     if key.is_empty() {
       fail BadCourse { message: "entry {index + 1} has a blank name" }
     }
@@ -85,6 +85,12 @@ fn check_names(entries: [EntryFile]) {
       fail BadCourse { message: "entry {index + 1}: the name \"{entry.name}\" is taken" }
     }
   }
+}
+
+// Names have the same key if they differ only in case, in spacing or in what can't be seen.
+fn visible_key(name: Str) -> Text {
+  visible = unicode.split_where(name, c => unicode.is_default_ignorable(c)).join("")
+  unicode.name_key(unicode.words(visible).join(" "))
 }
 
 fn to_entry(entry: EntryFile, start: Point, finish: Point) -> Entry {
