@@ -22,6 +22,7 @@ pub fn shoot(track: Track, friction: Friction, interval: F64, count: Size) -> Li
   claim result.size == count + 1
 
   // In no frame is a bead higher than its start, less what friction has taken.
+  claim every frame in result { frame.bead.at.y <= track.start().y }
   claim every frame in result {
     0 <= frame.bead.heat <= energy_of(track.start().y - frame.bead.at.y)
   }
