@@ -7,6 +7,16 @@
 - **Is the challenger ranked?** It isn't an entry, so it has no rank, and the best student is first.
 - **What's a legal entry?** One whose track touches no obstacle. An illegal one is still timed and
   drawn, but has no rank, and the challenger doesn't have to beat it.
+- **May a smooth curve rise from the start?** It can, even if every place is lower, and its bead then
+  never leaves. One from (0, 5) through (5, 4) to (10, 0) does. The alternative is to bend the start
+  of such a curve downward, which would change the student's shape.
+- **Should beads glide or step?** A browser moves a bead in a straight line between frames, which is
+  a pixel or two off its track in an ordinary race. If nobody finishes and one bead creeps for
+  minutes, a swinging bead flies across its bowl. Stepping from frame to frame would keep every bead
+  on its track, but would look jerkier.
+- **Should the picture show everything in the table?** It can end before a slow bead finishes, even
+  the winner. It cuts names to 14 columns, and leaves out the number of a circle whose center is out
+  of view. The alternative is a longer and wider picture, with the close racing smaller.
 
 ## Rules that must always hold
 1. No bead climbs higher than its energy allows.
@@ -31,6 +41,8 @@
 - A bead at rest stays put on a slope that's no steeper than the friction coefficient. On a
   steeper one it slides back, even if it stopped a micrometer past a joint. Within about a degree of
   that slope, rounding may decide.
+- Friction's loss is rounded up, so nothing finishes on a course whose drop is just the friction
+  coefficient times its width.
 - A corner multiplies the speed by exp(-friction × angle), as a very tight bend would.
 - A smooth track skips a place that's very near the one before: within 5 mm at 1 m below the start,
   and 12 mm at 5 m. A straight track keeps every place.

@@ -11,13 +11,13 @@ time. Open that in a browser.
 prints
 
     Rank  Name           Time  Notes
-          Challenger  1.991 s  down from 2.000 s after 518 adjustments
+          Challenger  1.991 s  down from 2.000 s after 508 adjustments
        1  Ben         2.051 s
        2  Chloe       2.058 s
        3  Femi        2.355 s
        4  Ada         2.719 s
        4  Gus         2.719 s
-       -  Emi               -  stalls at (4.74, 4.23) after 1.807 s and slides back
+       -  Emi               -  stalls at (4.74, 4.23) after 1.806 s and slides back
        -  Dev         1.978 s  illegal: touches obstacle 1
 
 To print the picture, name `/dev/stdout` as its file. The results then go to standard error.
@@ -79,7 +79,9 @@ Proved, for every run that ends without a crash:
   in the table or the picture.
 
 The proofs start from the course once it's been read, and stop before the results are laid out as a
-table or as SVG. They take the seconds and friction's losses as they're estimated.
+table or as SVG. They take the seconds and friction's losses as they're estimated, so they'd hold
+even if friction took nothing. A smooth track is the few hundred straight pieces that its curve is
+cut into.
 
 Only tested:
 
@@ -87,6 +89,12 @@ Only tested:
   track a bead is at each moment. They're compared with textbook formulas on generated zigzags, and
   with Newton's law in small steps. Finishing times on wavy tracks agree to 2 ms, and places on
   loops and slides back agree to 1 cm.
+- That rounding never lets a bead off any friction, on generated tracks that only just stall.
+- That a smooth track's pieces take the time of its curve. On generated drawings, the time is within
+  1 ms of the true one for a slightly different friction: by 0.0005 plus 0.5%, or 5% with a hairpin,
+  and a little more if the curve bends tightly at the start. For most drawings that means a
+  millisecond or two. A bead that only just sets off, or only just clears a hump, can be out by much
+  more, and may finish where it should stall, or the reverse.
 - That the frames mark a bead as finished or stalled at the moment that was timed.
 - That the table and the picture show what was worked out. Tests read both back, for hand-made and
   generated races from millimeters to hundreds of meters across. They compare each rank, time,
@@ -94,7 +102,8 @@ Only tested:
   browser. Between two frames a browser moves a bead in a straight line, which can cut a corner.
 - How good the challenger is. With no friction or obstacles, it comes within 0.1% of the cycloid,
   which is the best possible. If no legal entry finishes, it may miss a very tight route, and then
-  says that it found none.
+  says that it found none. Its search favors tracks whose friction is underestimated, so its time
+  can be about 0.1% too quick, or 0.2% with a friction of 1.
 - Reading the course, the shape of the curve through a student's places, and the order of the rows.
 - That no course makes the program crash or hang.
 
