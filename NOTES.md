@@ -41,8 +41,8 @@
 - A bead at rest stays put on a slope that's no steeper than the friction coefficient. On a
   steeper one it slides back, even if it stopped a micrometer past a joint. Within about a degree of
   that slope, rounding may decide.
-- Friction's loss is rounded up, so nothing finishes on a course whose drop is just the friction
-  coefficient times its width.
+- Friction's loss is rounded up, so with any friction, a straight track has to drop by more than
+  the coefficient times its width for its bead to finish.
 - A corner multiplies the speed by exp(-friction × angle), as a very tight bend would.
 - A smooth track skips a place that's very near the one before: within 5 mm at 1 m below the start,
   and 12 mm at 5 m. A straight track keeps every place.
