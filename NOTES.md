@@ -1,19 +1,9 @@
 # Notes
 
 ## Open questions
-- **Which friction?** The spec only says "a friction level". It's taken to be the coefficient of
-  sliding friction for a bead on a wire, so bends cost energy too. Many school books leave bends
-  out, and their times for a curved track are a little shorter.
-- **Is the challenger ranked?** It isn't an entry, so it has no rank, and the best student is first.
-- **What's a legal entry?** One whose track touches no obstacle. An illegal one is still timed and
-  drawn, but has no rank, and the challenger doesn't have to beat it.
 - **May a smooth curve rise from the start?** It can, even if every place is lower, and its bead then
   never leaves. One from (0, 5) through (5, 4) to (10, 0) does. The alternative is to bend the start
   of such a curve downward, which would change the student's shape.
-- **Should beads glide or step?** A browser moves a bead in a straight line between frames, which is
-  a pixel or two off its track in an ordinary race. If nobody finishes and one bead creeps for
-  minutes, a swinging bead flies across its bowl. Stepping from frame to frame would keep every bead
-  on its track, but would look jerkier.
 - **Should the picture show everything in the table?** It can end before a slow bead finishes, even
   the winner. It cuts names to 14 columns, and leaves out the number of a circle whose center is out
   of view. The alternative is a longer and wider picture, with the close racing smaller.
@@ -27,6 +17,10 @@
 6. The times are those that a real bead would take, and the picture shows the race that was timed.
 
 ## Other rules
+- Friction is the coefficient of sliding friction for a bead on a wire, and includes the force of
+  turning, so bends cost energy too.
+- The challenger isn't an entry, so it has no rank, and the best student is first.
+- An illegal entry is timed and drawn, but not ranked, and the challenger doesn't have to beat it.
 - Places are rounded to micrometers. An obstacle includes its edge, and may have no thickness.
 - A course is refused if its start and finish are the same, or an obstacle covers either. A finish
   that's above the start is accepted, and every bead stalls.
@@ -47,7 +41,9 @@
 - A smooth track skips a place that's very near the one before: within 5 mm at 1 m below the start,
   and 12 mm at 5 m. A straight track keeps every place.
 - The challenger starts from the best legal entry and from two routes of its own. The same course
-  and options always give the same race.
+  and options always give the same race. Its search only has to be as good as README.md says.
+- Beads glide in a straight line between frames, even where a long race makes that cut across a
+  bend.
 - The animation takes 10 s and repeats. It runs until the last bead has finished or had time to slide
   back, but for at most five times the quickest time, or 10 minutes. The printed times aren't cut off.
 - The marks are 1, 2 or 5 times a power of ten seconds apart, and at most 14 are on the quickest track.
