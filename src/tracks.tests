@@ -61,6 +61,18 @@ test "a smooth drawing passes through its points, in order" (places: List<(Small
   expect passed == knots.size
 }
 
+test "a slide that only goes down leaves the start, and finishes" {
+  ann = track([(0.0, 5.0), (5.0, 4.0), (10.0, 0.0)], :smooth)
+  expect descents.descend(ann, each(0.0, 0.1)) is :finished(_)
+}
+
+test "a shelf between two drops has no hill on it" {
+  cy = track([(0.0, 5.0), (0.5, 4.5), (6.0, 4.4), (6.5, 1.0), (10.0, 0.0)], :smooth)
+  shelf = cy.points.find(point(0.5, 4.5)) else panic("it passes through its places")
+  expect cy.points[shelf..].map(at => at.y).max() == 4_500_000
+  expect descents.descend(cy, 0.0) is :finished(_)
+}
+
 test "a place is only on a track if it's within a few micrometers of a piece" {
   vee = track([(0.0, 1.0), (1.0, 0.0), (2.0, 1.0)])
   claim vee.holds(point(0.5, 0.5)) and vee.holds(point(1.500002, 0.499998))
