@@ -2,7 +2,7 @@
 // can't finish later, since it never again has the energy to pass that place.
 import ./beads { Bead, Friction, energy_of }
 import ./geometry { Point }
-import ./tracks { Track }
+import ./tracks { Lines, Track }
 
 pub type Microseconds = Int where 0 <= it <= 1 << 62
 pub type Outcome = finished(Microseconds) | stalled(Stall)
@@ -90,6 +90,13 @@ pub fn descend(track: Track, friction: Friction) -> Outcome {
   }
 
   :finished(microseconds(seconds))
+}
+
+// A student never loses to a hill that they didn't draw: with no friction, a drawing finishes if
+// its places and the finish are all below the start.
+pub proof fn low_drawings_finish(path: [Point], lines: Lines) {
+  require path.size <= 1 << 48, tracks.is_below_start(path)
+  claim if Track.drawn(path, lines) is some(track) { descend(track, 0.0) is :finished(_) }
 }
 
 // Slides a bead that's on the piece between two neighboring points toward the second.

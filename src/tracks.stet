@@ -64,10 +64,36 @@ pub fn Track.drawn(path: [Point], lines: Lines) -> Track? {
   // A straight track has just the student's points, in order.
   claim if lines is :straight and result is some(track) { track.points == path.deduped() }
 
+  // A smooth one has no hills between the points that it keeps.
+  claim if lines is :smooth and result is some(track) {
+    any curve: List<Point> {
+      track.points == curve.deduped() and passes_without_hills(curve, thinned(path.deduped()))
+    }
+  }
+
+  // No track climbs back to its start unless the student's points do.
+  claim if is_below_start(path) and result is some(track) { is_below_start(track.points) }
+
   outline = try Track.joining(path, :straight)
   if lines is :straight { return outline }
   knots = thinned(outline.points)
   Track.joining(if knots.size == 2 { knots } else { try spline(knots) }, :smooth)
+}
+
+// Whether the curve runs through the knots in order, and between two neighbors is never higher than
+// the higher of them.
+spec fn passes_without_hills(curve: [Point], knots: [Point]) -> Bool {
+  if knots.size <= 1 { return curve == knots }
+  (from, to) = (knots[knots.size - 2], knots[knots.size - 1])
+  curve.last() == to and any split in 1..curve.size {
+    passes_without_hills(curve[..split], knots[..knots.size - 1])
+      and every i in split..curve.size { curve[i].y <= max(from.y, to.y) }
+  }
+}
+
+// Whether every point after the first is lower than it.
+pub spec fn is_below_start(points: [Point]) -> Bool {
+  every i in 1..points.size { points[i].y < points[0].y }
 }
 
 pub fn Track.start(self) -> Point { @points[0] }
@@ -120,6 +146,9 @@ fn spline(knots: [Point]) -> List<Point>? {
   claim if result is some(curve) {
     curve.first() == knots.first() and curve.last() == knots.last()
   }
+
+  claim if result is some(curve) { passes_without_hills(curve, knots) }
+  claim if is_below_start(knots) and result is some(curve) { is_below_start(curve) }
 
   var points: List<Point> = [knots[0]]
   for span in 0..knots.size - 1 {

@@ -213,3 +213,57 @@ test "places in a line make no bends" (step: (Step, Step), gaps: List<Down>) {
   line = Track.drawn(knots, :smooth) else panic("it has a length")
   expect line.points.all(at => at.x * step.1 == at.y * step.0)
 }
+
+// A drawing on a coarse grid, where level stretches, peaks and turns back are common. Its rows are
+// from a micrometer to a meter apart.
+data Sketch { places: Places, squashing: Squashing }
+type Places = List<(Small, Small)> where 2 <= it.size <= 7
+type Squashing = Int where 0 <= it <= 6
+
+// The start is at (0, 0), `lift` rows above the middle of the grid, and no other place is there.
+fn Sketch.path(self, lift: Int = 0) -> List<Point> {
+  row = 10.pow(6 - @squashing)
+  var path: List<Point> = [point(0.0, 0.0)]
+  path += @places.map(((x, y)) => Point { x: x * 1_000_000, y: (y - lift) * row })
+  path.push(Point { x: 4_500_000, y: (@places[0].0 - lift) * row })
+  path.dedup()
+  path
+}
+
+fn smooth(path: [Point]) -> Track { Track.drawn(path, :smooth) else panic("it has a length") }
+
+test "a smooth track is never above both of two neighboring places" (sketch: Sketch) {
+  knots = thinned(sketch.path(each(0, 5)))
+  var next = 1
+  for at in smooth(knots).points[1..] {
+    expect at.y <= max(knots[next - 1].y, knots[next].y)
+    if at == knots[next] { next = min(next + 1, knots.size - 1) }
+  }
+}
+
+test "with no friction, any drawing below its start finishes" (sketch: Sketch) {
+  expect descents.descend(smooth(sketch.path(5)), 0.0) is :finished(_)
+}
+
+// How far a direction points below the level, in radians, whether to the left or to the right.
+fn dive(way: Vector) -> F64 { (-way.y).atan2(way.x.abs()) }
+
+// The first piece may stray a micrometer from the curve. So it can end about 5 from the line that
+// the curve sets off along, and 6 once that's rounded.
+test "a smooth track sets off at least as steeply as the line to its first place" (sketch: Sketch) {
+  knots = thinned(sketch.path(5))
+  way = smooth(knots).points[1].vector()
+  expect way.y < 0.0 and (dive(knots[1].vector()) - dive(way)) * way.length() <= 6.0
+}
+
+// Between places that are a centimeter apart, a bend can be so tight that it counts as a corner.
+test "a smooth track has no corner unless its places crowd or nearly double back" (sketch: Sketch) {
+  knots = thinned(sketch.path(each(0, 5)))
+  outline = Track.joining(knots, :straight) else panic("it has a length")
+  if outline.turns.any(turn => turn.corner > 150.0.to_radians()) { return }
+  for i in 1..knots.size {
+    if knots[i - 1].offset_to(knots[i]).length() < 500_000.0 { return }
+  }
+
+  expect smooth(knots).turns.all(turn => turn.corner == 0.0)
+}
