@@ -1,9 +1,6 @@
 # Notes
 
 ## Open questions
-- **May a smooth curve rise from the start?** It can, even if every place is lower, and its bead then
-  never leaves. One from (0, 5) through (5, 4) to (10, 0) does. The alternative is to bend the start
-  of such a curve downward, which would change the student's shape.
 - **Should the picture show everything in the table?** It can end before a slow bead finishes, even
   the winner. It cuts names to 14 columns, and leaves out the number of a circle whose center is out
   of view. The alternative is a longer and wider picture, with the close racing smaller.
@@ -15,6 +12,8 @@
 4. The challenger is never slower than the best legal entry.
 5. Entries with equal rounded times share a rank, and a quicker one is never ranked behind.
 6. The times are those that a real bead would take, and the picture shows the race that was timed.
+7. A smooth track never rises above the higher of two neighboring places. So with no friction, an
+   entry finishes if its places and the finish are all below the start.
 
 ## Other rules
 - Friction is the coefficient of sliding friction for a bead on a wire, and includes the force of
@@ -40,6 +39,9 @@
 - A corner multiplies the speed by exp(-friction × angle), as a very tight bend would.
 - A smooth track skips a place that's very near the one before: within 5 mm at 1 m below the start,
   and 12 mm at 5 m. A straight track keeps every place.
+- A smooth curve that would set off too gently sets off along the line to its first place. One that
+  would make a hill is turned toward the level at the places on either side of it. A curve that does
+  neither is left alone, even if it rises almost to the higher of two places.
 - The challenger starts from the best legal entry and from two routes of its own. The same course
   and options always give the same race. Its search only has to be as good as README.md says.
 - Beads glide in a straight line between frames, even where a long race makes that cut across a

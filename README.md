@@ -17,7 +17,7 @@ prints
        3  Femi        2.355 s
        4  Ada         2.719 s
        4  Gus         2.719 s
-       -  Emi               -  stalls at (4.74, 4.23) after 1.806 s and slides back
+       -  Emi               -  stalls at (4.75, 4.23) after 1.807 s and slides back
        -  Dev         1.978 s  illegal: touches obstacle 1
 
 To print the picture, name `/dev/stdout` as its file. The results then go to standard error.
@@ -48,6 +48,11 @@ thousand obstacles take a minute or two.
   to 1. The title, the obstacles and the entries may be left out.
 - A track runs from the start, through its places, to the finish. It's a smooth curve, unless
   `"lines"` is `"straight"`. It may double back or loop.
+- Between two neighboring places, counting the start and the finish, a smooth track is never higher
+  than the higher of them. It may dip below both. So the top of a hump or a loop needs a place of
+  its own.
+- If its first place is lower than the start, a smooth track sets off at least as steeply downward
+  as the straight line to that place.
 - A few places make the best curve. Every wobble in a shaky tracing is a bend, and costs friction.
 - An entry that touches an obstacle is illegal. It's timed and drawn, but not ranked.
 
@@ -67,6 +72,9 @@ Proved, for every run that ends without a crash:
   it got a time and is at the finish. A frame only marks it as stalled if it got no time, and it's
   then no higher than where it first stopped.
 - A track that's drawn through a student's places keeps the start and the finish as its ends.
+- A smooth track passes through the places that it keeps, in order, and between two neighbors it's
+  never higher than the higher of them. Which places it skips as too crowded is only tested.
+- With no friction, an entry finishes if its places and the finish are all below the start.
 - An entry is illegal exactly when some point of its track is in an obstacle or on its edge. The
   obstacle that's named is the first of those in the list.
 - The challenger's track joins the start to the finish, and no part of it touches an obstacle. It's
@@ -95,6 +103,9 @@ Only tested:
   and a little more if the curve bends tightly at the start. For most drawings that means a
   millisecond or two. A bead that only just sets off, or only just clears a hump, can be out by much
   more, and may finish where it should stall, or the reverse.
+- That a smooth track sets off steeply enough, to within a few micrometers on its first piece. That
+  it has no corner, unless its places are crowded or nearly double back. That a curve which obeys
+  both rules by itself is left alone.
 - That the frames mark a bead as finished or stalled at the moment that was timed.
 - That the table and the picture show what was worked out. Tests read both back, for hand-made and
   generated races from millimeters to hundreds of meters across. They compare each rank, time,
@@ -104,7 +115,7 @@ Only tested:
   which is the best possible. If no legal entry finishes, it may miss a very tight route, and then
   says that it found none. Its search favors tracks whose friction is underestimated, so its time
   can be about 0.1% too quick, or 0.2% with a friction of 1.
-- Reading the course, the shape of the curve through a student's places, and the order of the rows.
+- Reading the course, the rest of a curve's shape, and the order of the rows.
 - That no course makes the program crash or hang.
 
 Checked on every run: each entry's track has the course's own start and finish.

@@ -96,7 +96,9 @@ pub fn descend(track: Track, friction: Friction) -> Outcome {
 // its places and the finish are all below the start.
 pub proof fn low_drawings_finish(path: [Point], lines: Lines) {
   require path.size <= 1 << 48, tracks.is_below_start(path)
-  claim if Track.drawn(path, lines) is some(track) { descend(track, 0.0) is :finished(_) }
+  claim if Track.drawn(path, lines) returns some(track) {
+    if descend(track, 0.0) returns outcome { outcome is :finished(_) }
+  }
 }
 
 // Slides a bead that's on the piece between two neighboring points toward the second.

@@ -84,14 +84,16 @@ fn newton(waviness: F64, friction: F64) -> (F64, F64) {
 
 test "dips and humps agree with Newton's law, whether the bead finishes or stalls" {
   (waviness, friction) = (each(0.3, 0.8, 1.5), each(0.0, 0.1, 0.25, 0.6))
-  waves = track(
-    List.filled_by(61, i => {
-      x = F64(i) / 5.0
-      (x, -x / 2.0 - x.sin() * waviness)
-    }),
-    :smooth,
-  )
+  var xs = List.filled_by(61, i => F64(i) / 5.0)
 
+  // The top of a hump needs a place of its own, so the nearest one is moved there.
+  if waviness > 0.5 {
+    for top in [2.0, 4.0].map(turns => turns * pi - (-0.5 / waviness).acos()) {
+      xs[(top * 5.0).round().to_int() else panic("it's under 60")] = top
+    }
+  }
+
+  waves = track(xs.map(x => (x, -x / 2.0 - x.sin() * waviness)), :smooth)
   (time, x) = newton(waviness, friction)
   if x >= 12.0 {
     expect seconds(waves, friction).is_near(time, 0.002)
@@ -240,15 +242,20 @@ test "a ramp takes the textbook's time in any number of pieces" (
   }
 }
 
-// These two results are those of the same curves in 20,000 pieces to a span, with nothing rounded.
+// These results are those of the same curves in 20,000 pieces to a span, with nothing rounded.
 test "a curve that sets off gently takes its true time" {
   gentle = track([(0.0, 5.0), (3.8, 3.3), (5.1, 1.5), (10.0, 1.0)], :smooth)
-  expect seconds(gentle, 0.1).is_near(4.521, 0.005)
+  expect seconds(gentle, 0.1).is_near(2.772, 0.005)
+}
+
+test "a curve with a slow shelf takes its true time" {
+  shelf = [(1.6, 3.9), (5.8, 3.5), (7.2, 0.3), (8.6, 0.8)]
+  expect seconds(track([(0.0, 5.0)] + shelf + [(10.0, 1.0)], :smooth), 0.2).is_near(4.973, 0.005)
 }
 
 test "a bead gets no time if tight bends would stall it" {
-  bends = [(0.5, 3.8), (2.0, 3.7), (3.4, 3.2), (4.1, 1.1), (4.6, 2.9), (6.3, 0.5)]
-  expect descend(track([(0.0, 5.0)] + bends + [(10.0, 1.0)], :smooth), 0.1) is :stalled(_)
+  bends = [(1.0, 3.1), (1.4, 2.8), (3.4, 2.7), (8.0, 1.6), (8.9, 0.5)]
+  expect descend(track([(0.0, 5.0)] + bends + [(10.0, 1.0)], :smooth), 0.25) is :stalled(_)
 }
 
 test "a smooth track through places in a line is the straight ramp" {

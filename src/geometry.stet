@@ -18,6 +18,12 @@ pub fn Point.vector(self) -> Vector { Vector { x: F64(@x), y: F64(@y) } }
 
 pub fn Point.offset_to(self, other: Point) -> Vector { other.vector() - @vector() }
 
+// The way to a different point, with a length of 1.
+pub fn Point.direction_to(self, other: Point) -> Vector {
+  offset = @offset_to(other)
+  offset / offset.length()
+}
+
 // Whether the point is between a and b, and moving it by at most `slack` micrometers along each
 // axis would put it on the line through them.
 pub spec fn Point.is_between(self, a: Point, b: Point, slack: Int) -> Bool {

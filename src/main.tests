@@ -85,6 +85,62 @@ test "the saved picture has the printed results, for the options that were given
   })
 }
 
+// Runs the command on a course, with no adjustments, and checks its table. Returns its picture.
+fn check_table(course: Str, expected: Str) -> Text {
+  var saved = ""
+  scenarios.run(main, autostart: false, files: [("course.json", course.bytes)], () => {
+    expect run_command("course.json race.svg --tries 0") == CommandResult { stdout: "{expected}\n" }
+    saved = read_file("race.svg") else panic("it was saved")
+  })
+
+  saved
+}
+
+test "smooth tracks with no hills keep their times" with scenarios {
+  course = """
+    \{"start": [0, 5], "finish": [10, 1], "friction": 0.08,
+     "obstacles": [
+       \{"shape": "circle", "center": [2.4, 1.9], "radius": 0.65},
+       \{"shape": "rectangle", "from": [6, 0.3], "to": [7.2, 1.2]}],
+     "entries": [
+       \{"name": "Ben", "through": [[1.2, 3.5], [4.5, 2.1]]},
+       \{"name": "Chloe", "through": [[0.7, 1.9], [3, 0.1], [6.5, -0.2]]},
+       \{"name": "Dev", "through": [[1.5, 2.4], [5, 0.8]]}]}
+    """
+
+  expected = """
+    Rank  Name           Time  Notes
+          Challenger  2.000 s  no adjustment helped
+       1  Ben         2.051 s
+       2  Chloe       2.058 s
+       -  Dev         1.978 s  illegal: touches obstacle 1
+    """
+
+  _ = check_table(course, expected)
+}
+
+test "a smooth track gets no steeper start than the line to its first place" with scenarios {
+  course = """
+    \{"start": [0, 5], "finish": [10, 0], "friction": 0.3,
+     "entries": [
+       \{"name": "Ann", "through": [[5, 4]]},
+       \{"name": "Bo", "through": [[5, 4]], "lines": "straight"},
+       \{"name": "Even", "through": [[2, 4], [7, 1.5]]},
+       \{"name": "Ramp", "through": [], "lines": "straight"}]}
+    """
+
+  expected = """
+    Rank  Name           Time  Notes
+          Challenger  2.496 s  no adjustment helped
+       1  Even        3.570 s
+       1  Ramp        3.570 s
+       -  Ann               -  never leaves the start
+       -  Bo                -  never leaves the start
+    """
+
+  _ = check_table(course, expected)
+}
+
 // Changes one byte of a valid course, or cuts it off there.
 test "a damaged course is refused or raced, with no panic or hang" (position: u16, new_byte: u8?) {
   var source = copy class

@@ -102,11 +102,11 @@ test "a turn of more than 20 degrees is a corner, even on a smooth track" {
 }
 
 // The curve itself, in meters, in steps that are too short to matter and with nothing rounded.
-fn true_curve(knots: [Point]) -> List<Vector> {
+fn true_curve(knots: [Point], tangents: [Vector]) -> List<Vector> {
   var curve: List<Vector> = [knots[0].vector() / 1e6]
   for span in 0..knots.size - 1 {
     (from, to) = (knots[span].vector() / 1e6, knots[span + 1].vector() / 1e6)
-    (leaving, arriving) = (tangent(knots, span), tangent(knots, span + 1))
+    (leaving, arriving) = (tangents[span], tangents[span + 1])
     for step in 1..=3000 {
       t = (1.0 - (pi * F64(step) / 3000.0).cos()) / 2.0
       swing = (leaving * (1.0 - t) - arriving * t) * (t * (1.0 - t) * (to - from).length())
@@ -170,18 +170,23 @@ type Down = Int where 1 <= it <= 60
 type Drawing = List<(Across, Down)> where 1 <= it.size <= 6
 type Percent = Int where 0 <= it <= 100
 
-// Near a stall, the least change in friction changes the time a lot. So the time has to be between
-// the true ones for a little less friction and a little more, and that covers stalls too.
-fn check_time(places: Drawing, grip: Percent) {
+fn knots_of(places: Drawing) -> List<Point> {
   through = places.map(((x, y)) => point(F64(x) / 10.0, F64(-y) / 10.0))
   var knots = [point(0.0, 0.0)] + through + [point(10.5, -6.5)]
   knots.dedup()
+  knots
+}
+
+// Near a stall, the least change in friction changes the time a lot. So the time has to be between
+// the true ones for a little less friction and a little more, and that covers stalls too.
+fn check_time(places: Drawing, grip: Percent) {
+  knots = knots_of(places)
   friction = (F64(grip) / 100.0).powi(2)
   drawn = Track.drawn(knots, :smooth) else panic("it has a length")
   time = descents.descend(drawn, friction).finishing_time().map(micros => F64(micros) / 1e6)
     else F64.infinity()
 
-  curve = true_curve(knots)
+  curve = true_curve(knots, steered_tangents(knots))
   doubt = 0.0005 + hidden_turn(curve) + friction * if has_hairpin(curve) { 0.05 } else { 0.005 }
   expect true_seconds(curve, friction - doubt) - 0.001 <= time
   expect time <= true_seconds(curve, friction + doubt) + 0.001
@@ -266,4 +271,43 @@ test "a smooth track has no corner unless its places crowd or nearly double back
   }
 
   expect smooth(knots).turns.all(turn => turn.corner == 0.0)
+}
+
+// The highest that each span of a true curve rises above both of its ends, in micrometers.
+fn hills(knots: [Point], tangents: [Vector]) -> List<F64> {
+  curve = true_curve(knots, tangents)
+  List.filled_by(knots.size - 1, span => {
+    top = curve[span * 3000..=(span + 1) * 3000].map(at => at.y).max() else panic("it has points")
+    top * 1e6 - F64(max(knots[span].y, knots[span + 1].y))
+  })
+}
+
+test "a curve is only changed where it breaks a rule" (places: Drawing) {
+  knots = knots_of(places)
+  natural = List.filled_by(knots.size, i => natural_tangent(knots, i))
+  steered = steered_tangents(knots)
+  shortfall = dive(knots[1].vector()) - dive(natural[0])
+  if shortfall > 1e-9 {
+    expect steered[0].angle_to(knots[1].vector()).abs() < 1e-9
+  } else if shortfall < -1e-9 {
+    expect steered[0] == natural[0]
+    if hills(knots, natural).all(height => height < 0.001) { expect steered == natural }
+  }
+
+  // The curve itself has no hills, and doesn't just have them cut off. One that's lower than a
+  // piece may stray from it, at 15 m from the start, can go unseen.
+  expect hills(knots, steered).all(height => height < 300.0)
+}
+
+test "leveling one span leaves no hill on its neighbor" {
+  // Once the first span is leveled, the second no longer sets off steeply enough to stay low.
+  var knots: List<Point> = [
+    point(0.0, 5.0),
+    point(6.5, 4.9),
+    point(9.0, 4.6),
+    point(9.5, 1.5),
+    point(10.0, 0.0),
+  ]
+  if each(false, true) { knots.reverse() }
+  expect hills(knots, steered_tangents(knots)).all(height => height < 1.0)
 }
