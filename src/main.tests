@@ -141,6 +141,22 @@ test "a smooth track gets no steeper start than the line to its first place" wit
   _ = check_table(course, expected)
 }
 
+test "the picture runs until a slow winner finishes" with scenarios {
+  course = """
+    \{"start": [0, 5], "finish": [10, 1], "friction": 0,
+     "entries": [\{"name": "Slow", "through": [[5, 4.95]], "lines": "straight"}]}
+    """
+
+  expected = """
+    Rank  Name            Time  Notes
+          Challenger   1.839 s  no adjustment helped
+       1  Slow        11.391 s
+    """
+
+  page = viewer.open(check_table(course, expected))
+  expect page.of_class("note")[0].text.contains("The clock's 11.62 s")
+}
+
 // Changes one byte of a valid course, or cuts it off there.
 test "a damaged course is refused or raced, with no panic or hang" (position: u16, new_byte: u8?) {
   var source = copy class
