@@ -1,7 +1,7 @@
 import ./challengers { Effort }
 import ./courses { Course, Entry }
 import ./helpers { box, course_to, track }
-import ./samples
+import ./samples { Kind, Plan }
 import ./viewer
 
 // One bead falls 4.905 m, which takes a second. The view makes that 468 pixels, from y = 46.
@@ -75,4 +75,47 @@ test "the heading has the title, the friction and the time that's shown" {
     "A dashed track touches an obstacle.",
     "The clock's 2.41 s take 10 s to play.",
   ]
+}
+
+// By the last frame, each winner's bead is at the finish and its time is lit, unless it takes over
+// ten minutes. Then the picture runs for just those.
+fn check_winners_finish(race: Race) {
+  page = viewer.open(svg(race))
+  (movers, rows) = (page.scene().named("svg").reversed(), page.board().named("g"))
+  finish = page.scene().of_class("post")[1]
+  for i, racer in samples.racers(race) {
+    if racer.rank != 1 { continue }
+    if racer.outcome is :finished(time) and time > 600_000_000 {
+      expect page.of_class("note")[0].text.contains("The clock's 600.00 s")
+      continue
+    }
+
+    expect movers[i].frames("x").last() == finish.number("cx")
+    expect movers[i].frames("y").last() == finish.number("cy")
+    expect rows[i].named("text")[2].frames("opacity").last() == 1.0
+  }
+
+  // However long the race is, the clock's notches can be told apart.
+  expect 2 <= page.board().of_class("notch").size <= 71
+}
+
+test "each kind of race shows its winners finishing" { check_winners_finish(each(Kind.all).race()) }
+
+test "any race shows its winners finishing" (plan: Plan) { check_winners_finish(plan.race()) }
+
+type Halvings = Int where 0 <= it <= 22
+type Scale = Int where -3 <= it <= 1
+
+// Two beads creep along shelves that differ by a micrometer, so they often tie. They take from a
+// few hundredths of a second to over an hour.
+test "a winner is shown finishing, however far it's behind" (halvings: Halvings, scale: Scale) {
+  size = 10.0.powi(scale)
+  drop = max(4.0 * size / 2.0.powi(halvings), 1e-6)
+  entries = [0.0, 1e-6].map(extra => Entry {
+    name: "E{extra}",
+    track: track([(0.0, 0.0), (5.0 * size + extra, -drop), (10.0 * size, -4.0 * size)]),
+  })
+
+  course = Course { ..course_to(10.0 * size, -4.0 * size, 0.0), entries }
+  check_winners_finish(races.hold(course, Effort { adjustments: 0, seed: 1 }))
 }
