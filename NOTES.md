@@ -1,8 +1,8 @@
 # Notes
 
 ## Open questions
-- **Should the picture show everything in the table?** It can end before a slow bead finishes, even
-  the winner. It cuts names to 14 columns, and leaves out the number of a circle whose center is out
+- **Should the picture show everything in the table?** It
+  cuts names to 14 columns, and leaves out the number of a circle whose center is out
   of view. The alternative is a longer and wider picture, with the close racing smaller.
 
 ## Rules that must always hold
@@ -14,6 +14,7 @@
 6. The times are those that a real bead would take, and the picture shows the race that was timed.
 7. A smooth track never rises above the higher of two neighboring places. So with no friction, an
    entry finishes if its places and the finish are all below the start.
+8. If the winner takes at most 10 minutes, the picture shows it finishing.
 
 ## Other rules
 - Friction is the coefficient of sliding friction for a bead on a wire, and includes the force of
@@ -47,7 +48,9 @@
 - Beads glide in a straight line between frames, even where a long race makes that cut across a
   bend.
 - The animation takes 10 s and repeats. It runs until the last bead has finished or had time to slide
-  back, but for at most five times the quickest time, or 10 minutes. The printed times aren't cut off.
+  back, but for at most five times the quickest time, unless an entry that's ranked first needs
+  longer. It never covers more than 10 minutes. The printed times aren't cut off.
 - The marks are 1, 2 or 5 times a power of ten seconds apart, and at most 14 are on the quickest track.
+  At most 70 are on any track, so a very slow winner can leave the quickest with few or none.
 - The picture fits the tracks, so an obstacle that's far from all of them may be out of view.
 - Energy of height is measured from the lowest point of any track, so all the bars have one scale.

@@ -111,6 +111,7 @@ Only tested:
   generated races from millimeters to hundreds of meters across. They compare each rank, time,
   obstacle, track and mark, and every frame of each bead, energy bar and the clock. No test opens a
   browser. Between two frames a browser moves a bead in a straight line, which can cut a corner.
+- That the picture runs until every entry that's ranked first has finished, for up to 10 minutes.
 - How good the challenger is. With no friction or obstacles, it comes within 0.1% of the cycloid,
   which is the best possible. If no legal entry finishes, it may miss a very tight route, and then
   says that it found none. Its search favors tracks whose friction is underestimated, so its time

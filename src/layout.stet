@@ -1,5 +1,5 @@
 // What the picture covers, in space and in time, and where that falls on the page.
-import ./descents { Outcome }
+import ./descents { Microseconds, Outcome }
 import ./geometry { Point, Vector }
 
 pub const page_width = 1100.0
@@ -39,11 +39,16 @@ pub fn tenths(pixels: F64) -> F64 { pixels.round_to(1) }
 // The part of the race that's shown, and the time between two marks, both in seconds.
 pub data Span { seconds: F64, mark_interval: F64 }
 
-// A bead that only creeps would shrink the rest of the race to a blink, so the picture ends first.
+// A bead that only creeps would shrink the rest of the race to a blink, so the picture ends first,
+// unless that bead is a winner.
 const max_times_quickest = 5.0
 const max_seconds = 600.0
 
-pub fn Span.covering(outcomes: [Outcome]) -> Span {
+// The picture runs on a little, so that the last bead is seen to arrive.
+const run_on = 1.02
+
+// `winning_times` are those of the entries that are ranked first, which are among the outcomes.
+pub fn Span.covering(outcomes: [Outcome], winning_times: [Microseconds]) -> Span {
   var seconds = 0.0, quickest = F64.infinity()
   for outcome in outcomes {
     seconds = max(seconds, seconds_of_interest(outcome))
@@ -51,8 +56,13 @@ pub fn Span.covering(outcomes: [Outcome]) -> Span {
   }
 
   if seconds == 0.0 { seconds = 1.0 }  // Nothing moves.
-  seconds = min(seconds * 1.02, min(quickest * max_times_quickest, max_seconds))
-  Span { seconds, mark_interval: round_step(min(quickest, seconds) / 14.0) }
+  seconds = min(seconds * run_on, quickest * max_times_quickest)
+  for time in winning_times { seconds = max(seconds, F64(time) / 1e6 * run_on) }
+  seconds = min(seconds, max_seconds)
+
+  // The marks suit the quickest track, unless that would give a slow winner thousands of them.
+  paced_by = quickest.clamp(seconds / max_times_quickest, seconds)
+  Span { seconds, mark_interval: round_step(paced_by / 14.0) }
 }
 
 fn seconds_of_interest(outcome: Outcome) -> F64 {

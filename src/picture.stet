@@ -14,7 +14,8 @@ pub fn svg(race: Race) -> Text {
   course = race.course
   var outcomes = race.standings.map(standing => standing.run.outcome)
   if race.challenger is some(own) { outcomes.push(:finished(own.time)) }
-  span = Span.covering(outcomes)
+  winners = race.standings.filter(standing => standing.rank == 1)
+  span = Span.covering(outcomes, winners.filter_map(winner => winner.run.legal_time()))
   field = lanes.of(race, span)
   points = [course.start, course.finish] + field.flat_map(lane => lane.track.points)
   view = View.around(points)

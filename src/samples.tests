@@ -137,4 +137,8 @@ pub fn racers(race: Race) -> List<Racer> {
 }
 
 // The part of the race that its picture has to show.
-pub fn span(field: [Racer]) -> Span { Span.covering(field.map(racer => racer.outcome)) }
+pub fn span(field: [Racer]) -> Span {
+  winners = field.filter(racer => racer.rank == 1)
+  winning_times = winners.filter_map(winner => winner.outcome.finishing_time())
+  Span.covering(field.map(racer => racer.outcome), winning_times)
+}
