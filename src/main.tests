@@ -157,6 +157,25 @@ test "the picture runs until a slow winner finishes" with scenarios {
   expect page.of_class("note")[0].text.contains("The clock's 11.62 s")
 }
 
+test "two long names can be told apart in the picture" with scenarios {
+  course = """
+    \{"start": [0, 5], "finish": [10, 1], "friction": 0.1,
+     "entries": [
+       \{"name": "Alexandria Johnson", "through": [[2, 2]], "lines": "straight"},
+       \{"name": "Alexandria Johnston", "through": [[3, 2]], "lines": "straight"}]}
+    """
+
+  expected = """
+    Rank  Name                    Time  Notes
+          Challenger           2.030 s  no adjustment helped
+       1  Alexandria Johnson   2.134 s
+       2  Alexandria Johnston  2.171 s
+    """
+
+  expect viewer.open(check_table(course, expected)).board().results()
+    == ["|Challenger|2.030 s", "1|Alexandria Johnson|2.134 s", "2|Alexandria Johnston|2.171 s"]
+}
+
 // Changes one byte of a valid course, or cuts it off there.
 test "a damaged course is refused or raced, with no panic or hang" (position: u16, new_byte: u8?) {
   var source = copy class
