@@ -1,4 +1,7 @@
 // These tests read the board back from a whole picture, and compare it with the race.
+import ./challengers { Effort }
+import ./courses { Course, Entry }
+import ./helpers { course_to, track }
 import ./picture
 import ./races { Race }
 import ./samples { Kind, Plan, Racer }
@@ -66,17 +69,20 @@ fn check_clock(shown: Element, span: Span) {
   }
 }
 
-// No row hides another or is off the page. A row takes up to 500 pixels by 20.
+// No row hides another or is off the page. A row is 20 pixels high, and its result is up to 130
+// wide.
 fn check_rows_fit(page: Element) {
   [_, _, width, bottom] = page.numbers("viewbox") else panic("the page has a size")
   [left, top] = page.board().numbers("transform") else panic("the board has a place")
   expect top >= page.scene().number("y") + page.scene().number("height")
 
-  corners = page.board().named("g").map(shown => shown.numbers("transform"))
+  rows = page.board().named("g")
+  corners = rows.map(shown => shown.numbers("transform"))
   for i, corner in corners {
-    expect left + corner[0] + 500.0 <= width and top + corner[1] + 20.0 <= bottom
+    length = rows[i].named("text")[2].number("x") + 130.0
+    expect left + corner[0] + length <= width and top + corner[1] + 20.0 <= bottom
     for other in corners[..i] {
-      expect corner[0] >= other[0] + 500.0 or corner[1] >= other[1] + 20.0
+      expect corner[0] >= other[0] + length or corner[1] >= other[1] + 20.0
     }
   }
 }
@@ -125,4 +131,63 @@ fn check_bar(bar: Element, film: [Frame], floor: Int) {
   // A viewer that can't animate shows the last frame.
   expect bar.children[1].number("width") == middles[250]
   expect bar.children[2].number("width") == fronts[250]
+}
+
+// What can be in a name. The pixels are the most that Chromium gave it, in Helvetica's widths or in
+// DejaVu Sans.
+table Glyph | typed: Str               | shown: Str               | columns: Int | pixels: F64 {
+  plain     | "d"                      | "d"                      | 1            | 8.9
+  small_m   | "m"                      | "m"                      | 1            | 13.6
+  capital   | "W"                      | "W"                      | 1            | 13.8
+  sign      | "@"                      | "@"                      | 1            | 14.2
+  accented  | "e\u{301}"               | "e\u{301}"               | 1            | 8.7
+  digraph   | "Ǆ"                      | "Ǆ"                      | 1            | 19.9
+  chinese   | "語"                     | "語"                     | 2            | 14.0
+  family    | "👨\u{200D}👩\u{200D}👧" | "👨\u{200D}👩\u{200D}👧" | 2            | 17.5
+  control   | "\u{1}"                  | "\u{FFFD}"               | 1            | 14.4
+}
+
+type Repeats = Int where 1 <= it <= 32
+type Name = List<(Glyph, Repeats)> where 1 <= it.size <= 2
+type Names = List<Name> where 1 <= it.size <= 3
+
+fn spelled(name: Name) -> List<Glyph> {
+  name.flat_map(((glyph, count)) => List.filled(count, glyph))
+}
+
+// The label that a name should get, and how many pixels wide that is.
+fn label_for(name: Name) -> (Text, F64) {
+  var glyphs = spelled(name)
+  is_cut = glyphs.sum(glyph => glyph.columns) > 30
+  while is_cut and glyphs.sum(glyph => glyph.columns) > 29 { _ = glyphs.pop() }
+  (text, pixels) = (glyphs.map(glyph => glyph.shown).join(""), glyphs.sum(glyph => glyph.pixels))
+  if is_cut { ("{text}…", pixels + 14.0) } else { (text, pixels) }
+}
+
+fn check_names(names: Names) {
+  entries = names.map(name => Entry {
+    name: spelled(name).map(glyph => glyph.typed).join(""),
+    track: track([(0.0, 0.0), (0.0, -1.0)]),
+  })
+
+  course = Course { ..course_to(0.0, -1.0, 0.0), entries }
+  page = viewer.open(picture.svg(races.hold(course, Effort { adjustments: 0, seed: 1 })))
+  check_rows_fit(page)
+
+  // They all tie, so they're in order, after the challenger.
+  for i, row in page.board().named("g")[1..] {
+    [_, name, outcome] = row.named("text") else panic("a row has three cells")
+    (text, pixels) = label_for(names[i])
+    bar_start = row.named("g")[1].numbers("transform")[0]
+    expect name.text == text
+    expect name.number("x") + pixels < bar_start < outcome.number("x") - bar_width
+  }
+}
+
+test "any name is whole up to 30 columns, and clear of the rest" (names: Names) {
+  check_names(names)
+}
+
+test "names at the limits are clear of the rest" {
+  check_names([[(each(Glyph.all), each(8, 12, 15, 16, 30, 31))]])
 }
