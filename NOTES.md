@@ -2,7 +2,7 @@
 
 ## Open questions
 - **Should the picture show everything in the table?** It
-  cuts names to 14 columns, and leaves out the number of a circle whose center is out
+  leaves out the number of a circle whose center is out
   of view. The alternative is a longer and wider picture, with the close racing smaller.
 
 ## Rules that must always hold
@@ -52,5 +52,8 @@
   longer. It never covers more than 10 minutes. The printed times aren't cut off.
 - The marks are 1, 2 or 5 times a power of ten seconds apart, and at most 14 are on the quickest track.
   At most 70 are on any track, so a very slow winner can leave the quickest with few or none.
+- The picture shows a name whole if it has up to 30 columns. A longer one is cut to 30, ending in
+  "…", or to 29 where that would split a wide character. The results are in two columns, or in one
+  if any name needs the room, which is from about 13 letters.
 - The picture fits the tracks, so an obstacle that's far from all of them may be out of view.
 - Energy of height is measured from the lowest point of any track, so all the bars have one scale.

@@ -11,21 +11,63 @@ import ./report
 const rows_top = 98.0
 const row_height = 30.0
 const column_width = inner_width / 2.0 + 10.0
-const bar_left = 176.0
+const name_left = 56.0
+const gap_after_name = 6.0
 const bar_width = 210.0
 
-pub fn height(lane_count: Size) -> F64 { rows_top + F64(lane_count.ceil_div(2)) * row_height }
+// Where the bars start if the names are short, which leaves room for two columns of rows.
+const least_bar_left = 176.0
+
+const max_name_columns = 30
+
+// In pixels. Only a few rare symbols are wider.
+const widest_char = 20.0
+
+pub fn height(field: [Lane]) -> F64 { rows_top + F64(rows_down(field)) * row_height }
 
 // Energy of height is measured from `floor`, which is below the start and no higher than any track.
 pub fn draw(field: [Lane], floor: Int, span: Span) -> Html {
   var parts: List<Html> = [clock(span), legend()]
-  rows = field.size.ceil_div(2)
+  (rows, bar_left) = (rows_down(field), clear_of_names(field))
   for index, lane in field {
     (x, y) = (F64(index / rows) * column_width, rows_top + F64(index % rows) * row_height)
-    parts.push("<g transform='translate({x} {y})'>\n{row(lane, floor)}</g>\n")
+    parts.push("<g transform='translate({x} {y})'>\n{row(lane, bar_left, floor)}</g>\n")
   }
 
   Html.join(parts)
+}
+
+fn rows_down(field: [Lane]) -> Size {
+  if clear_of_names(field) > least_bar_left { field.size } else { field.size.ceil_div(2) }
+}
+
+// Where all the bars start.
+fn clear_of_names(field: [Lane]) -> F64 {
+  var left = least_bar_left
+  for lane in field {
+    left = max(left, name_left + room_for(label(lane)) + gap_after_name)
+  }
+
+  left
+}
+
+fn label(lane: Lane) -> Text {
+  // XML shows these control characters as U+FFFD, so each takes a column.
+  shown = unicode.split_where(lane.name, c => c < ' ' and not c.is_space()).join("\u{FFFD}")
+  unicode.truncate(shown, max_name_columns)
+}
+
+// In pixels. The viewer chooses the font, so this errs on the wide side.
+fn room_for(text: Str) -> F64 {
+  room = text.char_list().sum(c => match c {
+    'm' | 'w' => 15.0
+    'a'..='z' | '0'..='9' | ' ' | '-' | '.' | '\'' => 9.0
+    '\u{0}'..='~' => 15.0
+    else => if unicode.char_width(c) == 0 { 0.0 } else { widest_char }
+  })
+
+  // The parts of a joined emoji add up to more than it takes.
+  min(room, F64(max_name_columns) * widest_char)
 }
 
 // The race's own time, with a tick for each of the marks on the tracks.
@@ -62,7 +104,7 @@ fn legend() -> Html {
     """
 }
 
-fn row(lane: Lane, floor: Int) -> Html {
+fn row(lane: Lane, bar_left: F64, floor: Int) -> Html {
   rank = lane.rank.map(place => "{place}") else ""
 
   // The result is faint until the bead gets there.
@@ -70,7 +112,7 @@ fn row(lane: Lane, floor: Int) -> Html {
   """
     <text class='rank' x='18' y='14'>{rank}</text>
     <g transform='translate(38 9)'>{lane.badge()}</g>
-    <text x='56' y='14'>{unicode.truncate(lane.name, 14)}<title>{lane.name}</title></text>
+    <text x='{name_left}' y='14'>{label(lane)}<title>{lane.name}</title></text>
     <g transform='translate({bar_left} 0)'>{energy_bar(lane.film, floor)}</g>
     <text x='{bar_left + bar_width + 10.0}' y='14'>{verdict(lane)}{animate(:opacity, strengths)}</text>
 

@@ -25,7 +25,7 @@ pub fn svg(race: Race) -> Text {
   for point in points { floor = min(floor, point.y) }
 
   board_top = header_height + view.height
-  height = board_top + board.height(field.size) + margin / 2.0
+  height = board_top + board.height(field) + margin / 2.0
   page: Html = """
     <svg xmlns='http://www.w3.org/2000/svg' viewBox='0 0 {page_width} {height}'>
     <title>{course.title}</title>
