@@ -176,6 +176,28 @@ test "two long names can be told apart in the picture" with scenarios {
     == ["|Challenger|2.030 s", "1|Alexandria Johnson|2.134 s", "2|Alexandria Johnston|2.171 s"]
 }
 
+test "a circle whose center is out of view has its number in view" with scenarios {
+  course = """
+    \{"start": [0, 5], "finish": [10, 1], "friction": 0.1,
+     "obstacles": [\{"shape": "circle", "center": [5, -20], "radius": 21}],
+     "entries": [
+       \{"name": "Low", "through": [[5, 0.5]], "lines": "straight"},
+       \{"name": "Ramp", "through": [], "lines": "straight"}]}
+    """
+
+  expected = """
+    Rank  Name           Time  Notes
+          Challenger  2.040 s  no adjustment helped
+       1  Ramp        2.808 s
+       -  Low         2.189 s  illegal: touches obstacle 1
+    """
+
+  shown = viewer.open(check_table(course, expected)).scene()
+  (circle, label) = (shown.of_class("obstacle")[0], shown.of_class("number")[0])
+  expect label.text == "1" and label.number("x") == circle.number("cx")
+  expect circle.number("cy") - circle.number("r") < label.number("y") < shown.number("height")
+}
+
 // Changes one byte of a valid course, or cuts it off there.
 test "a damaged course is refused or raced, with no panic or hang" (position: u16, new_byte: u8?) {
   var source = copy class
