@@ -1,8 +1,11 @@
 // These tests read the scene back from a whole picture, and compare it with the race.
+import ./courses { Entry }
+import ./helpers { box, course_to, disk, track }
 import ./picture
 import ./races { Race }
 import ./samples { Kind, Plan, Racer }
 import ./viewer { Element }
+import ./standings
 
 test "the scene shows each kind of race" { check_scene(each(Kind.all).race()) }
 
@@ -69,6 +72,7 @@ fn check_scene(race: Race) {
   ruler = ruler_for(points, shown)
   check_grid(shown, ruler)
   check_course(shown, course, ruler)
+  check_numbers(shown)
 
   // The leaders are drawn last.
   (wires, trails) = (shown.of_class("wire").reversed(), shown.of_class("marks").reversed())
@@ -174,4 +178,111 @@ fn check_bead(mover: Element, racer: Racer, course: Course, ruler: Ruler, span: 
   expect ruler.puts(course.start, xs[0], ys[0])
   expect mover.number("x") == xs[250] and mover.number("y") == ys[250]
   expect mover.get("overflow") == "visible"
+}
+
+// A box in the scene, in pixels.
+data Ink { left: F64, top: F64, right: F64, bottom: F64 }
+
+fn Ink.around(x: F64, y: F64, across: F64, down: F64) -> Ink {
+  Ink { left: x - across, top: y - down, right: x + across, bottom: y + down }
+}
+
+// The distance between the nearest points of two boxes.
+fn Ink.gap(self, other: Ink) -> F64 {
+  across = max(max(@left - other.right, other.left - @right), 0.0)
+  across.hypot(max(max(@top - other.bottom, other.top - @bottom), 0.0))
+}
+
+fn gap_to_obstacle(ink: Ink, shape: Element) -> F64 {
+  if shape.name == "circle" {
+    center = Ink.around(shape.number("cx"), shape.number("cy"), 0.0, 0.0)
+    return max(ink.gap(center) - shape.number("r"), 0.0)
+  }
+
+  [left, bottom, right, top, _] = shape.numbers("d") else panic("it has four sides")
+  ink.gap(Ink { left, top, right, bottom })
+}
+
+// The box of a line of text, or of a post or a bead where it ends up. Other things have none.
+fn ink_of(item: Element) -> Ink? {
+  if item.name == "svg" {
+    return Ink.around(item.number("x"), item.number("y"), 11.0, 11.0)
+  }
+
+  if item.get("class") == "post" {
+    return Ink.around(item.number("cx"), item.number("cy"), 14.0, 14.0)
+  }
+
+  if item.name != "text" { return none }
+  (x, y, letters) = (item.number("x"), item.number("y"), F64(item.text.size))
+  if item.get("class") == "tick" {
+    return Ink { left: x, top: y - 8.0, right: x + 6.0 * letters, bottom: y }
+  }
+
+  Ink.around(x, y - 5.0, 4.0 * letters, 5.0)
+}
+
+// Each obstacle that's in view has its number there too, on it or beside it, with nothing in the
+// way.
+fn check_numbers(shown: Element) {
+  whole = Ink { left: 0.0, top: 0.0, right: shown.number("width"), bottom: shown.number("height") }
+  for i, shape in shown.of_class("obstacle") {
+    if gap_to_obstacle(whole, shape) > 0.0 { continue }
+    at = shown.children.find_where(item => item.get("class") == "number" and item.text == "{i + 1}")
+      else panic("it has a number")
+    ink = ink_of(shown.children[at]) else panic("it's text")
+    expect ink.left >= 0.0
+      and ink.top >= 0.0
+      and ink.right <= whole.right
+      and ink.bottom <= whole.bottom
+    expect gap_to_obstacle(ink, shape) <= 32.0
+    for j, item in shown.children {
+      if j != at and ink_of(item) is some(other) { expect ink.gap(other) > 0.0 }
+      if j > at {
+        expect not item.get("class").words().any(class => class is "obstacle" | "wire" | "marks")
+      }
+    }
+  }
+}
+
+// The view is from x = -0.46 to 9.94 and from y = -5.14 to 0.46, at 100 pixels to a meter. A bead
+// sticks in the dip at (4, -1).
+fn scene_with(in_the_way: [Obstacle]) -> Element {
+  dip = Entry { name: "Ann", track: track([(0.0, 0.0), (4.0, -1.0), (5.0, 0.0), (9.48, -4.68)]) }
+  course = Course { ..course_to(9.48, -4.68, 0.2, in_the_way), entries: [dip] }
+  ranked = standings.ranked([standings.run_entry(dip, course)])
+  viewer.open(picture.svg(Race { course, standings: ranked, challenger: none })).scene()
+}
+
+// Where a number could be lost.
+table Spot    | x: F64 | y: F64 {
+  middle      | 6.0    | -2.0
+  start       | 0.0    | 0.0
+  finish      | 9.48   | -4.68
+  dip         | 4.0    | -1.0
+  left_edge   | -0.46  | -2.0
+  right_edge  | 9.94   | -2.0
+  top_edge    | 5.0    | 0.46
+  bottom_edge | 5.0    | -5.14
+  corner      | 9.94   | 0.46
+}
+
+type Nudge = Int where -12 <= it <= 12
+type Way = Int where -1 <= it <= 1
+type Bulk = Int where -3 <= it <= 2
+
+// An obstacle that's centered near a spot, or that reaches it from one side.
+data Block { spot: Spot, nudge: (Nudge, Nudge), side: (Way, Way), bulk: Bulk, is_round: Bool }
+type Blocks = List<Block> where it.size <= 4
+
+fn Block.obstacle(self) -> Obstacle {
+  size = 4.0 * 10.0.powi(@bulk)
+  reach = if @is_round and @side.0 * @side.1 != 0 { size / 2.0.sqrt() } else { size }
+  x = @spot.x + F64(@nudge.0) / 100.0 + F64(@side.0) * reach
+  y = @spot.y + F64(@nudge.1) / 100.0 + F64(@side.1) * reach
+  if @is_round { disk(x, y, size) } else { box(x - size, y - size, x + size, y + size) }
+}
+
+test "any obstacle that's in view has a number that can be read" (blocks: Blocks) {
+  check_numbers(scene_with(blocks.map(block => block.obstacle())))
 }
