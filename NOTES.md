@@ -1,9 +1,9 @@
 # Notes
 
 ## Open questions
-- **Should the picture show everything in the table?** It
-  leaves out the number of a circle whose center is out
-  of view. The alternative is a longer and wider picture, with the close racing smaller.
+- **Should a very slow winner thin out everyone's marks?** The marks have one interval, and a winner
+  that takes minutes would get thousands. So the interval grows, and the challenger may get none.
+  The alternative is to keep the interval, and stop marking a track after five times the quickest time.
 
 ## Rules that must always hold
 1. No bead climbs higher than its energy allows.
@@ -56,4 +56,7 @@
   "…", or to 29 where that would split a wide character. The results are in two columns, or in one
   if any name needs the room, which is from about 13 letters.
 - The picture fits the tracks, so an obstacle that's far from all of them may be out of view.
+- An obstacle that's at least partly in view has its number in view, in the middle of the part that
+  shows. A number moves to keep off other text, the posts and where beads end up, but stays within
+  32 pixels of its obstacle. Where obstacles are too crowded for that, numbers overlap.
 - Energy of height is measured from the lowest point of any track, so all the bars have one scale.

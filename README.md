@@ -114,6 +114,8 @@ Only tested:
 - That the picture runs until every entry that's ranked first has finished, for up to 10 minutes.
 - That a name of up to 30 columns is whole in the picture, and clear of its bar. The room for it is
   an estimate, for Helvetica, Arial and DejaVu Sans. A name full of very wide symbols may overrun it.
+- That each obstacle in view has its number in view and clear of other text, with up to four
+  obstacles together. In a dense crowd of them, numbers can overlap.
 - How good the challenger is. With no friction or obstacles, it comes within 0.1% of the cycloid,
   which is the best possible. If no legal entry finishes, it may miss a very tight route, and then
   says that it found none. Its search favors tracks whose friction is underestimated, so its time

@@ -48,6 +48,11 @@ pub fn Vector.dot(self, other: Vector) -> F64 { @x * other.x + @y * other.y }
 
 pub fn Vector.length(self) -> F64 { @dot(self).sqrt() }
 
+// The nearest position in the box between two corners.
+pub fn Vector.clamped(self, low: Vector, high: Vector) -> Vector {
+  Vector { x: @x.clamp(low.x, high.x), y: @y.clamp(low.y, high.y) }
+}
+
 // The distance to the nearest point of the straight piece from a to b.
 pub fn Vector.distance_to_piece(self, a: Vector, b: Vector) -> F64 {
   (offset, piece) = (self - a, b - a)

@@ -34,6 +34,11 @@ pub fn View.pixel(self, position: Vector) -> Vector {
   Vector { x: tenths(inner_width / 2.0 + offset.x), y: tenths(@height / 2.0 - offset.y) }
 }
 
+// A circle's radius in pixels. Even the smallest can be seen.
+pub fn View.radius(self, micrometers: Int) -> F64 {
+  max(tenths(F64(micrometers) * @pixels_per_micrometer), 0.5)
+}
+
 pub fn tenths(pixels: F64) -> F64 { pixels.round_to(1) }
 
 // The part of the race that's shown, and the time between two marks, both in seconds.

@@ -6,22 +6,30 @@ import ./films
 import ./geometry { Point, Vector }
 import ./lanes { Lane }
 import ./layout { Span, View, inner_width, tenths }
+import ./numbering { Patch }
 import ./obstacles { Obstacle }
 
 pub fn draw(course: Course, field: [Lane], view: View, span: Span) -> Html {
-  var parts: List<Html> = [grid(view)]
-  for index, obstacle in course.obstacles { parts.push(shape(obstacle, index + 1, view)) }
+  // What the obstacles' numbers have to keep off. Beads only count where they end up.
+  var taken = field.map(lane => Patch {
+    center: view.pixel(lane.film[animation.intervals].bead.at.vector()),
+    half_size: Vector { x: 12.0, y: 12.0 },
+  })
+
+  var parts: List<Html> = [grid(view, edit taken)]
+  for obstacle in course.obstacles { parts.push(shape(obstacle, view)) }
 
   // The leaders are drawn last, so that they're on top.
   for lane in reverse field { parts.push(wire(lane, view)) }
   for lane in reverse field { parts.push(marks(lane, course, view, span)) }
-  parts.push(post(course.start, "Start", view))
-  parts.push(post(course.finish, "Finish", view))
+  parts.push(post(course.start, "Start", view, edit taken))
+  parts.push(post(course.finish, "Finish", view, edit taken))
+  parts.push(numbering.draw(course.obstacles, view, taken))
   for lane in reverse field { parts.push(bead(lane, view)) }
   Html.join(parts)
 }
 
-fn grid(view: View) -> Html {
+fn grid(view: View, edit taken: List<Patch>) -> Html {
   step = layout.round_step(70.0 / view.pixels_per_micrometer)
   reach = Vector { x: inner_width, y: view.height } / (2.0 * view.pixels_per_micrometer)
   (low, high) = (view.center - reach, view.center + reach)
@@ -31,14 +39,14 @@ fn grid(view: View) -> Html {
     at = view.pixel(Vector { x, y: 0.0 }).x
     if at > inner_width - 40.0 { continue }  // Its label would be cut off.
     lines.push("<path class='grid' d='M{at} 0V{view.height}'/>")
-    lines.push("<text class='tick' x='{at + 4.0}' y='{view.height - 6.0}'>{meters(x)}</text>\n")
+    lines.push(tick(x, Vector { x: at + 4.0, y: view.height - 6.0 }, edit taken))
   }
 
   for y in multiples(step, low.y, high.y) {
     at = view.pixel(Vector { x: 0.0, y }).y
     if at > view.height - 20.0 { continue }  // The other labels are there.
     lines.push("<path class='grid' d='M0 {at}H{inner_width}'/>")
-    lines.push("<text class='tick' x='5' y='{at - 4.0}'>{meters(y)}</text>\n")
+    lines.push(tick(y, Vector { x: 5.0, y: at - 4.0 }, edit taken))
   }
 
   Html.join(lines)
@@ -54,34 +62,23 @@ fn multiples(step: F64, low: F64, high: F64) -> List<F64> {
   found
 }
 
-fn meters(micrometers: F64) -> Text { "{layout.label(micrometers / 1e6)} m" }
+// The label of a line of the grid. `at` is its lower left corner.
+fn tick(micrometers: F64, at: Vector, edit taken: List<Patch>) -> Html {
+  text = "{layout.label(micrometers / 1e6)} m"
+  half_size = Vector { x: 3.5 * F64(text.size), y: 4.5 }
+  taken.push(Patch { center: at + Vector { ..half_size, y: -half_size.y }, half_size })
+  "<text class='tick' x='{at.x}' y='{at.y}'>{text}</text>\n"
+}
 
-fn shape(obstacle: Obstacle, number: Int, view: View) -> Html {
+fn shape(obstacle: Obstacle, view: View) -> Html {
   match obstacle {
     :circle(circle) => {
-      center = view.pixel(circle.center.vector())
-      radius = max(tenths(F64(circle.radius) * view.pixels_per_micrometer), 0.5)
-      """
-        <circle class='obstacle' cx='{center.x}' cy='{center.y}' r='{radius}'/>
-        <text class='number' x='{center.x}' y='{center.y + 5.0}'>{number}</text>
-
-        """
+      (center, radius) = (view.pixel(circle.center.vector()), view.radius(circle.radius))
+      "<circle class='obstacle' cx='{center.x}' cy='{center.y}' r='{radius}'/>\n"
     }
     :rectangle(box) => {
       (low, high) = (view.pixel(box.low.vector()), view.pixel(box.high.vector()))
-
-      // A wall may run far out of the view, so its number goes in the middle of the part that
-      // shows.
-      center = Vector {
-        x: tenths((max(low.x, 0.0) + min(high.x, inner_width)) / 2.0),
-        y: tenths((max(high.y, 0.0) + min(low.y, view.height)) / 2.0),
-      }
-
-      """
-        <path class='obstacle' d='M{low.x} {low.y}H{high.x}V{high.y}H{low.x}Z'/>
-        <text class='number' x='{center.x}' y='{center.y + 5.0}'>{number}</text>
-
-        """
+      "<path class='obstacle' d='M{low.x} {low.y}H{high.x}V{high.y}H{low.x}Z'/>\n"
     }
   }
 }
@@ -123,8 +120,14 @@ fn bead(lane: Lane, view: View) -> Html {
     """
 }
 
-fn post(point: Point, name: Str, view: View) -> Html {
+fn post(point: Point, name: Str, view: View, edit taken: List<Patch>) -> Html {
   at = view.pixel(point.vector())
+  taken.push(Patch { center: at, half_size: Vector { x: 15.0, y: 15.0 } })
+  taken.push(Patch {
+    center: Vector { ..at, y: at.y - 27.0 },
+    half_size: Vector { x: 25.0, y: 7.0 },
+  })
+
   """
     <circle class='post' cx='{at.x}' cy='{at.y}' r='14'/>
     <text class='place' x='{at.x}' y='{at.y - 22.0}'>{name}</text>

@@ -120,15 +120,13 @@ fn check_course(shown: Element, course: Course, ruler: Ruler) {
     expect ruler.puts([course.start, course.finish][i], label.number("x"), label.number("y") + 22.0)
   }
 
-  (shapes, labels) = (shown.of_class("obstacle"), shown.of_class("number"))
+  shapes = shown.of_class("obstacle")
   expect shapes.size == course.obstacles.size
   for i, obstacle in course.obstacles {
-    expect labels[i].text == "{i + 1}"
     match obstacle {
       :circle(circle) => {
         expect shapes[i].name == "circle" and ruler.centers(shapes[i], circle.center)
         expect shapes[i].number("r").is_near(max(F64(circle.radius) * ruler.scale, 0.5), rounding)
-        expect ruler.puts(circle.center, labels[i].number("x"), labels[i].number("y") - 5.0)
       }
       :rectangle(box) => {
         [left, bottom, right, top, _] = shapes[i].numbers("d") else panic("it has four sides")
@@ -227,7 +225,13 @@ fn ink_of(item: Element) -> Ink? {
 fn check_numbers(shown: Element) {
   whole = Ink { left: 0.0, top: 0.0, right: shown.number("width"), bottom: shown.number("height") }
   for i, shape in shown.of_class("obstacle") {
-    if gap_to_obstacle(whole, shape) > 0.0 { continue }
+    // One that's out of view has none, unless it's so near that its edge may show.
+    outside = gap_to_obstacle(whole, shape)
+    if outside > 1.0 {
+      expect shown.of_class("number").all(label => label.text != "{i + 1}")
+    }
+
+    if outside > 0.0 { continue }
     at = shown.children.find_where(item => item.get("class") == "number" and item.text == "{i + 1}")
       else panic("it has a number")
     ink = ink_of(shown.children[at]) else panic("it's text")
@@ -285,4 +289,39 @@ fn Block.obstacle(self) -> Obstacle {
 
 test "any obstacle that's in view has a number that can be read" (blocks: Blocks) {
   check_numbers(scene_with(blocks.map(block => block.obstacle())))
+}
+
+fn number_places(in_the_way: [Obstacle]) -> List<(F64, F64)> {
+  scene_with(in_the_way)
+    .of_class("number")
+    .map(label => (label.number("x"), label.number("y") - 5.0))
+}
+
+test "with nothing in the way, a number is at its obstacle's center" (
+  nudge: (Nudge, Nudge),
+  bulk: Bulk,
+) {
+  (x, y, size) = (6.0 + F64(nudge.0) / 10.0, -2.5 + F64(nudge.1) / 10.0, 2.0.powi(bulk - 2))
+  [(across, down)] = number_places([
+    each(disk(x, y, size), box(x - size, y - size, x + size, y + size)),
+  ]) else panic("it's in view")
+
+  // A rectangle's corners are rounded, and then so is their middle.
+  expect across.is_near(46.0 + 100.0 * x, 2.0 * rounding)
+    and down.is_near(46.0 - 100.0 * y, 2.0 * rounding)
+}
+
+test "a number is on a part of its obstacle that shows" {
+  // A meter of the first is in view, and 30 cm of the second.
+  expect number_places([disk(5.0, -25.14, 21.0), box(9.64, -3.0, 50.0, -1.0)])
+    == [(546.0, 510.0), (1025.0, 246.0)]
+
+  // The second covers all but the outer half of the first.
+  [(x, y), inner] =
+    number_places([disk(6.0, -3.0, 1.0), disk(6.0, -3.0, 0.5)]) else panic("both are in view")
+  expect inner == (646.0, 346.0) and 50.0 < (x - 646.0).hypot(y - 346.0) < 100.0
+}
+
+test "two huge circles at a corner of the view each have a number" {
+  check_numbers(scene_with([disk(9.95, 0.47, 40.0), disk(9.95, 0.47, 400.0)]))
 }
