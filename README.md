@@ -104,8 +104,8 @@ Only tested:
   millisecond or two. A bead that only just sets off, or only just clears a hump, can be out by much
   more, and may finish where it should stall, or the reverse.
 - That a smooth track sets off steeply enough, to within a few micrometers on its first piece. That
-  it has no corner, unless its places are crowded or nearly double back. That a curve which obeys
-  both rules by itself is left alone.
+  it has no corner, unless its places are crowded or turn by over 150 degrees. That a curve which
+  obeys both rules by itself is left alone.
 - That the frames mark a bead as finished or stalled at the moment that was timed.
 - That the table and the picture show what was worked out. Tests read both back, for hand-made and
   generated races from millimeters to hundreds of meters across. They compare each rank, time,

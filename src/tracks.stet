@@ -256,8 +256,11 @@ fn level(knots: [Point], edit tangents: List<Vector>, span: Int) {
   top = max(knots[span].y, knots[span + 1].y)
   for (i, sense) in [(span, 1.0), (span + 1, -1.0)] {
     room = F64(top - knots[i].y) / reach(knots, span)
-    if tangents[i].y * sense > room {
-      run = (tangents[i].dot(tangents[i]) - room * room).sqrt()
+    excess = tangents[i].y * sense - room
+    if excess > 0.0 {
+      // The further it's turned, the more one side has to bend, and a longer tangent gives it room.
+      length = min(tangents[i].length() + excess, 1.0)
+      run = (length * length - room * room).sqrt()
       tangents[i] = Vector { x: run * heading(knots, i), y: room * sense }
     }
   }

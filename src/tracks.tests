@@ -273,6 +273,12 @@ test "a smooth track has no corner unless its places crowd or nearly double back
   expect smooth(knots).turns.all(turn => turn.corner == 0.0)
 }
 
+test "a sharp peak stays round when it's leveled" {
+  // The turn at (3, 0.2) is of 149 degrees, and its natural tangent points straight up.
+  zigzag = track([(0.0, 0.0), (2.0, -0.4), (4.0, -0.4), (3.0, 0.2), (4.5, 0.2)], :smooth)
+  expect zigzag.turns.all(turn => turn.corner == 0.0)
+}
+
 // The highest that each span of a true curve rises above both of its ends, in micrometers.
 fn hills(knots: [Point], tangents: [Vector]) -> List<F64> {
   curve = true_curve(knots, tangents)
