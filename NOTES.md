@@ -3,7 +3,9 @@
 ## Open questions
 - **Should a very slow winner thin out everyone's marks?** The marks have one interval, and a winner
   that takes minutes would get thousands. So the interval grows, and the challenger may get none.
-  The alternative is to keep the interval, and stop marking a track after five times the quickest time.
+  The alternative is to keep the interval, and stop marking after five times the quickest time.
+- **Should two names that are cut to the same label be told apart?** Names of over 30 columns that
+  start with the same 29 still look alike. Only their colors and tooltips differ.
 
 ## Rules that must always hold
 1. No bead climbs higher than its energy allows.

@@ -17,7 +17,7 @@ prints
        3  Femi        2.355 s
        4  Ada         2.719 s
        4  Gus         2.719 s
-       -  Emi               -  stalls at (4.75, 4.23) after 1.807 s and slides back
+       -  Emi               -  stalls at (4.74, 4.23) after 1.806 s and slides back
        -  Dev         1.978 s  illegal: touches obstacle 1
 
 To print the picture, name `/dev/stdout` as its file. The results then go to standard error.
@@ -73,7 +73,8 @@ Proved, for every run that ends without a crash:
   then no higher than where it first stopped.
 - A track that's drawn through a student's places keeps the start and the finish as its ends.
 - A smooth track passes through the places that it keeps, in order, and between two neighbors it's
-  never higher than the higher of them. Which places it skips as too crowded is only tested.
+  never higher than the higher of them. That holds because any higher point would be left out. That
+  the curve itself stays low, and which places it skips as too crowded, are only tested.
 - With no friction, an entry finishes if its places and the finish are all below the start.
 - An entry is illegal exactly when some point of its track is in an obstacle or on its edge. The
   obstacle that's named is the first of those in the list.
