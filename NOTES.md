@@ -1,11 +1,8 @@
 # Notes
 
 ## Open questions
-- **Should a very slow winner thin out everyone's marks?** The marks have one interval, and a winner
-  that takes minutes would get thousands. So the interval grows, and the challenger may get none.
-  The alternative is to keep the interval, and stop marking after five times the quickest time.
-- **Should two names that are cut to the same label be told apart?** Names of over 30 columns that
-  start with the same 29 still look alike. Only their colors and tooltips differ.
+- **Should a stroke that can't be seen count?** The ticket says the file's last stroke, so one in a
+  hidden layer or in `defs` does. A student who hides a later attempt races that attempt.
 
 ## Rules that must always hold
 1. No bead climbs higher than its energy allows.
@@ -14,9 +11,13 @@
 4. The challenger is never slower than the best legal entry.
 5. Entries with equal rounded times share a rank, and a quicker one is never ranked behind.
 6. The times are those that a real bead would take, and the picture shows the race that was timed.
-7. A smooth track never rises above the higher of two neighboring places. So with no friction, an
-   entry finishes if its places and the finish are all below the start.
+7. Before steadying, a smooth track never rises above the higher of two neighboring places. So with
+   no friction, a typed entry finishes if its places and the finish are all below the start.
 8. If the winner takes at most 10 minutes, the picture shows it finishing.
+9. Steadying keeps a track's ends, never moves it by more than the wobble, and never costs a student
+   time or a finish.
+10. Steadying never changes whether an entry is legal, or which obstacle its note names.
+11. If any drawing is refused, nothing is saved. A race is never saved among the drawings.
 
 ## Other rules
 - Friction is the coefficient of sliding friction for a bead on a wire, and includes the force of
@@ -55,9 +56,11 @@
 - The marks are 1, 2 or 5 times a power of ten seconds apart, and at most 14 are on the quickest track.
   At most 70 are on any track, so a very slow winner can leave the quickest with few or none.
 - The picture shows a name whole if it has up to 30 columns. A longer one is cut to 30, ending in
-  "…", or to 29 where that would split a wide character. The results are in two columns, or in one
-  if any name needs the room, which is from about 13 letters.
-- The picture fits the tracks, so an obstacle that's far from all of them may be out of view.
+  "…", or to 29 where that would split a wide character. Two names may be cut alike. The results are
+  in two columns, or in one if any name needs the room, which is from about 13 letters.
+- The picture fits the tracks, so an obstacle that's far from all of them may be out of view. The
+  sheet fits the start, the finish and the room to dip in the same way.
+- The grid's labels are drawn over the obstacles.
 - An obstacle that's at least partly in view has its number in view, in the middle of the part that
   shows. A number moves to keep off other text, the posts and where beads end up, but stays within
   32 pixels of its obstacle. Where obstacles are too crowded for that, numbers overlap.
