@@ -16,8 +16,7 @@ pub fn draw(course: Course, field: [Lane], view: View, span: Span) -> Html {
     half_size: Vector { x: 12.0, y: 12.0 },
   })
 
-  var parts: List<Html> = [grid(view, edit taken)]
-  for obstacle in course.obstacles { parts.push(shape(obstacle, view)) }
+  var parts: List<Html> = [backdrop(course, view, edit taken)]
 
   // The leaders are drawn last, so that they're on top.
   for lane in reverse field { parts.push(wire(lane, view)) }
@@ -29,27 +28,34 @@ pub fn draw(course: Course, field: [Lane], view: View, span: Span) -> Html {
   Html.join(parts)
 }
 
-fn grid(view: View, edit taken: List<Patch>) -> Html {
+// The obstacles cover the grid's lines, but not its labels.
+fn backdrop(course: Course, view: View, edit taken: List<Patch>) -> Html {
+  (lines, labels) = grid(view, edit taken)
+  Html.join(lines + course.obstacles.map(obstacle => shape(obstacle, view)) + labels)
+}
+
+// Returns the lines and their labels.
+fn grid(view: View, edit taken: List<Patch>) -> (List<Html>, List<Html>) {
   step = layout.round_step(70.0 / view.pixels_per_micrometer)
   reach = Vector { x: inner_width, y: view.height } / (2.0 * view.pixels_per_micrometer)
   (low, high) = (view.center - reach, view.center + reach)
 
-  var lines = List<Html>()
+  var lines = List<Html>(), labels = List<Html>()
   for x in multiples(step, low.x, high.x) {
     at = view.pixel(Vector { x, y: 0.0 }).x
     if at > inner_width - 40.0 { continue }  // Its label would be cut off.
     lines.push("<path class='grid' d='M{at} 0V{view.height}'/>")
-    lines.push(tick(x, Vector { x: at + 4.0, y: view.height - 6.0 }, edit taken))
+    labels.push(tick(x, Vector { x: at + 4.0, y: view.height - 6.0 }, edit taken))
   }
 
   for y in multiples(step, low.y, high.y) {
     at = view.pixel(Vector { x: 0.0, y }).y
     if at > view.height - 20.0 { continue }  // The other labels are there.
     lines.push("<path class='grid' d='M0 {at}H{inner_width}'/>")
-    lines.push(tick(y, Vector { x: 5.0, y: at - 4.0 }, edit taken))
+    labels.push(tick(y, Vector { x: 5.0, y: at - 4.0 }, edit taken))
   }
 
-  Html.join(lines)
+  (lines, labels)
 }
 
 fn multiples(step: F64, low: F64, high: F64) -> List<F64> {

@@ -34,6 +34,15 @@ test "the grid covers the view" {
     == "-2 -1 0 1 2 3 4 5 -3 -2 -1 0 1"
 }
 
+test "obstacles along the view's edges don't hide the grid's labels" {
+  check_labels_on_top(scene_with([box(-9.0, -9.0, 20.0, -4.9), disk(-3.0, -2.0, 2.9)]))
+}
+
+fn check_labels_on_top(shown: Element) {
+  first = shown.children.find_where(item => item.get("class") == "tick") else panic("it has labels")
+  expect shown.children[first..].all(item => item.get("class") != "obstacle")
+}
+
 // Pixels are rounded to tenths.
 const rounding = 0.051
 
@@ -71,6 +80,7 @@ fn check_scene(race: Race) {
   points = [course.start, course.finish] + field.flat_map(racer => racer.track.points)
   ruler = ruler_for(points, shown)
   check_grid(shown, ruler)
+  check_labels_on_top(shown)
   check_course(shown, course, ruler)
   check_numbers(shown)
 

@@ -2,7 +2,7 @@
 text { font: 14px Helvetica, Arial, sans-serif; fill: #16202c }
 .title { font-size: 26px; font-weight: bold }
 .note { fill: #566270 }
-.tick { font-size: 11px; fill: #788491 }
+.tick { font-size: 11px; fill: #46515e }
 .grid { stroke: #e8ecf1 }
 .obstacle { fill: #cfd6df; stroke: #8894a2; stroke-width: 1.5 }
 .number { fill: #566270; text-anchor: middle }
@@ -16,7 +16,7 @@ text { font: 14px Helvetica, Arial, sans-serif; fill: #16202c }
 .bead circle { stroke: #fff; stroke-width: 1.5 }
 .bead text { font-size: 11px; font-weight: bold; fill: #fff; text-anchor: middle }
 .notch { stroke: #566270 }
-.time { text-anchor: middle }
+.time { fill: #788491; text-anchor: middle }
 .rank { font-weight: bold; text-anchor: end }
 .height { fill: #3b7dd8 }
 .motion { fill: #f5c02c }
