@@ -5,6 +5,7 @@ import ./geometry { Point, Vector }
 pub const page_width = 1100.0
 pub const margin = 30.0
 pub const inner_width = page_width - 2.0 * margin
+pub const header_height = 84.0
 
 const padding = 46.0
 const max_view_height = 560.0
@@ -29,9 +30,14 @@ pub fn View.around(points: [Point]) -> View {
 }
 
 // In pixels from the view's top left corner.
-pub fn View.pixel(self, position: Vector) -> Vector {
+pub fn View.exact_pixel(self, position: Vector) -> Vector {
   offset = (position - @center) * @pixels_per_micrometer
-  Vector { x: tenths(inner_width / 2.0 + offset.x), y: tenths(@height / 2.0 - offset.y) }
+  Vector { x: inner_width / 2.0 + offset.x, y: @height / 2.0 - offset.y }
+}
+
+pub fn View.pixel(self, position: Vector) -> Vector {
+  exact = @exact_pixel(position)
+  Vector { x: tenths(exact.x), y: tenths(exact.y) }
 }
 
 // A circle's radius in pixels. Even the smallest can be seen.

@@ -7,12 +7,14 @@ import ./courses
 import ./picture
 import ./races
 import ./report
+import ./sheet
 
 // Races beads down the tracks in COURSE, a JSON file. Prints the results, and saves the race in
 // PICTURE, as an SVG file.
 data Options {
   course: cli.File,
   picture: cli.File,
+  sheet: Bool,           // save a sheet for students to draw on, and hold no race
   tries: Size = 20_000,  // how many adjustments the challenger tries on each starting track
   seed: Int = 1,         // chooses the adjustments
 }
@@ -24,6 +26,11 @@ type WouldOverwrite {}
 fn run(options: Options) {
   if io.is_same_file(options.course.path(), options.picture.path()) { fail WouldOverwrite {} }
   course = courses.parse(io.read(options.course.path()))
+  if options.sheet {
+    io.save_or_print(options.picture.path(), add => add(sheet.svg(course)))
+    return
+  }
+
   race = races.hold(course, Effort { adjustments: options.tries, seed: options.seed })
 
   // This is asked first, since saving replaces the file.

@@ -209,3 +209,22 @@ test "a damaged course is refused or raced, with no panic or hang" (position: u1
     report.text(race).size + picture.svg(race).size
   })
 }
+
+const friday = """
+  \{"start": [0, 5], "finish": [10, 1], "friction": 0.1, "title": "Friday's race",
+   "obstacles": [
+     \{"shape": "circle", "center": [2.4, 1.9], "radius": 0.65},
+     \{"shape": "rectangle", "from": [6, -6], "to": [7.2, 1.2]}],
+   "entries": [\{"name": "Ramp", "through": []}]}
+  """
+
+test "a sheet is saved with no race and no table" with scenarios {
+  scenarios.run(main, autostart: false, files: [("course.json", friday.bytes)], () => {
+    expect run_command("course.json sheet.svg --sheet") == CommandResult {}
+    saved = read_file("sheet.svg") else panic("it was saved")
+    expect viewer.open(saved).of_class("title")[0].text == "Friday's race"
+    expect ["ramp", "challenger", "polyline", "animate"].all(
+      word => not saved.lower_ascii().contains(word)
+    )
+  })
+}

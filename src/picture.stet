@@ -3,12 +3,11 @@ import markup
 import ./animation
 import ./board
 import ./lanes
-import ./layout { Span, View, inner_width, margin, page_width }
+import ./layout { Span, View, header_height, inner_width, margin, page_width }
 import ./races { Race }
 import ./scene
 
-const style: Html = embed "style.html"
-const header_height = 84.0
+const race_style: Html = embed "race_style.html"
 
 pub fn svg(race: Race) -> Text {
   course = race.course
@@ -29,7 +28,7 @@ pub fn svg(race: Race) -> Text {
   page: Html = """
     <svg xmlns='http://www.w3.org/2000/svg' viewBox='0 0 {page_width} {height}'>
     <title>{course.title}</title>
-    {style}
+    {race_style}{scene.style}
     <rect width='{page_width}' height='{height}' fill='#f3f5f8'/>
     <text class='title' x='{margin}' y='44'>{course.title}</text>
     <text class='note' x='{margin}' y='68'>{caption(race, span)}</text>

@@ -9,6 +9,8 @@ import ./layout { Span, View, inner_width, tenths }
 import ./numbering { Patch }
 import ./obstacles { Obstacle }
 
+pub const style: Html = embed "style.html"
+
 pub fn draw(course: Course, field: [Lane], view: View, span: Span) -> Html {
   // What the obstacles' numbers have to keep off. Beads only count where they end up.
   var taken = field.map(lane => Patch {
@@ -21,11 +23,17 @@ pub fn draw(course: Course, field: [Lane], view: View, span: Span) -> Html {
   // The leaders are drawn last, so that they're on top.
   for lane in reverse field { parts.push(wire(lane, view)) }
   for lane in reverse field { parts.push(marks(lane, course, view, span)) }
-  parts.push(post(course.start, "Start", view, edit taken))
-  parts.push(post(course.finish, "Finish", view, edit taken))
-  parts.push(numbering.draw(course.obstacles, view, taken))
+  parts.push(posts(view.pixel(course.start.vector()), view.pixel(course.finish.vector())))
+  parts.push(numbers(course, view, taken))
   for lane in reverse field { parts.push(bead(lane, view)) }
   Html.join(parts)
+}
+
+// Just the grid and the numbered obstacles, with room left for the posts.
+pub fn draw_empty(course: Course, view: View) -> Html {
+  var taken = List<Patch>()
+  behind = backdrop(course, view, edit taken)
+  Html.join([behind, numbers(course, view, taken)])
 }
 
 // The obstacles cover the grid's lines, but not its labels.
@@ -34,7 +42,8 @@ fn backdrop(course: Course, view: View, edit taken: List<Patch>) -> Html {
   Html.join(lines + course.obstacles.map(obstacle => shape(obstacle, view)) + labels)
 }
 
-// Returns the lines and their labels.
+// Returns the lines and their labels. A line isn't a `path`, which on a sheet could be taken for
+// the student's stroke.
 fn grid(view: View, edit taken: List<Patch>) -> (List<Html>, List<Html>) {
   step = layout.round_step(70.0 / view.pixels_per_micrometer)
   reach = Vector { x: inner_width, y: view.height } / (2.0 * view.pixels_per_micrometer)
@@ -44,14 +53,14 @@ fn grid(view: View, edit taken: List<Patch>) -> (List<Html>, List<Html>) {
   for x in multiples(step, low.x, high.x) {
     at = view.pixel(Vector { x, y: 0.0 }).x
     if at > inner_width - 40.0 { continue }  // Its label would be cut off.
-    lines.push("<path class='grid' d='M{at} 0V{view.height}'/>")
+    lines.push("<line class='grid' x1='{at}' x2='{at}' y2='{view.height}'/>")
     labels.push(tick(x, Vector { x: at + 4.0, y: view.height - 6.0 }, edit taken))
   }
 
   for y in multiples(step, low.y, high.y) {
     at = view.pixel(Vector { x: 0.0, y }).y
     if at > view.height - 20.0 { continue }  // The other labels are there.
-    lines.push("<path class='grid' d='M0 {at}H{inner_width}'/>")
+    lines.push("<line class='grid' y1='{at}' x2='{inner_width}' y2='{at}'/>")
     labels.push(tick(y, Vector { x: 5.0, y: at - 4.0 }, edit taken))
   }
 
@@ -126,17 +135,27 @@ fn bead(lane: Lane, view: View) -> Html {
     """
 }
 
-fn post(point: Point, name: Str, view: View, edit taken: List<Patch>) -> Html {
-  at = view.pixel(point.vector())
-  taken.push(Patch { center: at, half_size: Vector { x: 15.0, y: 15.0 } })
-  taken.push(Patch {
-    center: Vector { ..at, y: at.y - 27.0 },
-    half_size: Vector { x: 25.0, y: 7.0 },
-  })
+// The obstacles' numbers, which also keep off the posts and their names.
+fn numbers(course: Course, view: View, take taken: List<Patch>) -> Html {
+  for point in [course.start, course.finish] {
+    at = view.pixel(point.vector())
+    taken.push(Patch { center: at, half_size: Vector { x: 15.0, y: 15.0 } })
+    taken.push(Patch {
+      center: Vector { ..at, y: at.y - 27.0 },
+      half_size: Vector { x: 25.0, y: 7.0 },
+    })
+  }
 
+  numbering.draw(course.obstacles, view, taken)
+}
+
+// The places are in pixels.
+pub fn posts(start: Vector, finish: Vector) -> Html {
   """
-    <circle class='post' cx='{at.x}' cy='{at.y}' r='14'/>
-    <text class='place' x='{at.x}' y='{at.y - 22.0}'>{name}</text>
+    <circle id='start' class='post' cx='{start.x}' cy='{start.y}' r='14'/>
+    <text class='place' x='{start.x}' y='{start.y - 22.0}'>Start</text>
+    <circle id='finish' class='post' cx='{finish.x}' cy='{finish.y}' r='14'/>
+    <text class='place' x='{finish.x}' y='{finish.y - 22.0}'>Finish</text>
 
     """
 }

@@ -108,15 +108,16 @@ fn check_scene(race: Race) {
 fn check_grid(shown: Element, ruler: Ruler) {
   (lines, labels) = (shown.of_class("grid"), shown.of_class("tick"))
   expect lines.size == labels.size
-  expect ["H", "V"].all(direction => lines.any(line => line.get("d").contains(direction)))
+  expect ["x1", "y1"].all(axis => lines.any(line => line.get(axis) != ""))
   for i, line in lines {
     expect labels[i].number("x") < shown.number("width")
       and labels[i].number("y") < shown.number("height")
     place = viewer.number(labels[i].text.trim_suffix(" m")) * 1e6
-    [x, y, _] = line.numbers("d") else panic("it's a line along one axis")
-    if line.get("d").contains("V") {
+    (x, y) = (line.number("x2"), line.number("y2"))
+    if line.get("x1") == line.get("x2") {
       expect x.is_near(ruler.across(place), rounding) and labels[i].number("x").is_near(x, 5.0)
     } else {
+      expect line.number("y1") == y
       expect y.is_near(ruler.down(place), rounding) and labels[i].number("y").is_near(y, 5.0)
     }
   }
