@@ -1,4 +1,5 @@
 // A track is a wire that's made of short straight pieces. A curve is many of them.
+import ./curves { Bezier }
 import ./geometry { Point, Vector }
 
 // How the pieces of a track meet: at corners, or as parts of one curve.
@@ -7,10 +8,6 @@ pub type Lines = smooth | straight
 // The most that half of a piece may bend, in radians (10 degrees). A turn that needs more is a
 // corner, even on a smooth track.
 const max_half_bend = 0.175
-
-// How far a piece may stray from its curve, as a share of its distance from the start. It cuts a
-// student's drawing into a few hundred pieces.
-const max_straying = 2e-5
 
 pub type Track {
   pub readonly points: List<Point>,
@@ -186,38 +183,6 @@ fn span_cuts(knots: [Point], tangents: [Vector], span: Int) -> List<Vector> {
   arriving = to - tangents[span + 1] * reach(knots, span)
   curve = Bezier { from, leaving, arriving, to }
   curve.cuts(curve, knots[0].vector())
-}
-
-// A cubic curve, by its ends and the two points that steer it.
-data Bezier { from: Vector, leaving: Vector, arriving: Vector, to: Vector }
-
-// Where to cut this part of a span, in order, so that straight pieces follow it closely. They're
-// shortest in tight bends and near the track's start, where a small error costs a slow bead most.
-fn Bezier.cuts(self, span: Bezier, start: Vector) -> List<Vector> {
-  (first, second) = @halves()
-  middle = first.to
-
-  // The curve may turn sharply or change sides at a knot, and a long piece would hide that.
-  is_at_knot = @from == span.from or @to == span.to
-  allowed = if is_at_knot { 0.0 } else { (middle - start).length() * max_straying }
-
-  // Within a micrometer, rounding the cut would do more harm than good.
-  if @straying() <= max(allowed, 1.0) { return [] }
-  first.cuts(span, start) + [middle] + second.cuts(span, start)
-}
-
-// The curve is at most about this far from the straight piece between its ends.
-fn Bezier.straying(self) -> F64 {
-  0.75 * max(@leaving.distance_to_piece(@from, @to), @arriving.distance_to_piece(@from, @to))
-}
-
-fn Bezier.halves(self) -> (Bezier, Bezier) {
-  (leaving, arriving) = ((@from + @leaving) / 2.0, (@arriving + @to) / 2.0)
-  between = (@leaving + @arriving) / 2.0
-  (before, after) = ((leaving + between) / 2.0, (between + arriving) / 2.0)
-  middle = (before + after) / 2.0
-  first = Bezier { from: @from, leaving, arriving: before, to: middle }
-  (first, Bezier { from: middle, leaving: after, arriving, to: @to })
 }
 
 // The curve's direction at each knot. It's the natural one, unless that would set off too gently or

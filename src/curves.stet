@@ -1,0 +1,38 @@
+// Cubic curves, and how to cut them into straight pieces.
+import ./geometry { Vector }
+
+// How far a piece may stray from its curve, as a share of its distance from the start. It cuts a
+// student's drawing into a few hundred pieces.
+const max_straying = 2e-5
+
+// A cubic curve, by its ends and the two points that steer it.
+pub data Bezier { from: Vector, leaving: Vector, arriving: Vector, to: Vector }
+
+// Where to cut this part of a span, in order, so that straight pieces follow it closely. They're
+// shortest in tight bends and near the track's start, where a small error costs a slow bead most.
+pub fn Bezier.cuts(self, span: Bezier, start: Vector) -> List<Vector> {
+  (first, second) = @halves()
+  middle = first.to
+
+  // The curve may turn sharply or change sides at a knot, and a long piece would hide that.
+  is_at_knot = @from == span.from or @to == span.to
+  allowed = if is_at_knot { 0.0 } else { (middle - start).length() * max_straying }
+
+  // Within a micrometer, rounding the cut would do more harm than good.
+  if @straying() <= max(allowed, 1.0) { return [] }
+  first.cuts(span, start) + [middle] + second.cuts(span, start)
+}
+
+// The curve is at most about this far from the straight piece between its ends.
+fn Bezier.straying(self) -> F64 {
+  0.75 * max(@leaving.distance_to_piece(@from, @to), @arriving.distance_to_piece(@from, @to))
+}
+
+fn Bezier.halves(self) -> (Bezier, Bezier) {
+  (leaving, arriving) = ((@from + @leaving) / 2.0, (@arriving + @to) / 2.0)
+  between = (@leaving + @arriving) / 2.0
+  (before, after) = ((leaving + between) / 2.0, (between + arriving) / 2.0)
+  middle = (before + after) / 2.0
+  first = Bezier { from: @from, leaving, arriving: before, to: middle }
+  (first, Bezier { from: middle, leaving: after, arriving, to: @to })
+}
