@@ -1,5 +1,6 @@
 // Cubic curves, and how to cut them into straight pieces.
 import ./geometry { Vector }
+import ./transforms { Transform }
 
 // How far a piece may stray from its curve, as a share of its distance from the start. It cuts a
 // student's drawing into a few hundred pieces.
@@ -7,6 +8,19 @@ const max_straying = 2e-5
 
 // A cubic curve, by its ends and the two points that steer it.
 pub data Bezier { from: Vector, leaving: Vector, arriving: Vector, to: Vector }
+
+pub fn Bezier.straight(from: Vector, to: Vector) -> Bezier {
+  Bezier { from, leaving: from, arriving: to, to }
+}
+
+pub fn Bezier.transformed(self, transform: Transform) -> Bezier {
+  Bezier {
+    from: transform.apply(@from),
+    leaving: transform.apply(@leaving),
+    arriving: transform.apply(@arriving),
+    to: transform.apply(@to),
+  }
+}
 
 // Where to cut this part of a span, in order, so that straight pieces follow it closely. They're
 // shortest in tight bends and near the track's start, where a small error costs a slow bead most.
