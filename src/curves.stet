@@ -22,6 +22,21 @@ pub fn Bezier.transformed(self, transform: Transform) -> Bezier {
   }
 }
 
+pub fn Bezier.reversed(self) -> Bezier {
+  Bezier { from: @to, leaving: @arriving, arriving: @leaving, to: @from }
+}
+
+pub fn Bezier.points(self) -> [Vector; 4] { [@from, @leaving, @arriving, @to] }
+
+// The way that the curve sets off, at any length. It's none if the curve goes nowhere.
+pub fn Bezier.heading(self) -> Vector? {
+  for point in @points() {
+    if point != @from { return point - @from }
+  }
+
+  none
+}
+
 // Where to cut this part of a span, in order, so that straight pieces follow it closely. They're
 // shortest in tight bends and near the track's start, where a small error costs a slow bead most.
 pub fn Bezier.cuts(self, span: Bezier, start: Vector) -> List<Vector> {

@@ -6,6 +6,9 @@ pub const micrometers_per_meter = 1_000_000
 // A kilometer each way. Within it, the test for touching a circle fits in 128 bits.
 pub const max_coordinate = 1_000_000_000
 
+// The furthest out that a place can be typed or drawn.
+pub const max_place = 500 * micrometers_per_meter
+
 pub type Coordinate = Int where -max_coordinate <= it <= max_coordinate
 pub data Point { x: Coordinate, y: Coordinate }
 

@@ -43,6 +43,18 @@ pub fn Track.joining(path: [Point], lines: Lines) -> Track? {
   Track { points, turns }
 }
 
+// A point of a track, and how the pieces on either side of it meet.
+pub data Joint { at: Point, lines: Lines }
+
+// Like `joining`, for a track that has both curves and corners.
+pub fn Track.jointed(path: [Joint]) -> Track? {
+  var joints = copy path
+  joints.dedup_by(joint => joint.at)
+  outline = try Track.joining(joints.map(joint => joint.at), :straight)
+  turns = List.filled_by(outline.points.size, i => turn_at(outline.points, i, joints[i].lines))
+  Track { points: outline.points, turns }
+}
+
 fn turn_at(points: [Point], i: Int, lines: Lines) -> Turn {
   if i == 0 or i == points.size - 1 { return Turn {} }
   (before, after) = (points[i - 1].offset_to(points[i]), points[i].offset_to(points[i + 1]))
