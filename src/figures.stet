@@ -1,4 +1,5 @@
-// The numbers in an SVG attribute. They need nothing between them where that's clear, as in "1-2.5.5".
+// The numbers in an SVG attribute. They need nothing between them where that's clear, as in
+// "1-2.5.5".
 import scan { Scanner }
 
 const digits = ascii_set("0123456789")
@@ -14,7 +15,8 @@ pub fn read(edit scanner: Scanner) -> F64 {
   skip_integer(edit scanner)
   if scanner.eat(".") { scanner.skip_while(digits) }
   if scanner.eat("e") or scanner.eat("E") { skip_integer(edit scanner) }
-  number = scanner.text_since(start).to_float() else fail scanner.error_at(start, "expected a number")
+  number =
+    scanner.text_since(start).to_float() else fail scanner.error_at(start, "expected a number")
   _ = scanner.eat_token(",")
   number
 }

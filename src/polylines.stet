@@ -11,9 +11,9 @@ pub fn distances(line: [Vector]) -> List<F64> {
   along
 }
 
-// The positions of the points that the line's shape needs, with both ends. Rounding the others would
-// only wrinkle it, and a bead would pay friction for that. `may_join` can forbid a shortcut between
-// two positions.
+// The positions of the points that the line's shape needs, with both ends. Rounding the others
+// would only wrinkle it, and a bead would pay friction for that. `may_join` can forbid a shortcut
+// between two positions.
 pub fn needed(line: [Vector], may_join: fn(Int, Int) -> Bool) -> List<Int> {
   var kept: List<Int> = [0], targets: List<Int> = [line.size - 1]
   while targets.pop() is some(to) {
@@ -40,8 +40,9 @@ fn is_straight(line: [Vector]) -> Bool {
 }
 
 test "only corners and turns back are needed" {
-  line = [(0.0, 0.0), (10.0, 0.5), (20.0, 0.0), (20.0, 30.0), (20.0, 20.0), (20.0, 40.0)]
-    .map(((x, y)) => Vector { x, y })
+  line = [(0.0, 0.0), (10.0, 0.5), (20.0, 0.0), (20.0, 30.0), (20.0, 20.0), (20.0, 40.0)].map(
+    ((x, y)) => Vector { x, y }
+  )
   expect needed(line, (_, _) => true) == [0, 2, 3, 4, 5]
   expect needed(line, (from, _) => from != 0) == [0, 1, 2, 3, 4, 5]
 }

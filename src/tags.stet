@@ -8,6 +8,9 @@ pub data Tag {
   parent: Size?,  // the position of the element around it
 }
 
+// It's empty if there's no such attribute.
+pub fn Tag.get(self, attribute: Str) -> Text { @attributes.get(attribute) else "" }
+
 const spaces = ascii_set(" \t\r\n")
 const ends_name = ascii_set(" \t\r\n<>/='\"")
 const ends_declaration = ascii_set(">['\"")

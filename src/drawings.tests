@@ -1,0 +1,105 @@
+import tasks
+import ./helpers { box, course_to, point }
+import ./samples { Plan }
+import ./sheet
+import ./viewer
+import ./courses
+
+const posts = "<circle id='start' cx='100' cy='100'/><circle id='finish' cx='1100' cy='500'/>"
+const bent = "<polyline points='100,100 300,400 1100,500'/>"
+const bent_places = [point(0.0, 5.0), point(2.0, 2.0), point(10.0, 1.0)]
+
+fn places(source: [u8]) -> List<Point> { track(source, point(0.0, 5.0), point(10.0, 1.0)).points }
+
+fn complaint(inside: Str) -> Text {
+  _ = places("<svg>{inside}</svg>") catch e { return e.reason }
+  "accepted"
+}
+
+test "the line is the last stroke that joins the circles" {
+  inside = each(
+    "{bent}{posts}",
+    "{posts}<path d='M100 100 1100 500'/>{bent}<path d='M100 100h50'/><path/>",
+    "{posts}<path d='M100 100 1100 500m0 0L300 400 100 100M1100 500v9'/>",
+  )
+
+  expect places("<svg>{inside}</svg>") == bent_places
+}
+
+test "each transform counts for just what's inside it" {
+  source = """
+    <s:svg><s:g transform='translate(100)'>
+      <s:circle id='start' cy='25.4mm' transform='translate(0 4)'/>
+      <s:g transform='scale(2)'><s:path transform='translate(0 50)' d='M0 0 100 150 500 200'/></s:g>
+    </s:g><s:text transform='?'/><s:circle id='finish' cx='1100px' cy='500'/></s:svg>
+    """
+
+  expect places(source) == bent_places
+}
+
+test "it doesn't matter how the whole drawing is moved, turned or scaled" (
+  x: i16,
+  y: i16,
+  degrees: i16,
+  size: u8,
+) {
+  transform = "translate({x} {y}) rotate({degrees}) scale({(F64(size) + 1.0) / 50.0})"
+  expect places("<svg><g transform='{transform}'>{posts}{bent}</g></svg>") == bent_places
+}
+
+test "a refusal gives its reason" {
+  expect complaint(bent) == `it has no circle with the id "start"`
+  expect complaint("<circle id='start'/><rect id='finish'/>")
+    == `it has no circle with the id "finish"`
+  expect complaint("<circle id='start'/><circle id='finish'/>")
+    == "its two circles are in the same place"
+  expect complaint(posts).starts_with("it has no line")
+  expect complaint("{posts}{bent}<path d='M100 100V50601L1100 500'/>")
+    .starts_with("its line leaves")
+  expect complaint("{posts}{bent}\n<g>")
+    == "it's malformed, in line 2: a tag is closed that isn't open"
+  expect complaint("{posts}{bent}<path d='M1'/>") == "it's malformed, in a path: expected a number"
+  expect complaint("{posts}<g transform='?'>{bent}</g>").ends_with("a transform can't be read")
+  expect complaint(posts.replace("'500'", "'50%'") + bent).ends_with("expected a fixed length")
+}
+
+fn check_sheet(course: courses.Course) {
+  blank = sheet.svg(course)
+  expect track(blank, course.start, course.finish) fails BadDrawing { .. }
+
+  // A rectangle's outline is closed, so it can't join the circles on any course.
+  expect read(blank).strokes.all(stroke => stroke[0].from == stroke.last()?.to)
+  ends = viewer.open(blank).named("circle").map(post => "{post.get("cx")},{post.get("cy")}")
+  drawn = blank.replace("</svg>", "<path d='M{ends[0]} {ends[1]}'/></svg>")
+  expect track(drawn, course.start, course.finish).points == [course.start, course.finish]
+}
+
+test "any sheet has no line until the student draws one" (plan: Plan) {
+  check_sheet(plan.race().course)
+}
+
+// On a level course, a line of the grid ends within 5% of both circles.
+test "a sheet's grid and walls aren't the student's line" {
+  check_sheet(course_to(10.0, 0.0, 0.0, [box(0.1, 0.1, 9.9, 0.1)]))
+}
+
+const alphabet = "0159e-. <>/'zZaM"
+
+test "a damaged drawing is refused or read, with no panic or hang" (damage: List<(u16, u8)>) {
+  curves = "<path transform='rotate(0.001)' d='M100 100c0.001 90 50 150 90 200a900 400 10 0 0 300 90t90 0L1100 500'/>"
+  var source = copy "<svg>{posts}{curves}</svg>".bytes
+  for (position, letter) in damage.first_items(3) {
+    source[Int(position) % source.size] = alphabet[Int(letter) % alphabet.size]
+  }
+
+  _ = tasks.isolated(limits: tasks.Limits { cpu: :total(10s), memory: 1 << 28 }, () => {
+    (places(source).size) catch _ { 0 }
+  })
+}
+
+test "numbers that overflow are refused" {
+  size = each("1e-320", "1e-170", "1e170", "1e308")
+  expect complaint("{posts}<path d='M100 100A{size} 1 45 1 0 1100 500'/>") != "accepted"
+  expect complaint("{posts}<g transform='scale({size})scale({size})'>{bent}</g>") != "accepted"
+  expect complaint("<g transform='scale({size})scale({size})'>{posts}</g>{bent}") != "accepted"
+}
