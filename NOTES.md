@@ -1,6 +1,11 @@
 # Notes
 
 ## Open questions
+- **Is 2.145 s right for Cubic, in case 3 of the ticket on drawings?** The case has 2.150 s. A real
+  bead takes 2.145 s on that curve, and so does the same curve typed as a smooth track. 2.150 s is
+  its time as hundreds of corners, which cost more over a hump: 8% on one S-curve at a friction of
+  0.25. Rule 6 and "its own curves" were kept. For 2.150 s, `tracings.cut_up` would mark every point
+  as `:straight`.
 - **Should a stroke that can't be seen count?** The ticket says the file's last stroke, so one in a
   hidden layer or in `defs` does. A student who hides a later attempt races that attempt.
 
@@ -30,6 +35,13 @@
 - Names can't be blank or be "Challenger", and have to differ by more than case. Invisible
   characters don't count, and any run of spaces counts as one.
 - An unknown field in the course is refused, and so is a picture that would overwrite the course.
+- A drawing's name has to end in a lowercase `.svg`. Subfolders are passed over, and a race may be
+  saved in one. A link that leads out of the folder counts as unreadable.
+- A drawing is malformed if its XML is, or if any stroke, one of the two circles or a transform on
+  those can't be read. If two circles have one id, the first counts. Only `transform` attributes
+  place things: styles, `use` and an inner `svg`'s own box don't.
+- Of two files with the same name, the later is refused. A refused file is given one reason.
+- A drawn line skips a point that's within a micrometer of the straight way past it.
 - The results list ranked entries, then stalled ones, then illegal ones. After two share first place
   the next is third, and ties keep the file's order. Half a millisecond rounds up.
 - An illegal entry's note names the first obstacle in the file that it touches.

@@ -72,19 +72,26 @@ pub fn parse(source: [u8]) -> Course {
   }
 }
 
-// The results are only readable if each name stands for one bead.
 fn check_names(entries: [EntryFile]) {
-  var taken = Set.of([visible_key(challenger_name)])
+  var names = Names.new()
   for index, entry in entries {
-    key = visible_key(entry.name)
-    if key.is_empty() {
-      fail BadCourse { message: "entry {index + 1} has a blank name" }
-    }
-
-    if not taken.add(key) {
-      fail BadCourse { message: "entry {index + 1}: the name \"{entry.name}\" is taken" }
+    match names.add(entry.name) {
+      :blank => fail BadCourse { message: "entry {index + 1} has a blank name" }
+      :taken => fail BadCourse { message: "entry {index + 1}: the name \"{entry.name}\" is taken" }
+      :added => {}
     }
   }
+}
+
+// The names in a race. The results are only readable if each stands for one bead.
+pub type Names { keys: Set<Text> }
+pub type Naming = added | blank | taken
+
+pub fn Names.new() -> Names { Names { keys: Set.of([visible_key(challenger_name)]) } }
+
+pub fn Names.add(edit self, name: Str) -> Naming {
+  key = visible_key(name)
+  if key.is_empty() { :blank } else if @keys.add(key) { :added } else { :taken }
 }
 
 // Names have the same key if they differ only in case, in spacing or in what can't be seen.

@@ -8,6 +8,7 @@ import ./picture
 import ./races
 import ./report
 import ./sheet
+import ./submissions { Submission }
 
 // Races beads down the tracks in COURSE, a JSON file. Prints the results, and saves the race in
 // PICTURE, as an SVG file.
@@ -15,20 +16,29 @@ data Options {
   course: cli.File,
   picture: cli.File,
   sheet: Bool,           // save a sheet for students to draw on, and hold no race
+  drawings: cli.File?,   // also race each .svg file in this folder
   tries: Size = 20_000,  // how many adjustments the challenger tries on each starting track
   seed: Int = 1,         // chooses the adjustments
 }
 
-Options is cli.Cli { course as "COURSE", picture as "PICTURE" }
+Options is cli.Cli {
+  course as "COURSE", picture as "PICTURE", drawings as "--drawings FOLDER"
+}
 
 type WouldOverwrite {}
+type AmongDrawings {}
 
 fn run(options: Options) {
   if io.is_same_file(options.course.path(), options.picture.path()) { fail WouldOverwrite {} }
-  course = courses.parse(io.read(options.course.path()))
+  var course = courses.parse(io.read(options.course.path()))
   if options.sheet {
     io.save_or_print(options.picture.path(), add => add(sheet.svg(course)))
     return
+  }
+
+  if options.drawings is some(folder) {
+    if is_directly_in(options.picture.path(), folder.path()) { fail AmongDrawings {} }
+    course = submissions.entered(course, read_drawings(folder.path()))
   }
 
   race = races.hold(course, Effort { adjustments: options.tries, seed: options.seed })
@@ -43,12 +53,40 @@ fn run(options: Options) {
   }
 }
 
+// It goes by where a link leads. A picture in a subfolder would never be taken for a drawing.
+fn is_directly_in(file: Path, folder: Path) -> Bool {
+  subfolders = io.list(folder).filter(entry => entry.stat.kind is :folder)
+  io.is_within(file, folder)
+    and not subfolders.any(entry => io.is_within(file, "{folder}/{entry.name}"))
+}
+
+fn read_drawings(folder: Path) -> List<Submission> {
+  var found = List<Submission>()
+  for name in io.list_names(folder) {
+    if not submissions.is_drawing(name) { continue }
+    file: Path = "{folder}/{name}"
+    if io.stat(file) is some(stat) and stat.kind is not :file { continue }
+    found.push(Submission { file_name: name, source: io.read(file) })
+  }
+
+  found
+}
+
 fn main() -> u8 {
   options = cli.read<Options>("slide") catch e { return cli.report(e) }
   run(options) catch failure {
     return match failure {
       WouldOverwrite(_) => io.report(2, "slide: the picture would overwrite the course")
       courses.BadCourse(bad) => io.report(1, "slide: {system.unquoted_line(bad.message)}")
+      AmongDrawings(_) =>
+        io.report(2, "slide: the picture can't be saved in the folder of drawings")
+      submissions.Refused(refused) => {
+        for file in refused.files {
+          Log.line(system.unquoted_line("slide: {file.file_name}: {file.reason}"))
+        }
+
+        1
+      }
       io.Error(reason) => io.report(2, "slide: {reason}")
     }
   }

@@ -1,6 +1,6 @@
 // These tests run the real main on a simulated machine.
 import tasks
-import server/scenarios { CommandResult, read_file, run_command }
+import server/scenarios { CommandResult, read_file, run_command, write_file }
 import ./viewer
 
 const class: [u8] = embed "../examples/class.json"
@@ -226,5 +226,182 @@ test "a sheet is saved with no race and no table" with scenarios {
     expect ["ramp", "challenger", "polyline", "animate"].all(
       word => not saved.lower_ascii().contains(word)
     )
+  })
+}
+
+fn on_sheet(strokes: Str) -> Text {
+  """
+    <svg xmlns='http://www.w3.org/2000/svg' viewBox='0 0 1200 900'>
+    <circle id='start' cx='100' cy='100' r='15'/><circle id='finish' cx='1100' cy='500' r='15'/>
+    {strokes}</svg>
+    """
+}
+
+const ann = on_sheet("<polyline points='100,100 300,400 1100,500'/>")
+const race_class = "course.json race.svg --drawings class --tries 0"
+
+// The course has the sheet's ends, and the given fields as well. The files are in class/.
+fn with_class(fields: Str, handed_in: [(Text, Text)], scene: fn()) {
+  course = `{"start": [0, 5], "finish": [10, 1], "friction": 0.1, ` + fields + "}"
+  var files = handed_in.map(((name, source)) => ("class/{name}", source))
+  files.push(("course.json", course))
+  var borrowed = List<(Str, [u8])>()
+  for file in files { borrowed.push((file.0, file.1.bytes)) }
+  scenarios.run(main, autostart: false, files: borrowed, scene)
+}
+
+const no_entries = `"entries": []`
+
+fn check_class(fields: Str, handed_in: [(Text, Text)], expected: Str) {
+  with_class(fields, handed_in, () => {
+    expect run_command(race_class) == CommandResult { stdout: "{expected}\n" }
+  })
+}
+
+test "drawings race after the course's own entries, in the order of their names" with scenarios {
+  typed = `"entries": [{"name": "Typed", "through": [[2, 2]], "lines": "straight"}]`
+  handed_in: List<(Text, Text)> = [
+    ("Ann.svg", ann),
+    ("Bo Li.svg", on_sheet("<path d='m1100 500-800-100L1e2,100'/><path d='M50 800h60v40z'/>")),
+    ("Cy.svg", on_sheet("<path d='M100 100L1100 500'/><path d='M100 100V500H1100M20 20l30 30'/>")),
+    ("Di.svg", on_sheet("<path d='M100 100 400 400 700 130 1100 500'/>")),
+    ("notes.txt", "Due on Friday."),
+    ("._Ann.svg", "not a drawing"),
+  ]
+
+  expected = """
+    Rank  Name           Time  Notes
+          Challenger  2.030 s  no adjustment helped
+       1  Typed       2.134 s
+       1  Ann         2.134 s
+       1  Bo Li       2.134 s
+       4  Cy          2.362 s
+       -  Di                -  stalls at (4.99, 3.79) after 2.023 s and slides back
+    """
+
+  check_class(typed, handed_in, expected)
+}
+
+// The ticket gave Cubic 2.150 s, which isn't a real bead's time. NOTES.md asks about that.
+test "drawings may have curves and transforms" with scenarios {
+  obstacle = `"obstacles": [{"shape": "circle", "center": [2.4, 1.9], "radius": 0.65}]`
+  cubic = """
+    <?xml version='1.0' encoding='UTF-8' standalone='no'?>
+    <!-- saved by an editor -->
+    <svg xmlns='http://www.w3.org/2000/svg' xmlns:ed='urn:editor'
+      width='297mm' height='210mm' viewBox='0 0 297 210'>
+    <ed:view zoom='2'/>
+    <g transform='translate(10 20) scale(0.25)'>
+    <circle id='start' cx='100' cy='100' r='15'/>
+    <circle id='finish' cx='1100' cy='500' r='15'/>
+    </g>
+    <g ed:label='Layer &amp; ink' transform='translate(35,45)'>
+    <path style='fill:none;stroke:#000' transform='rotate(90)'
+      d='M0 0c30-20 55-60 67-110s28-90 33-140'/>
+    </g>
+    </svg>
+    """
+
+  handed_in: List<(Text, Text)> = [
+    ("Arc.svg", on_sheet("<path d='M100 100A1450 1450 0 0 0 1100 500'/>")),
+    (
+      "Quad.svg",
+      on_sheet("<g transform='matrix(2 0 0 -1 100 100)'><path d='M0 0Q79.5-400 500-400'/></g>"),
+    ),
+    ("Cubic.svg", cubic),
+  ]
+
+  expected = """
+    Rank  Name           Time  Notes
+          Challenger  2.047 s  no adjustment helped
+       1  Cubic       2.145 s
+       2  Arc         2.182 s
+       -  Quad        2.047 s  illegal: touches obstacle 1
+    """
+
+  check_class(obstacle, handed_in, expected)
+}
+
+test "a line's ends are shifted onto the circles" with scenarios {
+  handed_in: List<(Text, Text)> = [
+    ("High.svg", on_sheet("<path d='M100 70L1080 520'/>")),
+    ("Off.svg", on_sheet("<path d='M130 90L330 390 1090 530'/>")),
+  ]
+
+  expected = """
+    Rank  Name           Time  Notes
+          Challenger  2.030 s  no adjustment helped
+       1  Off         2.140 s
+       2  High        2.808 s
+    """
+
+  check_class(no_entries, handed_in, expected)
+}
+
+test "every refused drawing is named, and nothing is saved" with scenarios {
+  handed_in: List<(Text, Text)> = [
+    ("Ann.svg", ann),
+    ("Bare.svg", "<svg><path d='M100 100L1100 500'/></svg>"),
+    ("Cut.svg", "<svg><path d="),
+    ("Short.svg", on_sheet("<path d='M100 100L1040 500'/>")),
+  ]
+
+  expected = """
+    slide: Bare.svg: it has no circle with the id "start"
+    slide: Cut.svg: it's malformed, in line 1: expected a value in quotes
+    slide: Short.svg: it has no line with one end near the start and the other near the finish
+
+    """
+
+  with_class(no_entries, handed_in, () => {
+    expect run_command(race_class) == CommandResult { exit_code: 1, stderr: expected }
+    expect read_file("race.svg") is none
+  })
+}
+
+test "the rules for names apply to drawings" with scenarios {
+  names = ["bo.svg", "Ann.svg", " .svg", "Bo.svg", "challenger.svg"]
+  expected = """
+    slide:  .svg: its name is blank
+    slide: Ann.svg: the name "Ann" is taken
+    slide: bo.svg: the name "bo" is taken
+    slide: challenger.svg: the name "challenger" is taken
+
+    """
+
+  with_class(
+    `"entries": [{"name": "ANN", "through": []}]`,
+    names.map(name => ("{name}", copy ann)),
+    () => {
+      expect run_command(race_class) == CommandResult { exit_code: 1, stderr: expected }
+    },
+  )
+}
+
+test "a race isn't saved among the drawings, and needs their folder" with scenarios {
+  refusal = "slide: the picture can't be saved in the folder of drawings\n"
+  with_class(no_entries, [("Ann.svg", ann), ("old.svg/Bo.svg", "")], () => {
+    for picture in ["class/Ann.svg", "./class/new.txt", "class/old.svg/../new.svg"] {
+      expect run_command("course.json {picture} --drawings class --tries 0")
+        == CommandResult { exit_code: 2, stderr: refusal }
+    }
+
+    expect read_file("class/Ann.svg") == ann and read_file("class/new.svg") is none
+    expect run_command("course.json class/old.svg/race.svg --drawings class --tries 0").exit_code
+      == 0
+    expect run_command("course.json race.svg --drawings missing").exit_code == 2
+  })
+}
+
+test "a sheet is refused until it's drawn on" with scenarios {
+  with_class(no_entries, [("Ann.svg", "a sheet ignores this")], () => {
+    write_file("course.json", friday)
+    expect run_command("course.json class/Ann.svg --sheet --drawings class") == CommandResult {}
+    expect run_command(race_class).exit_code == 1
+
+    blank = read_file("class/Ann.svg") else panic("it was saved")
+    ends = viewer.open(blank).named("circle").map(post => "{post.get("cx")} {post.get("cy")}")
+    write_file("class/Ann.svg", blank.replace("</svg>", "<path d='M{ends[0]}L{ends[1]}'/></svg>"))
+    expect run_command(race_class).stdout.ends_with("   1  Ann         2.808 s\n")
   })
 }

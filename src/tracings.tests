@@ -67,3 +67,16 @@ test "a line has to stay in the range of places, though what steers it needn't" 
   expect traced(each("M0 0L500.001 0L8 -6", "M0 0Q0 -1100 8 -6", "M0 0C1e308 0 -1e308 0 8 -6"))
     is none
 }
+
+// The hump comes after a dip, since a typed track that began with one would be made to set off more
+// steeply.
+test "a drawn curve takes the time of the same curve typed" {
+  places = List.filled_by(101, i => {
+    t = F64(i) / 100.0
+    (6.0 * t + 6.0 * t * t - 4.0 * t.powi(3), -15.0 * t + 27.0 * t * t - 18.0 * t.powi(3))
+  })
+
+  typed =
+    descents.descend(helpers.track(places, :smooth), 0.2).finishing_time() else panic("it finishes")
+  expect seconds("M0 0C2 -5 6 -1 8 -6").is_near(F64(typed) / 1e6, 0.001)
+}

@@ -45,3 +45,25 @@ done
 
 "$PROGRAM" ramp.json /dev/stdout 2> err | cmp - race.svg
 cmp err results
+
+# A picture can't reach the drawings through a link, and no drawing is silently left out.
+mkdir class
+echo "<svg><circle id='start'/><circle id='finish' cx='4' cy='3'/><path d='M0 0 4 3'/></svg>" > ann
+cp ann class/Ann.svg
+ln -s class/Ann.svg to_file
+ln -s class to_folder
+ln -s . class/self
+for picture in to_file to_folder/new.svg class/self/new.svg; do
+  expect_exit 2 "$PROGRAM" ramp.json "$picture" --drawings class
+  expect_text err 'folder of drawings'
+done
+cmp ann class/Ann.svg
+
+expect_exit 0 "$PROGRAM" ramp.json /dev/stdout --drawings to_folder
+expect_text err 'Ann         1.303 s'
+"$PROGRAM" ramp.json /dev/stdout --drawings class 2> err | cmp - out
+expect_exit 0 "$PROGRAM" ramp.json sheet.svg --sheet --drawings missing
+expect_exit 2 "$PROGRAM" ramp.json race.svg --drawings ramp.json
+ln -s gone class/Bo.svg
+expect_exit 2 "$PROGRAM" ramp.json race.svg --drawings class
+expect_text err Bo.svg
