@@ -15,14 +15,21 @@ pub fn distances(line: [Vector]) -> List<F64> {
 // would only wrinkle it, and a bead would pay friction for that. `may_join` can forbid a shortcut
 // between two positions.
 pub fn needed(line: [Vector], may_join: fn(Int, Int) -> Bool) -> List<Int> {
-  var kept: List<Int> = [0], targets: List<Int> = [line.size - 1]
-  while targets.pop() is some(to) {
-    from = kept[kept.size - 1]
-    if to == from + 1 or (is_straight(line[from..=to]) and may_join(from, to)) {
-      kept.push(to)
-    } else {
-      targets.extend([to, (from + to) / 2])
+  var kept: List<Int> = [0], from = 0
+  while from < line.size - 1 {
+    // Each piece is made about as long as it can be, since rounding turns a short one most.
+    var to = from + 1, stride = 1
+    while stride > 0 {
+      further = to + stride
+      if further < line.size and is_straight(line[from..=further]) and may_join(from, further) {
+        (to, stride) = (further, stride * 2)
+      } else {
+        stride /= 2
+      }
     }
+
+    kept.push(to)
+    from = to
   }
 
   kept
@@ -31,9 +38,11 @@ pub fn needed(line: [Vector], may_join: fn(Int, Int) -> Bool) -> List<Int> {
 // A line that doubles back along itself isn't.
 fn is_straight(line: [Vector]) -> Bool {
   (from, to) = (line[0], line[line.size - 1])
-  for i in 1..line.size {
-    is_back = (line[i] - line[i - 1]).dot(to - from) < 0.0
-    if is_back or line[i].distance_to_piece(from, to) > max_skipped_offset { return false }
+  var furthest = 0.0
+  for point in line {
+    progress = (point - from).length()
+    furthest = max(furthest, progress)
+    if max(furthest - progress, point.distance_to_piece(from, to)) > max_skipped_offset { return false }
   }
 
   true
