@@ -3,18 +3,23 @@ import json { Json }
 import unicode
 import ./beads { Friction }
 import ./geometry { Point, micrometers_per_meter }
-import ./obstacles { Circle, Obstacle, Rectangle }
+import ./obstacles { Circle, Obstacle, Radius, Rectangle }
 import ./tracks { Lines, Track }
 
 pub const challenger_name = "Challenger"
 
-pub data Entry { name: Text, track: Track }
+pub data Entry {
+  name: Text,
+  track: Track,
+  is_ruled: Bool = false,  // it was typed with straight lines, so it has no shakes
+}
 
 pub data Course {
   title: Text,
   start: Point,
   finish: Point,
   friction: Friction,
+  wobble: Radius = 0,  // how far steadying may move a track
   obstacles: List<Obstacle>,
   entries: List<Entry>,
 }
@@ -35,6 +40,7 @@ data CourseFile is Json {
   start: Place,
   finish: Place,
   friction: Coefficient,
+  wobble: RadiusMeters = 0.0,
   obstacles: List<ObstacleFile> = [],
   entries: List<EntryFile> = [],
 }
@@ -67,6 +73,7 @@ pub fn parse(source: [u8]) -> Course {
     start,
     finish,
     friction: file.friction,
+    wobble: whole_micrometers_in(file.wobble),
     obstacles: in_the_way,
     entries,
   }
@@ -107,7 +114,7 @@ fn to_entry(entry: EntryFile, start: Point, finish: Point) -> Entry {
   for place in entry.through { path.push(to_point(place)) }
   path.push(finish)
   track = Track.drawn(path, entry.lines) else panic("the ends differ, and the curve has room")
-  Entry { name: unicode.trim(entry.name), track }
+  Entry { name: unicode.trim(entry.name), track, is_ruled: entry.lines is :straight }
 }
 
 fn to_obstacle(obstacle: ObstacleFile) -> Obstacle {
@@ -131,4 +138,9 @@ fn to_point(place: Place) -> Point {
 
 fn to_micrometers(meters: Meters) -> Int {
   (meters * F64(micrometers_per_meter)).round().to_int() else panic("it's at most 500 meters")
+}
+
+// A limit is rounded down, so that keeping to it keeps to what the teacher wrote.
+fn whole_micrometers_in(meters: RadiusMeters) -> Int {
+  (meters * F64(micrometers_per_meter)).to_int() else panic("it's at most 500 meters")
 }

@@ -123,3 +123,11 @@ test "names are judged by what a reader sees" (first: u16, second: u8) {
   expect complaint_about(["Ann Lee", "Ann{gap}{mark}{gap}Lee"]).ends_with("is taken")
   expect complaint_about(["Ann{mark}Lee", "Ann{gap}Lee", "Ann{mark}"]) == "accepted"
 }
+
+test "the wobble is from 0 to 500 meters, and is rounded down" {
+  expect parse(file_with(`"title": ""`)).wobble == 0
+  expect parse(file_with(`"wobble": 0.0010009`)).wobble == 1000
+  expect parse(file_with(`"wobble": 500`)).wobble == 500_000_000
+  expect complaint(file_with(each(`"wobble": -0.1`, `"wobble": 500.1`)))
+    == `"wobble": must be from 0 to 500 meters`
+}

@@ -8,6 +8,7 @@ import ./picture
 import ./races
 import ./report
 import ./sheet
+import ./steadying
 import ./submissions { Submission }
 
 // Races beads down the tracks in COURSE, a JSON file. Prints the results, and saves the race in
@@ -41,7 +42,10 @@ fn run(options: Options) {
     course = submissions.entered(course, read_drawings(folder.path()))
   }
 
-  race = races.hold(course, Effort { adjustments: options.tries, seed: options.seed })
+  race = races.hold(steadying.steadied(course), Effort {
+    adjustments: options.tries,
+    seed: options.seed,
+  })
 
   // This is asked first, since saving replaces the file.
   is_picture_printed = io.is_same_file(options.picture.path(), "/dev/stdout")

@@ -405,3 +405,35 @@ test "a sheet is refused until it's drawn on" with scenarios {
     expect run_command(race_class).stdout.ends_with("   1  Ann         2.808 s\n")
   })
 }
+
+test "a wobble leaves straight lines and typed corners alone" with scenarios {
+  fields = """
+    "wobble": 0.05, "entries": [
+      \{"name": "Steps", "through": [[2, 2], [4, 1.79], [6, 1.46], [8, 1.29]], "lines": "straight"},
+      \{"name": "Ramp", "through": []}]
+    """
+
+  handed_in: List<(Text, Text)> = [("Ruler.svg", on_sheet("<path d='M100 100 600 300 1100 500'/>"))]
+
+  expected = """
+    Rank  Name           Time  Notes
+          Challenger  2.030 s  no adjustment helped
+       1  Steps       2.150 s
+       2  Ramp        2.808 s
+       2  Ruler       2.808 s
+    """
+
+  check_class(fields, handed_in, expected)
+}
+
+test "a shaky drawing is timed and shown as it's steadied" with scenarios {
+  shaky = on_sheet("<path d='M100 100 300 176 500 264 700 336 900 424 1100 500'/>")
+  with_class(`"wobble": 0.05`, [("Ann.svg", shaky)], () => {
+    expect run_command(race_class).stdout.ends_with("   1  Ann         2.808 s\n")
+    shown = viewer.open(read_file("race.svg") else panic("it was saved")).scene()
+    pixels = shown.of_class("wire")[0].numbers("points")
+    for i in 0..pixels.size by 2 {
+      expect (pixels[i + 1] - pixels[1]).is_near(0.4 * (pixels[i] - pixels[0]), 0.2)
+    }
+  })
+}

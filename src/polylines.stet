@@ -42,7 +42,9 @@ fn is_straight(line: [Vector]) -> Bool {
   for point in line {
     progress = (point - from).length()
     furthest = max(furthest, progress)
-    if max(furthest - progress, point.distance_to_piece(from, to)) > max_skipped_offset { return false }
+    if max(furthest - progress, point.distance_to_piece(from, to)) > max_skipped_offset {
+      return false
+    }
   }
 
   true

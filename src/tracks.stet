@@ -130,7 +130,7 @@ pub fn Track.curvature(self, from: Int, to: Int) -> Curvature {
 // Rounding to micrometers wrinkles a curve, and a fast bead pays friction for each wrinkle. At this
 // length, the wrinkles press on it with less than a twentieth of its weight. It's 12 mm at 5 m
 // down.
-fn shortest_piece(start: Point, point: Point) -> F64 {
+pub fn shortest_piece(start: Point, point: Point) -> F64 {
   (30.0 * F64(max(start.y - point.y, 1))).sqrt()
 }
 

@@ -1,0 +1,151 @@
+import math { pi, tau }
+import random
+import ./helpers { course_to, point, track }
+import ./tracks { Lines }
+import ./samples
+
+fn seconds(line: Track, course: Course) -> F64 {
+  time = descents.descend(line, course.friction).finishing_time() else return F64.infinity()
+  F64(time) / 1e6
+}
+
+// Samples along every piece, and measures to every piece of the other line.
+fn check_near(line: Track, other: Track, reach: Int) {
+  var hint = 0
+  count = other.points.size - 1
+  for i in 1..line.points.size {
+    for share in [0.0, 0.25, 0.5, 0.75] {
+      place = line.points[i - 1].vector() + line.points[i - 1].offset_to(line.points[i]) * share
+      var tried = 0
+      while place.distance_to_piece(other.points[hint].vector(), other.points[hint + 1].vector())
+          > F64(reach) + 1e-6 {
+        (hint, tried) = ((hint + 1) % count, tried + 1)
+        expect tried < count
+      }
+    }
+  }
+}
+
+// Steadies a track, and checks the rules that must always hold. Returns its time.
+fn checked_seconds(shaky: Track, course: Course) -> F64 {
+  calm = steady(shaky, course)
+  expect calm.start() == shaky.start() and calm.finish() == shaky.finish()
+  check_near(calm, shaky, course.wobble)
+  check_near(shaky, calm, course.wobble)
+  expect seconds(calm, course) <= seconds(shaky, course)
+  expect obstacles.first_touched(calm.points, course.obstacles)
+    == obstacles.first_touched(shaky.points, course.obstacles)
+  seconds(calm, course)
+}
+
+// A cycloid on a sheet of A4, with each place rounded to a millimeter.
+fn tracing(places: Int, lines: Lines) -> Track {
+  path = List.filled_by(places + 1, i => {
+    angle = pi * F64(i) / F64(places)
+    ((0.08 * (angle - angle.sin())).round_to(3), (0.08 * (1.0 + angle.cos())).round_to(3))
+  })
+
+  track(path, lines)
+}
+
+fn paper(friction: F64) -> Course {
+  Course { ..course_to(0.251, 0.0, friction), start: point(0.0, 0.16), wobble: 1000 }
+}
+
+test "a tracing takes its curve's time, however many places it has" {
+  (friction, expected) = each((0.1, 0.303), (0.3, 0.358))
+  shaky = tracing(each(20, 40, 80, 200), each(Lines.all))
+  expect (checked_seconds(shaky, paper(friction)) / expected).is_near(1.0, 0.01)
+}
+
+test "a wobble that's far too large doesn't flatten a tracing" {
+  course = Course { ..paper(0.3), wobble: each(20_000, 500_000_000) }
+  expect (checked_seconds(tracing(200, each(Lines.all)), course) / 0.358).is_near(1.0, 0.01)
+}
+
+// What a student meant to draw, from (0, 0) to (10, -4).
+type Meant = ramp | dip | dip_and_hump | elbow
+
+fn Meant.at(self, t: F64) -> Vector {
+  match self {
+    :ramp => Vector { x: 10.0 * t, y: -4.0 * t }
+    :dip => Vector { x: 3.0 * t + 7.0 * t * t, y: -9.0 * t + 5.0 * t * t }
+    :dip_and_hump => Vector { x: 10.0 * t, y: -4.0 * t - 0.8 * (tau * t).sin() }
+    :elbow => Vector {
+      x: max(5.0 * t, 40.0 / 3.0 * t - 10.0 / 3.0),
+      y: max(-7.5 * t, -(7.0 + 5.0 * t) / 3.0),
+    }
+  }
+}
+
+// Each strays by up to 4 cm.
+type Hand = steady | wavy | zigzag | jittery | curly
+
+fn Hand.draw(self, meant: Meant, seed: Int = 1) -> Track {
+  var rng = random.new(seed), path: List<(F64, F64)> = [(0.0, 0.0)]
+  count = if self is :curly { 1200 } else { 200 }
+  for i in 1..count {
+    t = F64(i) / F64(count)
+    phase = tau * F64(i) / 8.0
+    shake = match self {
+      :steady => Vector { x: 0.0, y: 0.0 }
+      :wavy => Vector { x: 0.6, y: 0.8 } * phase.sin()
+      :zigzag => Vector { x: 0.6, y: 0.8 } * (4.0 * phase).cos()
+      :jittery => Vector { x: rng.float() - 0.5, y: rng.float() - 0.5 } * 1.4
+      :curly => Vector { x: phase.cos(), y: phase.sin() } / 2.0
+    }
+
+    place = meant.at(t) + shake * 0.04
+    path.push((place.x, place.y))
+  }
+
+  track(path + [(10.0, -4.0)])
+}
+
+fn hall() -> Course { Course { ..course_to(10.0, -4.0, 0.1), wobble: 50_000 } }
+
+test "shakes of any kind cost almost nothing, and gain almost nothing" (
+  meant: Meant,
+  hand: Hand,
+  seed: u8,
+) {
+  clean = Track.joining(Hand.steady.draw(meant).points, :smooth) else panic("it has a length")
+  ratio = checked_seconds(hand.draw(meant, seed), hall()) / seconds(clean, hall())
+
+  // Random shakes also add up to long, gentle bends, which can't be told from those that were
+  // meant.
+  expect ratio.is_near(1.0, if hand is :jittery { 0.015 } else { 0.01 })
+}
+
+test "a clean curve isn't moved, though a quicker one is within the wobble" {
+  bow = track([(0.0, 0.0), (5.0, each(-2.5, -4.0)), (10.0, -4.0)], :smooth)
+  expect steady(bow, Course { ..hall(), wobble: each(50_000, 500_000_000) }).points == bow.points
+}
+
+test "a hill that's larger than the wobble still stops the bead" {
+  hill = track([(0.0, 0.0), (3.0, -3.0), (6.0, -0.3), (10.0, -4.0)], each(Lines.all))
+  expect checked_seconds(hill, hall()) == F64.infinity()
+}
+
+test "a straight line stays straight" {
+  line = steady(Hand.steady.draw(:ramp), Course { ..hall(), wobble: each(3, 50_000, 500_000_000) })
+  expect line.points.all(at => (2 * at.x + 5 * at.y).abs() <= 5)
+}
+
+test "a shake that helps its bead is left in" {
+  lucky = track([(0.0, 0.0), (0.0, -0.04), (10.0, -4.0)])
+  expect smoothed(lucky, hall()) is not none and steady(lucky, hall()).points == lucky.points
+}
+
+test "nothing changes with no wobble, or for a track that's typed straight" {
+  (wobble, is_ruled) = each((0, false), (50_000, true))
+  entries = [Entry { name: "Ann", track: Hand.zigzag.draw(:dip), is_ruled }]
+  expect steadied(Course { ..hall(), wobble, entries }).entries == entries
+}
+
+type Exponent = Int where 0 <= it <= 28
+
+test "the rules hold on any course, with any wobble" (plan: samples.Plan, exponent: Exponent) {
+  course = Course { ..plan.race().course, wobble: 1 << exponent }
+  for entry in course.entries { _ = checked_seconds(entry.track, course) }
+}
