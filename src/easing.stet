@@ -1,8 +1,26 @@
 // Smooths a line as a stretched string would, while keeping it within limits.
-import ./geometry { Vector }
+import ./geometry { Point, Vector }
+import ./obstacles { Obstacle }
 
-// Each point has to stay within `slack` of its origin.
-pub data Limits { origins: List<Vector>, slack: F64 }
+pub data Limits {
+  origins: List<Vector>,
+  slack: F64,  // how far a point may be from its origin
+  avoided: List<Obstacle>,
+  touched: Obstacle?,  // the line has to go on touching this
+}
+
+pub fn Limits.blocks(self, from: Vector, to: Vector) -> Bool {
+  (a, b) = (rounded(from), rounded(to))
+  @avoided.any(obstacle => obstacle.touches(a, b))
+}
+
+pub fn Limits.is_contact(self, from: Vector, to: Vector) -> Bool {
+  @touched is some(obstacle) and obstacle.touches(rounded(from), rounded(to))
+}
+
+pub fn rounded(position: Vector) -> Point {
+  position.nearest_point() else panic("it's an average of points on the board")
+}
 
 // How many times half of the pins are pulled out and placed again.
 const repinnings = 6
@@ -25,6 +43,7 @@ pub fn eased(line: [Vector], blurs: [F64], limits: Limits) -> List<Vector> {
   next
 }
 
+// This ends, since a point can only be pinned once, and then put back where it was.
 fn pinned_within(
   limits: Limits,
   line: [Vector],
@@ -33,7 +52,10 @@ fn pinned_within(
 ) -> List<Vector> {
   loop {
     next = blurred(line, blurs, pins)
-    if not pin_strays(next, limits, edit pins) { return next }
+    has_pinned = pin_strays(next, limits, edit pins)
+      or pin_clear(line, next, limits, edit pins)
+      or pin_contact(line, next, limits, edit pins)
+    if not has_pinned { return next }
   }
 }
 
@@ -79,6 +101,70 @@ fn pin_strays(next: [Vector], limits: Limits, edit pins: List<Vector?>) -> Bool 
   }
 
   not strays.is_empty()
+}
+
+// Pins pieces that ran into an obstacle just short of it. Returns whether that changed any pin.
+fn pin_clear(line: [Vector], next: [Vector], limits: Limits, edit pins: List<Vector?>) -> Bool {
+  var faults = List.filled(line.size, 0.0), retreats = Map<Int, (Vector, Vector)>()
+  for i in 1..line.size {
+    if next[i - 1..=i] == line[i - 1..=i] or not limits.blocks(next[i - 1], next[i]) { continue }
+    (from, to) = retreat(i, line, next, pins, limits, (a, b) => not limits.blocks(a, b))
+    faults[i] = max((from - next[i - 1]).length(), (to - next[i]).length())
+    retreats[i] = (from, to)
+  }
+
+  worst = worst_of_each_run(faults)
+  for i in worst {
+    (from, to) = retreats.get(i) else panic("it's at fault")
+    (pins[i - 1], pins[i]) = (from, to)
+  }
+
+  not worst.is_empty()
+}
+
+// If the line has left the obstacle that it touched, this pins the piece that moved least back on
+// it.
+fn pin_contact(line: [Vector], next: [Vector], limits: Limits, edit pins: List<Vector?>) -> Bool {
+  var lost = List<Int>()
+  for i in 1..line.size {
+    if limits.is_contact(next[i - 1], next[i]) { return false }
+    if limits.is_contact(line[i - 1], line[i]) { lost.push(i) }
+  }
+
+  least = lost.min_by(i => (next[i - 1] - line[i - 1]).length() + (next[i] - line[i]).length())
+    else return false
+  (from, to) = retreat(least, line, next, pins, limits, (a, b) => limits.is_contact(a, b))
+  (pins[least - 1], pins[least]) = (from, to)
+  true
+}
+
+const retreat_steps = 16
+
+// Moves the piece that ends at `i` back toward where it was, until it's acceptable. It keeps its
+// new direction if it can, since its old one may have been a shake's.
+fn retreat(
+  i: Int,
+  line: [Vector],
+  next: [Vector],
+  pins: [Vector?],
+  limits: Limits,
+  is_acceptable: fn(Vector, Vector) -> Bool,
+) -> (Vector, Vector) {
+  free = [i - 1, i].filter(end => pins[end] is none)
+  if free.map(end => line[end] - next[end]).max_by(way => way.length()) is some(way_back) {
+    for step in 1..=retreat_steps {
+      shift = way_back * (F64(step) / F64(retreat_steps))
+      is_allowed = free.all(end => {
+        place = next[end] + shift
+        (place - limits.origins[end]).length() <= limits.slack and place.nearest_point() is not none
+      })
+
+      ends = [i - 1, i].map(end => if free.has(end) { next[end] + shift } else { next[end] })
+      if is_allowed and is_acceptable(ends[0], ends[1]) { return (ends[0], ends[1]) }
+    }
+  }
+
+  (line[i - 1], line[i])
 }
 
 // The position of the largest in each run of positive faults. Mending that one often mends the

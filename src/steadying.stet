@@ -3,9 +3,9 @@
 import ./courses { Course, Entry }
 import ./descents
 import ./easing { Limits }
-import ./geometry { Vector }
+import ./geometry { Point, Vector }
 import ./nearness
-import ./obstacles
+import ./obstacles { Obstacle }
 import ./polylines
 import ./shakes
 import ./tracks { Track }
@@ -48,24 +48,24 @@ const least_pieces = 500.0
 fn smoothed(track: Track, course: Course) -> (Track, List<Int>)? {
   wobble = F64(course.wobble)
   if wobble <= rounding_room or track.points.size == 2 { return none }
-  drawn = track.points.map(point => point.vector())
-  step = polylines.distances(drawn)[drawn.size - 1] / least_pieces
-  (origins, pieces) = subdivided(drawn, step)
-  limits = Limits { origins, slack: wobble - rounding_room }
+  step = step_along(track.points.map(point => point.vector()))
+  (origins, pieces) = subdivided(track.points, step, course.obstacles)
+  touched = obstacles.first_touched(track.points, course.obstacles)
+  limits = Limits {
+    origins,
+    slack: wobble - rounding_room,
+    avoided: course.obstacles[..touched else course.obstacles.size],
+    touched: touched.map(index => course.obstacles[index]),
+  }
+
   var line = easing.eased(origins, shakes.facet_blurs(track, origins, pieces, wobble), limits)
   for size in sizes(step, wobble) {
     line = easing.eased(line, shakes.blurs(line, min(wobble, size), size), limits)
   }
 
   if line == origins { return none }
-
-  // A turn is timed as if it were spread over its pieces, so those have to stay short.
-  kept = polylines.needed(line, (from, to) => {
-    (line[to] - line[from]).length()
-      <= 2.0 * max(step, tracks.shortest_piece(track.start(), track.points[pieces[to]]))
-  })
-
-  points = kept.map(i => line[i].nearest_point() else panic("averages stay on the board"))
+  kept = needed(line, limits)
+  points = kept.map(i => easing.rounded(line[i]))
   (try Track.joining(points, :smooth), kept.map(i => pieces[i]))
 }
 
@@ -86,15 +86,48 @@ fn sizes(step: F64, wobble: F64) -> List<F64> {
   found
 }
 
-// The same line with no piece longer than `step`, and the old piece that each point is on.
-fn subdivided(line: [Vector], step: F64) -> (List<Vector>, List<Int>) {
-  var points: List<Vector> = [line[0]], pieces: List<Int> = [1]
+// The positions of the points to keep. Skipping the others mustn't make a contact or lose one. And
+// a turn is timed as if it were spread over its pieces, so those have to stay short.
+fn needed(line: [Vector], limits: Limits) -> List<Int> {
+  (start, step) = (easing.rounded(line[0]), step_along(line))
+  contact =
+    List.filled_by(line.size, i => i > 0 and limits.is_contact(line[i - 1], line[i])).find(true)
+  polylines.needed(line, (from, to) => {
+    longest = 2.0 * max(step, tracks.shortest_piece(start, easing.rounded(line[to])))
+    has_contact = contact is some(i) and from < i <= to
+    (line[to] - line[from]).length() <= longest
+      and not limits.blocks(line[from], line[to])
+      and (not has_contact or limits.is_contact(line[from], line[to]))
+  })
+}
+
+fn step_along(line: [Vector]) -> F64 { polylines.distances(line)[line.size - 1] / least_pieces }
+
+// The same line in pieces of about `step` at most, and the old piece that each point is on.
+fn subdivided(line: [Point], step: F64, in_the_way: [Obstacle]) -> (List<Vector>, List<Int>) {
+  var points: List<Vector> = [line[0].vector()], pieces: List<Int> = [1]
   for i in 1..line.size {
-    piece = line[i] - line[i - 1]
-    parts = (piece.length() / step).ceil().to_int() else panic("a track has a length")
-    for part in 1..=parts { points.push(line[i - 1] + piece * (F64(part) / F64(parts))) }
+    points.extend(cuts(line[i - 1], line[i], step, in_the_way)[1..])
     pieces.grow_to(points.size, i)
   }
 
   (points, pieces)
+}
+
+// Evenly spaced points, with both ends. There are fewer if rounding them would change what the
+// piece touches, as it can within a micrometer of an obstacle.
+fn cuts(from: Point, to: Point, step: F64, in_the_way: [Obstacle]) -> List<Vector> {
+  piece = from.offset_to(to)
+  most = (piece.length() / step).ceil().to_int() else panic("a track has a length")
+  for parts in reverse 2..most + 1 {
+    found = List.filled_by(parts + 1, part => from.vector() + piece * (F64(part) / F64(parts)))
+    rounded = found.map(cut => easing.rounded(cut))
+    is_faithful = in_the_way.all(obstacle => {
+      obstacle.touches(from, to) == (obstacles.first_touched(rounded, [obstacle]) is not none)
+    })
+
+    if is_faithful { return found }
+  }
+
+  [from.vector(), to.vector()]
 }

@@ -1,6 +1,6 @@
 import math { pi, tau }
 import random
-import ./helpers { course_to, point, track }
+import ./helpers { box, course_to, disk, point, track }
 import ./tracks { Lines }
 import ./samples
 
@@ -141,6 +141,72 @@ test "nothing changes with no wobble, or for a track that's typed straight" {
   (wobble, is_ruled) = each((0, false), (50_000, true))
   entries = [Entry { name: "Ann", track: Hand.zigzag.draw(:dip), is_ruled }]
   expect steadied(Course { ..hall(), wobble, entries }).entries == entries
+}
+
+test "a tracing that just clears an obstacle is steadied, and stays legal" {
+  course = Course { ..paper(0.1), obstacles: [disk(0.19, 0.016, 0.01)] }
+  shaky = tracing(80, :smooth)
+  expect obstacles.first_touched(shaky.points, course.obstacles) is none
+  expect obstacles.first_touched(steady(shaky, paper(0.1)).points, course.obstacles) == 0
+  expect (checked_seconds(shaky, course) / 0.303).is_near(1.0, 0.02)
+}
+
+type Shape = ball | grain | block | wall
+type Percent = Int where 10 <= it <= 90
+data Skim { shape: Shape, along: Percent, is_above: Bool, is_touched: Bool }
+type Skims = List<Skim> where 1 <= it.size <= 3
+
+// An obstacle that's moved up or down until it's a micrometer from touching the track, or from
+// missing it.
+fn Skim.obstacle(self, shaky: Track) -> obstacles.Obstacle {
+  var apart = if @is_above { 400_000 } else { -400_000 }
+  var touching =
+    shaky.points.first_where(at => at.x >= 2510 * @along)?.y else panic("it gets that far")
+  while (apart - touching).abs() > 1 {
+    middle = (apart + touching) / 2
+    if obstacles.first_touched(shaky.points, [@at(middle)]) is none {
+      apart = middle
+    } else {
+      touching = middle
+    }
+  }
+
+  @at(if @is_touched { touching } else { apart })
+}
+
+fn Skim.at(self, micrometers: Int) -> obstacles.Obstacle {
+  (x, y) = (0.00251 * F64(@along), F64(micrometers) / 1e6)
+  match @shape {
+    :ball => disk(x, y, 0.01)
+    :grain => disk(x, y, 0.002)
+    :block => box(x - 0.01, y - 0.01, x + 0.01, y + 0.01)
+    :wall => box(x, y - 0.01, x, y + 0.01)
+  }
+}
+
+type Places = Int where 40 <= it <= 300
+
+test "a tracing is steadied whatever it skims or grazes" (
+  places: Places,
+  lines: Lines,
+  skims: Skims,
+) {
+  shaky = tracing(places, lines)
+  course = Course { ..paper(0.1), obstacles: skims.map(skim => skim.obstacle(shaky)) }
+
+  // Each obstacle may hold one shake in place.
+  expect (checked_seconds(shaky, course) / 0.303).is_near(1.0, 0.02 * F64(skims.size))
+}
+
+test "a tracing is steadied around a piece that can't move by even a micrometer" {
+  shaky = tracing(127, :straight)
+  vise = [false, true].map(
+    is_touched => Skim { shape: :grain, along: 11, is_above: true, is_touched }.obstacle(shaky)
+  )
+  expect (checked_seconds(shaky, Course { ..paper(0.1), obstacles: vise }) / 0.303).is_near(
+    1.0,
+    0.03,
+  )
 }
 
 type Exponent = Int where 0 <= it <= 28
