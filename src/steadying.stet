@@ -11,6 +11,16 @@ import ./shakes
 import ./tracks { Track }
 
 pub fn steadied(course: Course) -> Course {
+  claim identical(result, Course { ..course, entries: result.entries })
+  claim result.entries.size == course.entries.size
+  claim every i, entry in course.entries {
+    result.entries[i].name == entry.name
+      and identical(
+        result.entries[i].track,
+        if entry.is_ruled { entry.track } else { steady(entry.track, course) },
+      )
+  }
+
   entries = course.entries.map(entry => {
     if entry.is_ruled { entry } else { Entry { ..entry, track: steady(entry.track, course) } }
   })
@@ -20,7 +30,24 @@ pub fn steadied(course: Course) -> Course {
 
 fn steady(track: Track, course: Course) -> Track {
   claim result.start() == track.start() and result.finish() == track.finish()
+  claim if course.wobble == 0 { identical(result, track) }
 
+  // No point of either track is further than the wobble from the other.
+  claim nearness.stays_near(result.points, track.points, course.wobble)
+  claim nearness.stays_near(track.points, result.points, course.wobble)
+
+  // The student loses no time and no finish.
+  claim if descents.descend(track, course.friction) is :finished(before) {
+    descents.descend(result, course.friction) is :finished(after) and after <= before
+  }
+
+  // The entry is as legal as it was, and its note names the same obstacle.
+  claim obstacles.avoids(result.points, course.obstacles)
+    == obstacles.avoids(track.points, course.obstacles)
+  claim obstacles.first_touched(result.points, course.obstacles)
+    == obstacles.first_touched(track.points, course.obstacles)
+
+  proof nearness.stays_near_itself(track.points, course.wobble)
   (calmer, beside) = smoothed(track, course) else return track
   is_fair = nearness.follows(calmer.points, beside, track.points, course.wobble)
     and obstacles.first_touched(calmer.points, course.obstacles)
