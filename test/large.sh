@@ -25,3 +25,24 @@ test "$(grep -c '<polyline' race.svg)" -eq 301
 # Somebody wins, and the challenger is no slower.
 awk '$1 == "Challenger" { own = $2 } $1 == "1" { best = $(NF - 1) }
   END { exit !(own > 0 && own <= best) }' results
+
+# A class of 30 hands in the same curve with shakes of 2 cm, and one of them has 100,000 points.
+mkdir class
+awk 'BEGIN {
+  for (student = 0; student < 30; student++) {
+    file = "class/S" student ".svg"
+    count = student ? 400 + student : 100000
+    printf "<svg><circle id=\"start\"/><circle id=\"finish\" cx=\"10\" cy=\"5\"/><polyline points=\"" > file
+    for (i = 0; i <= count; i++) {
+      t = i / count
+      printf "%f,%f ", 3 * t + 7 * t * t, 10 * t - 5 * t * t + 0.02 * sin(377 * t) > file
+    }
+    printf "\"/></svg>" > file
+    close(file)
+  }
+}'
+
+# Steadied, their times are within 0.5% of each other.
+echo '{"start": [0, 5], "finish": [10, 0], "friction": 0.1, "wobble": 0.05}' > class.json
+"$PROGRAM" class.json race.svg --drawings class > results
+awk 'NR == 3 { best = $3 } END { exit !(NR == 32 && best < 2 && $1 != "-" && $3 < best * 1.005) }' results
