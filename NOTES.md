@@ -42,6 +42,13 @@
   place things: styles, `use` and an inner `svg`'s own box don't.
 - Of two files with the same name, the later is refused. A refused file is given one reason.
 - A drawn line skips a point that's within a micrometer of the straight way past it.
+- Steadying goes by shape, and not by time. A shake is a wave that's shallower than the wobble, a
+  tight curl or corner, or a slight corner between straight pieces. So a real corner is cut by up to
+  the wobble, and a clean curve that bends one way is left alone.
+- However large the wobble is, a bend that takes up over half of a line isn't a shake, unless it's
+  shallower than 1% of the line's length.
+- A track whose bead stalls is steadied too, and may then finish, or stall somewhere else.
+- The wobble is rounded down to micrometers, and one of up to 2 micrometers steadies nothing.
 - The results list ranked entries, then stalled ones, then illegal ones. After two share first place
   the next is third, and ties keep the file's order. Half a millisecond rounds up.
 - An illegal entry's note names the first obstacle in the file that it touches.

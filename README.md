@@ -23,9 +23,59 @@ prints
 To print the picture, name `/dev/stdout` as its file. The results then go to standard error.
 
 `--tries N` sets how many adjustments the challenger tries on each track that it starts from (20,000
-by default), and `--seed N` chooses different ones. The exit code is 1 for a mistake in the course,
-and 2 for a wrong option or a file that can't be read or written. A class takes about a second. A
-thousand obstacles take a minute or two.
+by default), and `--seed N` chooses different ones. The exit code is 1 for a mistake in the course
+or a drawing, and 2 for a wrong option or a file or folder that can't be read or written. A class
+takes a few seconds at most. A thousand obstacles take a minute or two.
+
+## A lesson, from sheet to race
+
+1. Write a course, like [examples/lesson/course.json](examples/lesson/course.json), and save its
+   sheet:
+
+       tmp/slide examples/lesson/course.json tmp/sheet.svg --sheet
+
+2. Each student opens a copy in an SVG editor, and draws one unbroken line from Start to Finish with
+   the pencil or the pen. They save it as SVG under their own name, such as `Ann.svg`.
+   - The line has to be a `path` or a `polyline`. A brush that paints a filled outline won't do.
+   - It may go in either direction. Each end has to be within 5% of the distance between the two
+     circles, and is then shifted onto its circle's center. If several lines fit, the last counts.
+   - The two circles have to stay, since the line is measured by them.
+
+3. Put the files in one folder. [examples/lesson/drawings](examples/lesson/drawings) has three: Ann
+   drew freehand, Bo drew curves with the pen, and Cy drew a peak, starting from the finish.
+
+4. Race them. The picture has to be saved outside that folder.
+
+       tmp/slide examples/lesson/course.json tmp/race.svg --drawings examples/lesson/drawings
+
+   prints
+
+       Rank  Name           Time  Notes
+             Challenger  2.031 s  down from 2.808 s after 865 adjustments
+          1  Ann         2.083 s
+          2  Bo          2.122 s
+          3  Ramp        2.808 s
+          -  Cy                -  stalls at (6.28, 4.10) after 2.252 s and slides back
+
+   If any drawing can't be raced, nothing is saved, and each such file is named with its reason.
+   Mend or remove those, and run it again.
+
+### Choosing a wobble
+
+Every shake of a hand is a bend, and costs friction. The course's `"wobble"` is the size, in meters,
+of the shakes to forgive. Each drawing and each typed smooth track is then steadied, and moves by no
+more than that. Steadying never costs a student time or a finish, or changes who is legal.
+
+Start with half a percent of the distance from start to finish, which is about 3 pixels of the sheet:
+0.05 for a course of 10 m, or 0.001 for one the size of A4. If a track still looks shaky in the race,
+double it. Keep it well below the smallest hill that should count. In the lesson above:
+
+| Wobble | Ann | Bo | Cy | |
+|-|-|-|-|-|
+| 0 | 3.279 s | 2.122 s | stalls | Ann pays for every shake |
+| 0.01 | 2.335 s | 2.122 s | stalls | too small for her shakes |
+| 0.05 | 2.083 s | 2.122 s | stalls | about right |
+| 0.5 | 2.079 s | 2.122 s | 3.603 s | so large that it cuts the top off Cy's peak |
 
 ## The course
 
@@ -45,7 +95,8 @@ thousand obstacles take a minute or two.
     }
 
 - A place is `[x, y]` in meters, with y upward, from -500 to 500. Friction is a coefficient from 0
-  to 1. The title, the obstacles and the entries may be left out.
+  to 1. The title, the obstacles and the entries may be left out. So may `"wobble"`, which is from 0
+  (the default) to 500 meters.
 - A track runs from the start, through its places, to the finish. It's a smooth curve, unless
   `"lines"` is `"straight"`. It may double back or loop.
 - Between two neighboring places, counting the start and the finish, a smooth track is never higher
@@ -53,7 +104,8 @@ thousand obstacles take a minute or two.
   its own.
 - If its first place is lower than the start, a smooth track sets off at least as steeply downward
   as the straight line to that place.
-- A few places make the best curve. Every wobble in a shaky tracing is a bend, and costs friction.
+- A few places make the best curve. Every shake in a tracing is a bend, and costs friction, unless
+  the course has a wobble. The rules above describe a smooth track before it's steadied.
 - An entry that touches an obstacle is illegal. It's timed and drawn, but not ranked.
 
 The bead is a point that's threaded on the wire, and starts from rest, with g = 9.81 m/s². Friction
@@ -71,11 +123,18 @@ Proved, for every run that ends without a crash:
 - In every frame, a bead is within 3 micrometers of its track. A frame only marks it as finished if
   it got a time and is at the finish. A frame only marks it as stalled if it got no time, and it's
   then no higher than where it first stopped.
-- A track that's drawn through a student's places keeps the start and the finish as its ends.
-- A smooth track passes through the places that it keeps, in order, and between two neighbors it's
-  never higher than the higher of them. That holds because any higher point would be left out. That
-  the curve itself stays low, and which places it skips as too crowded, are only tested.
-- With no friction, an entry finishes if its places and the finish are all below the start.
+- A track through a student's typed places keeps the start and the finish as its ends.
+- Before steadying, a smooth track passes through the places that it keeps, in order, and between two
+  neighbors it's never higher than the higher of them. That holds because any higher point would be
+  left out. That the curve itself stays low, and which places it skips as too crowded, are only
+  tested.
+- With no friction, a typed entry finishes if its places and the finish are all below the start.
+- A steadied track keeps its ends. Every point of it is within the wobble of the unsteadied track,
+  and the reverse. A bead that finished still does, and no later. The entry is as legal as it was,
+  and its note names the same obstacle. These hold because each steadied track is checked on every
+  run, and the unsteadied one is raced if it fails. That steadying succeeds is only tested.
+- Steadying changes nothing if the wobble is 0, or for an entry that was read as typed straight.
+- Unless a drawing is refused, there's one more entry for each drawing that was read.
 - An entry is illegal exactly when some point of its track is in an obstacle or on its edge. The
   obstacle that's named is the first of those in the list.
 - The challenger's track joins the start to the finish, and no part of it touches an obstacle. It's
@@ -87,10 +146,10 @@ Proved, for every run that ends without a crash:
   legality, and with frames of that track. The text for a stalled bead's time has no number in it,
   in the table or the picture.
 
-The proofs start from the course once it's been read, and stop before the results are laid out as a
-table or as SVG. They take the seconds and friction's losses as they're estimated, so they'd hold
-even if friction took nothing. A smooth track is the few hundred straight pieces that its curve is
-cut into.
+The proofs start from the course and the drawings once they've been read, and stop before the results
+are laid out as a table or as SVG. They take the seconds and friction's losses as they're estimated,
+so they'd hold even if friction took nothing. A curved track is the few hundred straight pieces that
+its curve is cut into.
 
 Only tested:
 
@@ -107,6 +166,12 @@ Only tested:
 - That a smooth track sets off steeply enough, to within a few micrometers on its first piece. That
   it has no corner, unless its places are crowded or turn by over 150 degrees. That a curve which
   obeys both rules by itself is left alone.
+- The sheet, and reading a drawing: its XML, paths and transforms, which stroke counts, the shift of
+  its ends, and what's refused. The tests' drawings imitate an editor's, and none was saved by one.
+- That steadying removes shakes. A curve that's traced to the millimeter on A4 takes within 1% of its
+  true time, or 2% for each obstacle that it skims. Four shapes drawn with waves, zigzags or curls
+  take within 1% of their clean times, and with random shakes 1.5%. The difference can be a few
+  percent where a track sets off very gently, since a small change there counts for a lot.
 - That the frames mark a bead as finished or stalled at the moment that was timed.
 - That the table and the picture show what was worked out. Tests read both back, for hand-made and
   generated races from millimeters to hundreds of meters across. They compare each rank, time,

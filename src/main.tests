@@ -437,3 +437,19 @@ test "a shaky drawing is timed and shown as it's steadied" with scenarios {
     }
   })
 }
+
+const lesson: [u8] = embed "../examples/lesson/course.json"
+const lesson_drawings = embed "../examples/lesson/drawings/"
+
+test "the lesson in README.md has the results that it gives" with scenarios {
+  with_class(no_entries, [("notes.txt", "")], () => {
+    write_file("course.json", lesson)
+    for (name, source) in lesson_drawings { write_file("class/{name}", source) }
+    expect run_command(race_class).stdout.lines()[2..] == [
+      "   1  Ann         2.083 s",
+      "   2  Bo          2.122 s",
+      "   3  Ramp        2.808 s",
+      "   -  Cy                -  stalls at (6.28, 4.10) after 2.252 s and slides back",
+    ]
+  })
+}
