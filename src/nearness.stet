@@ -70,11 +70,12 @@ pub fn follows(moved: [Point], beside: [Int], original: [Point], reach: Radius) 
   }
 
   if moved.first() != original.first() or moved.last() != original.last() { return false }
+
+  // The proof treats the two lines alike, so each of its steps comes twice.
   proof set_off(moved, original, reach)
   proof set_off(original, moved, reach)
   var i = 1, j = 1
   while i < moved.size - 1 or j < original.size - 1 {
-    invariant 1 <= i < moved.size and 1 <= j < original.size
     invariant is_walked(moved, i, original, j, reach) and is_walked(original, j, moved, i, reach)
 
     if j < original.size - 1 and (j < beside[i] or i == moved.size - 1) {

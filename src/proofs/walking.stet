@@ -32,13 +32,6 @@ proof fn pass_joint(line: [Point], i: Int, other: [Point], j: Int, reach: Radius
   (around, c, d) =
     (Obstacle.circle(Circle { center: line[i], radius: reach }), other[j - 1], other[j])
   obstacles.touches_is_exact(around, c, d)
-  prove any way: Fraction {
-    0 <= way.part <= way.whole
-      and way.whole > 0
-      and obstacles.covers(around, c, d, way.part, way.whole)
-  } by {
-    unfold obstacles.meets(around, c, d)
-  }
 
   prove every way: Fraction {
     if 0 <= way.part <= way.whole
@@ -58,24 +51,7 @@ proof fn pass_joint(line: [Point], i: Int, other: [Point], j: Int, reach: Radius
       j,
       reach,
     )
-    begin_piece(
-      Pair { own: 0, other: way.part, whole: way.whole },
-      line[i],
-      line[i + 1],
-      other,
-      j,
-      reach,
-    )
     walk_to(Pair { own: way.part, other: way.whole, whole: way.whole }, c, d, line, i, reach)
-    stand_at(
-      Pair { own: way.part, other: 0, whole: way.whole },
-      c,
-      d,
-      line[i],
-      line[i + 1],
-      line,
-      reach,
-    )
   }
 }
 
@@ -122,31 +98,15 @@ proof fn pairs_at_joint(
   claim Pair { own: part, other: 0, whole }.is_close(c, d, joint, after, reach)
 }
 
-proof fn stand_at(pair: Pair, a: Point, b: Point, c: Point, d: Point, other: [Point], reach: Int) {
-  require pair.is_close(a, b, c, d, reach), is_near_until(pair.own, pair.whole, a, b, other, reach)
-  claim is_under_way(a, b, c, d, other, reach)
-}
-
 proof fn begin_piece(pair: Pair, a: Point, b: Point, other: [Point], j: Int, reach: Int) {
   require 1 <= j < other.size, pair.own == 0, pair.is_close(a, b, other[j - 1], other[j], reach)
   claim is_under_way(a, b, other[j - 1], other[j], other, reach)
-
-  prove pair.whole > 0
-  prove every way: Fraction {
-    if way.part == 0 { reaches(way, a, b, other, reach) }
-  } by {
-    reaches_by(pair, way, a, b, other, j, reach)
-  }
-
-  stand_at(pair, a, b, other[j - 1], other[j], other, reach)
 }
 
 proof fn end_piece(pair: Pair, a: Point, b: Point, other: [Point], j: Int, reach: Int) {
   require 1 <= j < other.size, is_under_way(a, b, other[j - 1], other[j], other, reach)
   require pair.own == pair.whole, pair.is_close(a, b, other[j - 1], other[j], reach)
   claim is_near_until(1, 1, a, b, other, reach)
-
-  prove pair.whole > 0
 
   walk_to(pair, a, b, other, j, reach)
 }
@@ -240,15 +200,11 @@ proof fn blend_is_close(
   both = blend(p, m, q, n)
   prove both.gap(a.x, b.x, c.x, d.x) == px * m + qx * n
   prove both.gap(a.y, b.y, c.y, d.y) == py * m + qy * n
-  prove reach * both.whole == reach * p.whole * m + reach * q.whole * n
-  prove 0 <= both.own <= both.whole and 0 <= both.other <= both.whole and both.whole > 0
 }
 
 proof fn scaled_is_short(x: Int, y: Int, limit: Int, factor: Int) {
   require is_short(x, y, limit)
   claim is_short(x * factor, y * factor, limit * factor)
-
-  prove (limit * limit - x * x - y * y) * (factor * factor) >= 0
 }
 
 // The triangle inequality.
@@ -257,7 +213,6 @@ proof fn sum_is_short(x: Int, y: Int, r: Int, u: Int, v: Int, s: Int) {
   claim is_short(x + u, y + v, r + s)
 
   (along, aside) = (x * u + y * v, x * v - y * u)
-  prove along * along + aside * aside == (x * x + y * y) * (u * u + v * v)
   product_grows(x * x + y * y, r * r, u * u + v * v, s * s)
   root_is_less(along, aside, r * s)
 }
