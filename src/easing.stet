@@ -150,7 +150,7 @@ fn retreat(
   limits: Limits,
   is_acceptable: fn(Vector, Vector) -> Bool,
 ) -> (Vector, Vector) {
-  free = [i - 1, i].filter(end => pins[end] is none)
+  free = [i - 1, i].filter(end => 0 < end < line.size - 1 and pins[end] is none)
   if free.map(end => line[end] - next[end]).max_by(way => way.length()) is some(way_back) {
     for step in 1..=retreat_steps {
       shift = way_back * (F64(step) / F64(retreat_steps))

@@ -58,7 +58,7 @@ pub fn facet_blurs(track: Track, line: [Vector], pieces: [Int], wobble: F64) -> 
       here.offset_to(track.points[joint + 1]).length(),
     )
 
-    // This is how far the side is from an arc through its ends.
+    // This is about how far the corner stands out from the middles of its sides.
     if side * track.corner(joint) / 4.0 <= slip { found[i] = side / 3.0 }
   }
 
