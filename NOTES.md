@@ -1,13 +1,11 @@
 # Notes
 
 ## Open questions
-- **Is 2.145 s right for Cubic, in case 3 of the ticket on drawings?** The case has 2.150 s. A real
-  bead takes 2.145 s on that curve, and so does the same curve typed as a smooth track. 2.150 s is
-  its time as hundreds of corners, which cost more over a hump: 8% on one S-curve at a friction of
-  0.25. Rule 6 and "its own curves" were kept. For 2.150 s, `tracings.cut_up` would mark every point
-  as `:straight`.
-- **Should a stroke that can't be seen count?** The ticket says the file's last stroke, so one in a
-  hidden layer or in `defs` does. A student who hides a later attempt races that attempt.
+- **What should the challenger do when a student wins by going inside the clearance?** Entries may
+  go there, so the best one can be quicker than any track that keeps clear, or use a gap that the
+  clearance shuts. Then the challenger can't both keep the clearance and be no slower. SPEC.md says
+  that it's never slower, and the ticket doesn't lift that, so rule 4 wins, as rule 12 says. To let
+  it lose instead, `races.hold` would drop its second search, and SPEC.md would have to change.
 
 ## Rules that must always hold
 1. No bead climbs higher than its energy allows.
@@ -23,6 +21,12 @@
    time or a finish.
 10. Steadying never changes whether an entry is legal, or which obstacle its note names.
 11. If any drawing is refused, nothing is saved. A race is never saved among the drawings.
+12. The challenger stays more than the clearance from every obstacle. The one exception is when the
+    best legal entry doesn't, and no such track is found that's as quick. Then the challenger keeps
+    as far off as that entry does, in whole micrometers, and its note says that it's inside the
+    clearance.
+13. A clearance never changes an entry's track, time, rank or note.
+14. With no clearance and no hidden stroke, every race is as it was before there were those rules.
 
 ## Other rules
 - Friction is the coefficient of sliding friction for a bead on a wire, and includes the force of
@@ -30,16 +34,19 @@
 - The challenger isn't an entry, so it has no rank, and the best student is first.
 - An illegal entry is timed and drawn, but not ranked, and the challenger doesn't have to beat it.
 - Places are rounded to micrometers. An obstacle includes its edge, and may have no thickness.
-- A course is refused if its start and finish are the same, or an obstacle covers either. A finish
-  that's above the start is accepted, and every bead stalls.
+- A course is refused if its start and finish are the same, or an obstacle covers either or is within
+  the clearance of it. That goes for its sheet too. A finish that's above the start is accepted, and
+  every bead stalls.
 - Names can't be blank or be "Challenger", and have to differ by more than case. Invisible
   characters don't count, and any run of spaces counts as one.
 - An unknown field in the course is refused, and so is a picture that would overwrite the course.
 - A drawing's name has to end in a lowercase `.svg`. Subfolders are passed over, and a race may be
   saved in one. A link that leads out of the folder counts as unreadable.
-- A drawing is malformed if its XML is, or if any stroke, one of the two circles or a transform on
-  those can't be read. If two circles have one id, the first counts. Only `transform` attributes
-  place things: styles, `use` and an inner `svg`'s own box don't.
+- A drawing is malformed if its XML is, or if a stroke that isn't hidden, one of the two circles or a
+  transform on those can't be read. If two circles have one id, the first counts. Only `transform`
+  attributes place things: styles, `use` and an inner `svg`'s own box don't.
+- Any `display` of `none` hides a stroke, in capitals too, even if the same element has another
+  `display` that a browser would prefer. One in a style's comment or string doesn't.
 - Of two files with the same name, the later is refused. A refused file is given one reason.
 - A drawn line skips a point that's within a micrometer of the straight way past it.
 - Steadying goes by shape, and not by time. A shake is a wave that's shallower than the wobble, a
@@ -65,8 +72,9 @@
 - A smooth curve that would set off too gently sets off along the line to its first place. One that
   would make a hill is turned toward the level at the places on either side of it. A curve that does
   neither is left alone, even if it rises almost to the higher of two places.
-- The challenger starts from the best legal entry and from two routes of its own. The same course
-  and options always give the same race. Its search only has to be as good as README.md says.
+- The challenger starts from the best legal entry that keeps the clearance, and from two routes of
+  its own. The same course and options always give the same race. Its search only has to be as good
+  as README.md says.
 - Beads glide in a straight line between frames, even where a long race makes that cut across a
   bend.
 - The animation takes 10 s and repeats. It runs until the last bead has finished or had time to slide
