@@ -39,7 +39,10 @@ takes a few seconds at most. A thousand obstacles take a minute or two.
    - The line has to be a `path` or a `polyline`. A brush that paints a filled outline won't do.
    - It may go in either direction. Each end has to be within 5% of the distance between the two
      circles, and is then shifted onto its circle's center. If several lines fit, the last counts.
-   - The two circles have to stay, since the line is measured by them.
+   - A hidden line is passed over. That's one inside `defs`, or where it or an element around it has
+     a `display` of `none`, as an attribute or in its `style` attribute. No other way of hiding is
+     looked for, so a line still counts if it's transparent, or hidden by `visibility` or a style sheet.
+   - The two circles have to stay, since the line is measured by them. They count even when hidden.
 
 3. Put the files in one folder. [examples/lesson/drawings](examples/lesson/drawings) has three: Ann
    drew freehand, Bo drew curves with the pen, and Cy drew a peak, starting from the finish.

@@ -1,5 +1,6 @@
 // Finds the student's line in an SVG file.
 import scan
+import html/css_syntax
 import ./figures
 import ./geometry { Point, Vector }
 import ./strokes { Stroke }
@@ -59,11 +60,16 @@ fn read(source: [u8]) -> Drawing {
   prefix = elements[0].name.trim_suffix("svg")
 
   var drawing = Drawing { centers: Map(), strokes: [] }, frames = List<Transform?>()
+  var hidden = List<Bool>()
   for tag in elements {
     outer = if tag.parent is some(parent) { frames[parent] } else { Transform {} }
     frame = frame_of(tag, outer)
     frames.push(frame)
-    drawing.add(tag.name.trim_prefix(prefix), tag, frame) catch scan.ParseError(e) {
+
+    kind = tag.name.trim_prefix(prefix)
+    is_hidden = (tag.parent is some(parent) and hidden[parent]) or hides(kind, tag)
+    hidden.push(is_hidden)
+    drawing.add(kind, tag, frame, is_hidden) catch scan.ParseError(e) {
       fail malformed("a {tag.name}", e.message)
     }
   }
@@ -78,10 +84,25 @@ fn frame_of(tag: Tag, outer: Transform?) -> Transform? {
   (try outer).after(own)
 }
 
-fn Drawing.add(edit self, kind: Str, tag: Tag, frame: Transform?) {
+// Whether an element hides itself and all that's inside it.
+fn hides(kind: Str, tag: Tag) -> Bool {
+  if kind == "defs" or is_keyword(tag.get("display"), "none") { return true }
+  style = css_syntax.strip_comments(tag.get("style"))
+  css_syntax.split_outside(style, ";").any(declaration => {
+    (property, some(value)) = declaration.cut(':') else return false
+
+    // The value may be followed by `!important`.
+    is_keyword(property, "display") and is_keyword(value.cut('!').0, "none")
+  })
+}
+
+fn is_keyword(text: Str, keyword: Str) -> Bool { text.trim().equals_no_case_ascii(keyword) }
+
+// The two circles count even if they're hidden, but a hidden stroke isn't read at all.
+fn Drawing.add(edit self, kind: Str, tag: Tag, frame: Transform?, is_hidden: Bool) {
   id = tag.get("id")
   is_post = kind == "circle" and id is "start" | "finish" and not @centers.has(id)
-  if not is_post and kind is not "path" | "polyline" { return }
+  if not is_post and (is_hidden or kind is not "path" | "polyline") { return }
   to_page = frame else fail malformed("a {kind}", "a transform can't be read")
   if is_post {
     @centers[id] = to_page.apply(Vector { x: length(tag.get("cx")), y: length(tag.get("cy")) })

@@ -26,6 +26,61 @@ test "the line is the last stroke that joins the circles" {
   expect places("<svg>{inside}</svg>") == bent_places
 }
 
+const ramp = "<path d='M100 100 1100 500'/>"
+
+// The ways to give a later stroke some attributes: on itself, on its group, or further out.
+fn ramps_with(attributes: Str) -> List<Text> {
+  [
+    "<path {attributes} d='M100 100 1100 500'/>",
+    "<polyline {attributes} points='100,100 1100,500'/>",
+    "<g {attributes}>{ramp}</g>",
+    "<g {attributes}><g display='inline' style='display:inline'>{ramp}</g></g>",
+  ]
+}
+
+test "a stroke with a display of none, on it or around it, is passed over" {
+  attributes = each(
+    "display='none'",
+    "display=' None '",
+    "style='display:none'",
+    "style='opacity:1;\n DISPLAY : none ;fill:red'",
+    "style='/* off; */display:none !important'",
+    "display='none' style='display:inline'",
+    "display='inline' style='display:none'",
+  )
+
+  for later in ramps_with(attributes) {
+    expect places("<svg>{posts}{bent}{later}</svg>") == bent_places
+    expect places("<svg>{posts}{later}{bent}</svg>") == bent_places
+    expect complaint("{posts}{later}").starts_with("it has no line")
+  }
+}
+
+test "no other way of hiding is looked for" {
+  attributes = each(
+    "style='fill:none;display:inline'",
+    "style='--display:none;display:nonesuch;display'",
+    "style='/*;display:none;*/font-family:\"a;display:none;\"'",
+    "visibility='hidden' opacity='0' stroke='none'",
+    "class='off'",
+  )
+
+  for later in ramps_with(attributes) {
+    expect places("<svg><style>.off \{display:none}</style>{posts}{bent}{later}</svg>").size == 2
+  }
+}
+
+test "a stroke in defs is passed over, and the two circles aren't" {
+  inside = "<defs>{posts}</defs>{bent}<defs><g>{ramp}</g></defs>"
+  expect places("<svg>{inside}</svg>") == bent_places
+  expect places("<svg>{inside}</svg>".replace("<", "<s:").replace("<s:/", "</s:")) == bent_places
+}
+
+test "a hidden stroke doesn't have to be readable" {
+  broken = "<defs><path d='M1'/></defs><g display='none' transform='?'>{ramp}</g>"
+  expect places("<svg>{posts}{bent}{broken}</svg>") == bent_places
+}
+
 test "each transform counts for just what's inside it" {
   source = """
     <s:svg><s:g transform='translate(100)'>

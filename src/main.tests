@@ -282,7 +282,6 @@ test "drawings race after the course's own entries, in the order of their names"
   check_class(typed, handed_in, expected)
 }
 
-// The ticket gave Cubic 2.150 s, which isn't a real bead's time. NOTES.md asks about that.
 test "drawings may have curves and transforms" with scenarios {
   obstacle = `"obstacles": [{"shape": "circle", "center": [2.4, 1.9], "radius": 0.65}]`
   cubic = """
@@ -320,6 +319,42 @@ test "drawings may have curves and transforms" with scenarios {
     """
 
   check_class(obstacle, handed_in, expected)
+}
+
+test "a student doesn't race a line that they hid" with scenarios {
+  (bend, ramp) = ("<path d='M100 100 300 400 1100 500'/>", "d='M100 100L1100 500'")
+  hidden_layer =
+    "<g style='opacity:1; display: none'><g style='display:inline'><path {ramp}/></g></g>"
+  shown_layer = "<g style='display:inline'><path style='fill:none;stroke:#000' {ramp}/></g>"
+  hidden_circles = on_sheet("</g>{bend}")
+    .replace("<circle id='start'", "<g style='display:none'><circle id='start'")
+
+  handed_in: List<(Text, Text)> = [
+    ("Ann.svg", on_sheet("{bend}{hidden_layer}")),
+    ("Bo.svg", on_sheet("{bend}<path display='none' {ramp}/><defs><path {ramp}/></defs>")),
+    ("Cy.svg", on_sheet("{bend}{shown_layer}")),
+    ("Di.svg", hidden_circles),
+  ]
+
+  expected = """
+    Rank  Name           Time  Notes
+          Challenger  2.030 s  no adjustment helped
+       1  Ann         2.134 s
+       1  Bo          2.134 s
+       1  Di          2.134 s
+       4  Cy          2.808 s
+    """
+
+  check_class(no_entries, handed_in, expected)
+}
+
+test "a drawing whose only line is hidden is refused" with scenarios {
+  hid = on_sheet("<g style='display:none'><path d='M100 100 300 400 1100 500'/></g>")
+  refusal =
+    "slide: Hid.svg: it has no line with one end near the start and the other near the finish\n"
+  with_class(no_entries, [("Ann.svg", ann), ("Hid.svg", hid)], () => {
+    expect run_command(race_class) == CommandResult { exit_code: 1, stderr: refusal }
+  })
 }
 
 test "a line's ends are shifted onto the circles" with scenarios {
