@@ -1,4 +1,5 @@
-// Obstacles, and the exact test of whether a track touches one. An obstacle includes its edge.
+// Obstacles, and the exact tests of whether a track touches one or comes near it. An obstacle
+// includes its edge.
 part proofs/inside, proofs/outside
 
 import ./geometry { Point, max_coordinate }
@@ -127,4 +128,43 @@ pub fn first_touched(points: [Point], obstacles: [Obstacle]) -> Size? {
   }
 
   none
+}
+
+// Whether some point of the line from a to b is no further than `reach` from the obstacle.
+pub fn Obstacle.is_within(self, reach: Radius, a: Point, b: Point) -> Bool {
+  match self {
+    :circle(circle) => Circle { ..circle, radius: circle.radius + reach }.touches(a, b)
+    :rectangle(rectangle) => rectangle.is_within(reach, a, b)
+  }
+}
+
+// What's within reach is a larger rectangle with round corners, which is a cross and four circles.
+fn Rectangle.is_within(self, reach: Radius, a: Point, b: Point) -> Bool {
+  // Most lines are far away, and this settles those with one test.
+  if not @grown(reach, reach).touches(a, b) { return false }
+
+  @grown(reach, 0).touches(a, b)
+    or @grown(0, reach).touches(a, b)
+    or Circle { center: @low, radius: reach }.touches(a, b)
+    or Circle { center: @high, radius: reach }.touches(a, b)
+    or Circle { center: Point { x: @low.x, y: @high.y }, radius: reach }.touches(a, b)
+    or Circle { center: Point { x: @high.x, y: @low.y }, radius: reach }.touches(a, b)
+}
+
+fn Rectangle.grown(self, across: Radius, up: Radius) -> Rectangle {
+  Rectangle {
+    low: Point { x: @low.x - across, y: @low.y - up },
+    high: Point { x: @high.x + across, y: @high.y + up },
+  }
+}
+
+// Whether the whole track is more than the clearance away from every obstacle.
+pub fn is_clear(points: [Point], obstacles: [Obstacle], clearance: Radius) -> Bool {
+  for obstacle in obstacles {
+    for i in 1..points.size {
+      if obstacle.is_within(clearance, points[i - 1], points[i]) { return false }
+    }
+  }
+
+  true
 }
