@@ -19,7 +19,8 @@ pub data Course {
   start: Point,
   finish: Point,
   friction: Friction,
-  wobble: Radius = 0,  // how far steadying may move a track
+  wobble: Radius = 0,     // how far steadying may move a track
+  clearance: Radius = 0,  // the challenger stays further than this from every obstacle
   obstacles: List<Obstacle>,
   entries: List<Entry>,
 }
@@ -41,6 +42,7 @@ data CourseFile is Json {
   finish: Place,
   friction: Coefficient,
   wobble: RadiusMeters = 0.0,
+  clearance: RadiusMeters = 0.0,
   obstacles: List<ObstacleFile> = [],
   entries: List<EntryFile> = [],
 }
@@ -60,9 +62,11 @@ pub fn parse(source: [u8]) -> Course {
   }
 
   in_the_way = file.obstacles.map(obstacle => to_obstacle(obstacle))
+  clearance = to_micrometers(file.clearance)
   for index, obstacle in in_the_way {
-    if obstacle.touches(start, start) or obstacle.touches(finish, finish) {
-      fail BadCourse { message: "obstacle {index + 1} covers the start or the finish" }
+    if [start, finish].any(end => obstacle.is_within(clearance, end, end)) {
+      fault = if file.clearance > 0.0 { "is within the clearance of" } else { "covers" }
+      fail BadCourse { message: "obstacle {index + 1} {fault} the start or the finish" }
     }
   }
 
@@ -74,6 +78,7 @@ pub fn parse(source: [u8]) -> Course {
     finish,
     friction: file.friction,
     wobble: whole_micrometers_in(file.wobble),
+    clearance,
     obstacles: in_the_way,
     entries,
   }

@@ -131,3 +131,31 @@ test "the wobble is from 0 to 500 meters, and is rounded down" {
   expect complaint(file_with(each(`"wobble": -0.1`, `"wobble": 500.1`)))
     == `"wobble": must be from 0 to 500 meters`
 }
+
+test "the clearance is from 0 to 500 meters, and is rounded as places are" {
+  expect parse(file_with(`"title": ""`)).clearance == 0
+  expect parse(file_with(`"clearance": 0.0010009`)).clearance == 1001
+  expect parse(file_with(`"clearance": 0.0010004`)).clearance == 1000
+  expect parse(file_with(`"clearance": 500`)).clearance == 500_000_000
+  expect complaint(file_with(each(`"clearance": -0.0000001`, `"clearance": 500.1`)))
+    == `"clearance": must be from 0 to 500 meters`
+}
+
+test "the start and the finish have to be further than the clearance from every obstacle" {
+  half_a_meter_off = each(
+    `{"shape": "rectangle", "from": [-2, 2.4], "to": [-0.3, 8]}`,
+    `{"shape": "rectangle", "from": [4.5, -1], "to": [5, 1]}`,
+    `{"shape": "circle", "center": [4, -1.3], "radius": 0.8}`,
+  )
+
+  shapes = `"obstacles": [{"shape": "circle", "center": [9, 9], "radius": 1}, ` + half_a_meter_off
+  expect complaint(file_with(shapes + `], "clearance": 0.499999`)) == "accepted"
+  expect complaint(file_with(shapes + `], "clearance": 0.5`))
+    == "obstacle 2 is within the clearance of the start or the finish"
+}
+
+test "with any clearance, an obstacle that covers the start is refused in its name" {
+  wall = `"obstacles": [{"shape": "rectangle", "from": [0, 2], "to": [0, 3]}], "clearance": `
+  expect complaint(file_with(wall + each("0.1", "1e-9"))).contains("clearance")
+  expect complaint(file_with(wall + "0")) == "obstacle 1 covers the start or the finish"
+}

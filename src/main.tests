@@ -488,3 +488,35 @@ test "the lesson in README.md has the results that it gives" with scenarios {
     ]
   })
 }
+
+// A course with one entry that's nearly the cycloid, and any others.
+fn with_cycloid(clearance: F64, obstacle: Str, others: Str = "") -> Text {
+  """
+    \{"start": [0, 6], "finish": [9.425, 0], "friction": 0, "clearance": {clearance},
+     "obstacles": [{obstacle}],
+     "entries": [\{"name": "Cycloid", "through": [
+       [0.009, 5.898], [0.071, 5.598], [0.235, 5.121], [0.544, 4.5], [1.029, 3.776], [1.712, 3.0],
+       [2.6, 2.224], [3.685, 1.5], [4.947, 0.879], [6.354, 0.402], [7.863, 0.102]]}{others}]}
+    """
+}
+
+// Its corner is 0.5 m from the cycloid's start.
+const behind_start = `{"shape": "rectangle", "from": [-2, 6.4], "to": [-0.3, 8]}`
+
+test "a course is refused if an end is within the clearance of an obstacle" with scenarios {
+  near_finish = """
+    \{"start": [0, 5], "finish": [10, 1], "friction": 0.1, "clearance": 0.25,
+     "obstacles": [\{"shape": "circle", "center": [10, 0], "radius": 0.8}]}
+    """
+
+  course = each(with_cycloid(0.5, behind_start), near_finish)
+  refusal = "slide: obstacle 1 is within the clearance of the start or the finish\n"
+  scenarios.run(main, autostart: false, files: [("course.json", course.bytes)], () => {
+    for option in ["--tries 0", "--sheet"] {
+      expect run_command("course.json race.svg {option}")
+        == CommandResult { exit_code: 1, stderr: refusal }
+    }
+
+    expect read_file("race.svg") is none
+  })
+}
