@@ -69,7 +69,7 @@ fn refine(sketch: Track, first_time: Microseconds, course: Course, effort: Effor
   }
 }
 
-// The track's time, if it's legal and its bead finishes sooner than `to_beat`.
+// The track's time, if it keeps the clearance and its bead finishes sooner than `to_beat`.
 pub fn legal_time(track: Track, course: Course, to_beat: Microseconds? = none) -> Microseconds? {
   claim if result is some(time) { is_legal_run(track, time, course) }
 
@@ -78,5 +78,5 @@ pub fn legal_time(track: Track, course: Course, to_beat: Microseconds? = none) -
 
   // Most proposals end here, before the obstacles, which may be many.
   if to_beat is some(limit) and time >= limit { return none }
-  if obstacles.first_touched(track.points, course.obstacles) is none { time } else { none }
+  if obstacles.is_clear(track.points, course.obstacles, course.clearance) { time } else { none }
 }

@@ -32,3 +32,32 @@ pub fn course_to(x: F64, y: F64, friction: beads.Friction, in_the_way: [Obstacle
     entries: [],
   }
 }
+
+// The least distance in meters from a track to an obstacle that it doesn't cross. This is worked
+// out with floats, from the ticket's words, so that it shares no mistake with the exact test.
+pub fn gap(track: Track, in_the_way: [Obstacle]) -> F64 {
+  var least = F64.infinity()
+  for obstacle in in_the_way {
+    for i in 1..track.points.size {
+      least =
+        min(least, piece_gap(track.points[i - 1].vector(), track.points[i].vector(), obstacle))
+    }
+  }
+
+  least / 1e6
+}
+
+fn piece_gap(a: Vector, b: Vector, obstacle: Obstacle) -> F64 {
+  match obstacle {
+    :circle(circle) => circle.center.vector().distance_to_piece(a, b) - F64(circle.radius)
+    :rectangle(block) => {
+      (low, high) = (block.low.vector(), block.high.vector())
+      var least = min((a - a.clamped(low, high)).length(), (b - b.clamped(low, high)).length())
+      for corner in [low, high, Vector { x: low.x, y: high.y }, Vector { x: high.x, y: low.y }] {
+        least = min(least, corner.distance_to_piece(a, b))
+      }
+
+      least
+    }
+  }
+}

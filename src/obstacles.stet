@@ -168,3 +168,16 @@ pub fn is_clear(points: [Point], obstacles: [Obstacle], clearance: Radius) -> Bo
 
   true
 }
+
+// The largest clearance that a track keeps, up to `most`. It's 0 if the track touches an obstacle.
+pub fn room_kept(points: [Point], obstacles: [Obstacle], most: Radius) -> Radius {
+  if is_clear(points, obstacles, most) { return most }
+
+  var kept = 0, too_much = most
+  while kept + 1 < too_much {
+    middle = (kept + too_much) / 2
+    if is_clear(points, obstacles, middle) { kept = middle } else { too_much = middle }
+  }
+
+  kept
+}

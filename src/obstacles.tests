@@ -81,6 +81,8 @@ test "a track is clear only if all of it is further than the clearance from ever
   near = each(disk(at(115, 50), 5), box(at(110, 40), at(110, 60)), box(at(-9, -20), at(200, -10)))
   expect is_clear(track, [disk(at(0, 90), 5), near], 9)
   expect not is_clear(track, [disk(at(0, 90), 5), near], 10)
+  expect room_kept(track, [disk(at(0, 90), 5), near], 1000) == 9
+  expect room_kept(track, [disk(at(0, 90), 5), near], 4) == 4
 }
 
 test "the largest shapes that a course can have don't overflow with the largest clearance" {

@@ -4,7 +4,7 @@ import ./courses { Course }
 import ./descents
 import ./obstacles
 import ./routes { Aim }
-import ./standings { Standing }
+import ./standings { Run, Standing }
 import ./tracks { Track }
 
 pub data Race { course: Course, standings: List<Standing>, challenger: Challenger? }
@@ -37,8 +37,34 @@ pub fn hold(course: Course, effort: Effort) -> Race {
   }
 
   runs = course.entries.map(entry => standings.run_entry(entry, course))
-  var sketches: List<Track> = Aim.all.filter_map(aim => routes.find(course, aim))
-  if standings.winner(runs) is some(best) { sketches.push(runs[best].entry.track) }
-  challenger = challengers.best_from(sketches, course, effort)
+  challenger = challenge(course, runs, effort)
   Race { course, standings: standings.ranked(runs), challenger }
+}
+
+// An entry may go inside the clearance, and so beat every track that keeps it. The challenger must
+// never be slower, so it then gives way a quarter at a time, toward the room that the entry keeps.
+fn challenge(course: Course, runs: [Run], effort: Effort) -> Challenger? {
+  best = standings.winner(runs) else return search(course, runs, effort)
+  record = runs[best].legal_time() else panic("the winner has a time")
+  room = obstacles.room_kept(runs[best].entry.track.points, course.obstacles, course.clearance)
+  var eased = copy course
+  for quarters in reverse 1..=4 {
+    eased.clearance = room + (course.clearance - room) * quarters / 4
+    own = search(eased, runs, effort) else continue
+    if own.time <= record { return own }
+  }
+
+  // This starts from the entry's own track, so it can't lose.
+  eased.clearance = room
+  search(eased, runs, effort)
+}
+
+// The quickest track that it can find that keeps the clearance.
+fn search(course: Course, runs: [Run], effort: Effort) -> Challenger? {
+  var sketches: List<Track> = Aim.all.filter_map(aim => routes.find(course, aim))
+  clear = runs.filter(
+    run => obstacles.is_clear(run.entry.track.points, course.obstacles, course.clearance)
+  )
+  if standings.winner(clear) is some(best) { sketches.push(clear[best].entry.track) }
+  challengers.best_from(sketches, course, effort)
 }

@@ -1,5 +1,6 @@
 import ./courses { Entry }
-import ./helpers { box, course_to, disk, track }
+import ./helpers { box, course_to, disk, gap, track }
+import ./samples { Plan }
 
 const quick = Effort { adjustments: 300, seed: 1 }
 
@@ -38,4 +39,79 @@ test "the challenger starts from both of its own routes" {
 test "nothing finishes when friction would take the whole drop" {
   (run, friction) = each((1.0, 0.03), (1.0, 0.08), (2.0, 0.03))
   expect hold(course_to(run, -run * friction, friction), quick).challenger is none
+}
+
+const usual = Effort { adjustments: 20_000, seed: 1 }
+const lesson: [u8] = embed "../examples/lesson/course.json"
+
+fn challenger_of(course: Course, effort: Effort = quick) -> Challenger {
+  hold(course, effort).challenger else panic("there's a way through")
+}
+
+test "a clearance costs the lesson's challenger little time" {
+  course = Course { ..courses.parse(lesson), clearance: 250_000 }
+  own = challenger_of(course, usual)
+  expect gap(own.track, course.obstacles) > 0.25 and 2_040_000 <= own.time <= 2_070_000
+}
+
+// The ticket's wall, seen from its start. The gap is 0.5 m wide.
+const gate = [box(4.0, -505.0, 5.0, -3.0), box(4.0, -2.5, 5.0, 495.0)]
+
+test "the challenger still uses a gap that's wide enough" {
+  own = challenger_of(Course { ..course_to(10.0, -4.0, 0.1, gate), clearance: 100_000 }, usual)
+  expect gap(own.track, gate) > 0.1 and own.time <= 2_100_000
+}
+
+// An entry that goes through the gate at this height.
+fn through_gate(y: F64) -> Entry {
+  Entry { name: "A", track: track([(0.0, 0.0), (3.0, y), (6.0, y), (10.0, -4.0)]) }
+}
+
+test "the challenger keeps the clearance if it can beat an entry that doesn't" {
+  entries = [through_gate(-2.99)]
+  race = hold(Course { ..course_to(10.0, -4.0, 0.1, gate), clearance: 100_000, entries }, usual)
+  some(own) = race.challenger else panic("the entry is legal")
+  expect race.standings[0].run.legal_time() is some(time) and own.time < time
+  expect gap(own.track, gate) > 0.1
+}
+
+test "it follows an entry through a gap that the clearance shuts, with what room it can keep" {
+  (height, clearance, room) = each((-2.99, 300_000, 0.2), (-2.75, 1_000_000, 0.2499))
+  entries = [through_gate(height)]
+  race = hold(Course { ..course_to(10.0, -4.0, 0.1, gate), clearance, entries }, usual)
+  some(own) = race.challenger else panic("the entry is legal")
+  expect race.standings[0].run.legal_time() is some(time) and own.time <= time
+  expect gap(own.track, gate) > room
+}
+
+type Eighths = Int where 0 <= it <= 16
+
+test "a clearance changes no entry, and gives way only to one that would win" (
+  plan: Plan,
+  eighths: Eighths,
+) {
+  plain = plan.race().course
+  meters = plan.unit.meters * F64(eighths) / 8.0
+  course = Course { ..plain, clearance: helpers.point(meters, 0.0).x }
+  effort = Effort { adjustments: 10, seed: 1 }
+  race = hold(course, effort)
+  expect race.standings == hold(plain, effort).standings
+
+  best =
+    standings.winner(race.standings.map(standing => standing.run)).map(i => race.standings[i].run)
+  own = race.challenger else {
+    expect best is none
+    return
+  }
+
+  expect obstacles.first_touched(own.track.points, course.obstacles) is none
+  if best is some(run) { expect run.legal_time() is some(time) and own.time <= time }
+  room = gap(own.track, course.obstacles)
+  if room <= meters - 1e-9 {
+    expect best is some(run) and room > gap(run.entry.track, course.obstacles) - 1.001e-6
+    clear = search(course, race.standings.map(standing => standing.run), effort)
+    if clear is some(rival) {
+      expect best?.legal_time() is some(time) and time < rival.time
+    }
+  }
 }

@@ -1,15 +1,16 @@
 // The results, in words.
 import unicode
 import ./challengers { Challenger }
-import ./courses
+import ./courses { Course }
 import ./descents { Microseconds, Outcome }
 import ./geometry { Point, micrometers_per_meter }
+import ./obstacles
 import ./races { Race }
 import ./standings { Run }
 
 pub fn text(race: Race) -> Text {
   var rows: List<List<Text>> = [["Rank", "Name", "Time", "Notes"]]
-  rows.push(challenger_row(race.challenger))
+  rows.push(challenger_row(race.challenger, race.course))
   for standing in standings.in_display_order(race.standings) {
     run = standing.run
     rank = if standing.rank is some(place) { "{place}" } else { "-" }
@@ -19,7 +20,7 @@ pub fn text(race: Race) -> Text {
   unicode.format_table(rows, [:right, :left, :right])
 }
 
-fn challenger_row(challenger: Challenger?) -> List<Text> {
+fn challenger_row(challenger: Challenger?, course: Course) -> List<Text> {
   own = challenger else return ["", courses.challenger_name, "-", "found no track that finishes"]
   progress = if own.kept == 0 {
     "no adjustment helped"
@@ -27,7 +28,9 @@ fn challenger_row(challenger: Challenger?) -> List<Text> {
     "down from {seconds(own.first_time)} after {own.kept.with_noun("adjustment", "adjustments")}"
   }
 
-  ["", courses.challenger_name, seconds(own.time), progress]
+  is_clear = obstacles.is_clear(own.track.points, course.obstacles, course.clearance)
+  note = if is_clear { progress } else { "{progress}; inside the clearance, as the best entry is" }
+  ["", courses.challenger_name, seconds(own.time), note]
 }
 
 pub fn seconds(time: Microseconds) -> Text {

@@ -6,7 +6,7 @@ import math { tau }
 import ./beads { Bead }
 import ./courses { Course }
 import ./geometry { Point, Vector }
-import ./obstacles { Obstacle }
+import ./obstacles { Obstacle, Radius }
 import ./tracks { Curvature, Track }
 
 // The quickest way to a waypoint can waste the energy that's needed to go on from there.
@@ -43,10 +43,14 @@ pub fn find(course: Course, aim: Aim) -> Track? {
       (bead, seconds) = hop(arrival.bead, heading, places[next], course) else continue
       better = Arrival { bead, seconds: arrival.seconds + seconds, from: here }
       if arrivals[next] is some(known) and known.cost(aim) <= better.cost(aim) { continue }
-      if course.obstacles.any(obstacle => obstacle.touches(places[here], places[next])) { continue }
+      if is_blocked(places[here], places[next], course) { continue }
       arrivals[next] = better
     }
   }
+}
+
+fn is_blocked(from: Point, to: Point, course: Course) -> Bool {
+  course.obstacles.any(obstacle => obstacle.is_within(course.clearance, from, to))
 }
 
 fn reached(arrivals: [Arrival?], place: Int) -> Arrival {
@@ -74,7 +78,7 @@ fn hop(bead: Bead, heading: Vector?, target: Point, course: Course) -> (Bead, F6
   (there, turned.seconds_until(there))
 }
 
-// Different places below the start and outside every obstacle.
+// Different places below the start and clear of every obstacle.
 fn waypoints(course: Course) -> List<Point> {
   span = course.start.offset_to(course.finish)
   var candidates = List<Vector>()
@@ -90,29 +94,41 @@ fn waypoints(course: Course) -> List<Point> {
 
   // The margin is at least a few micrometers, so that rounding can't use it up.
   margin = span.length() / 2000.0 + 3.0
-  for obstacle in course.obstacles { candidates.append(around(obstacle, margin)) }
+  for obstacle in course.obstacles {
+    candidates.append(around(obstacle, course.clearance, margin))
+  }
 
   var places = Set.of(candidates.filter_map(candidate => candidate.nearest_point()))
   places.retain(place => place.y < course.start.y and place != course.finish)
-  places.retain(place => not course.obstacles.any(obstacle => obstacle.touches(place, place)))
+  places.retain(place => not is_blocked(place, place, course))
   places.keys()
 }
 
-// The corners of a polygon that clears the obstacle by the margin.
-fn around(obstacle: Obstacle, margin: F64) -> List<Vector> {
+// The corners of a polygon that keeps the clearance from the obstacle, with the margin to spare.
+fn around(obstacle: Obstacle, clearance: Radius, margin: F64) -> List<Vector> {
   match obstacle {
-    :circle(circle) => {
-      step = tau / F64(sides_around_circle)
-      reach = (F64(circle.radius) + margin) / (step / 2.0).cos()
-      List.filled_by(sides_around_circle, i => {
-        angle = step * F64(i)
-        circle.center.vector() + Vector { x: angle.cos(), y: angle.sin() } * reach
-      })
-    }
-    :rectangle(box) => {
+    :circle(circle) =>
+      ring(F64(circle.radius + clearance) + margin, 0.0).map(out => circle.center.vector() + out)
+    :rectangle(box) if clearance == 0 => {
       low = box.low.vector() - Vector { x: margin, y: margin }
       high = box.high.vector() + Vector { x: margin, y: margin }
       [low, Vector { x: low.x, y: high.y }, high, Vector { x: high.x, y: low.y }]
     }
+    // Each corner gets a quarter of a ring, turned so that it has sides along the rectangle's.
+    :rectangle(box) => ring(F64(clearance) + margin, 0.5).map(out => {
+      x = if out.x < 0.0 { box.low.x } else { box.high.x }
+      y = if out.y < 0.0 { box.low.y } else { box.high.y }
+      Point { x, y }.vector() + out
+    })
   }
+}
+
+// The corners of a polygon that just holds a circle at (0, 0), turned by a share of one side.
+fn ring(radius: F64, turn: F64) -> List<Vector> {
+  step = tau / F64(sides_around_circle)
+  reach = radius / (step / 2.0).cos()
+  List.filled_by(sides_around_circle, i => {
+    angle = step * (F64(i) + turn)
+    Vector { x: angle.cos(), y: angle.sin() } * reach
+  })
 }

@@ -10,6 +10,18 @@ test "it threads a gap of a centimeter in a wall" {
   expect has_legal_route(course_to(10.0, -4.0, 0.1, wall), each(Aim.all))
 }
 
+test "it threads a gap that leaves a centimeter between the clearances, and no narrower one" {
+  // The second gap is aslant, between two corners, which square clearances would shut.
+  wall = each(
+    [box(4.0, -2.0, 5.0, 50.0), box(4.0, -50.0, 5.0, -2.5)],
+    [box(4.3, -2.0, 5.0, 50.0), box(3.0, -50.0, 4.0, -2.4)],
+  )
+
+  (course, aim) = (course_to(10.0, -4.0, 0.1, wall), each(Aim.all))
+  expect has_legal_route(Course { ..course, clearance: 245_000 }, aim)
+  expect find(Course { ..course, clearance: 250_000 }, aim) is none
+}
+
 test "it doubles back between shelves" {
   shelves = [box(-50.0, -2.1, 3.0, -2.0), box(-3.0, -5.1, 50.0, -5.0), disk(0.0, -3.5, 0.5)]
   expect has_legal_route(course_to(0.0, -8.0, 0.05, shelves), each(Aim.all))

@@ -54,10 +54,10 @@ type Drawings = List<(Places, Lines)> where it.size <= 4
 type Shape = circle(Small, Small, Extent) | rectangle(Small, Small, Extent, Extent)
 type Shapes = List<Shape> where it.size <= 3
 
-table Unit   | meters: F64 {
-  meter      | 1.0
-  millimeter | 0.001
-  hectometer | 100.0
+pub table Unit | meters: F64 {
+  meter        | 1.0
+  millimeter   | 0.001
+  hectometer   | 100.0
 }
 
 // A course on a coarse grid, where ties, stalls and grazes are common. It starts at (-2.5, 3).
