@@ -73,8 +73,8 @@
   would make a hill is turned toward the level at the places on either side of it. A curve that does
   neither is left alone, even if it rises almost to the higher of two places.
 - The challenger starts from the best legal entry that keeps the clearance, and from two routes of
-  its own. The same course and options always give the same race. Its search only has to be as good
-  as README.md says.
+  its own. If the best of all goes too near, it also starts from that one, pushed out. The same course
+  and options always give the same race. Its search only has to be as good as README.md says.
 - Beads glide in a straight line between frames, even where a long race makes that cut across a
   bend.
 - The animation takes 10 s and repeats. It runs until the last bead has finished or had time to slide

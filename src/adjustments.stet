@@ -3,6 +3,7 @@
 import math { pi }
 import random
 import ./geometry { Point, Vector }
+import ./obstacles { Obstacle, Radius }
 import ./tracks { Track }
 
 // Enough pieces to look and behave like a curve, and few enough to time thousands of tracks.
@@ -33,6 +34,39 @@ pub fn made_flexible(track: Track) -> Track? {
   }
 
   Track.joining(finer, :smooth)
+}
+
+// Moves a track that touches no obstacle out of the clearance, on the same side of each one.
+pub fn pushed_clear(track: Track, in_the_way: [Obstacle], clearance: Radius) -> Track? {
+  points = (try made_flexible(track)).points
+
+  // Only the joints are moved, so they need room to spare for the pieces between them.
+  for spare in [0.01, 0.03, 0.1, 0.3, 1.0, 3.0] {
+    var pushed = copy points
+    for i in 1..points.size - 1 {
+      var place = points[i].vector()
+      for obstacle in in_the_way {
+        place = kept_off(place, obstacle, F64(clearance) * (1.0 + spare))
+      }
+
+      pushed[i] = try place.nearest_point()
+    }
+
+    if obstacles.is_clear(pushed, in_the_way, clearance) { return Track.joining(pushed, :smooth) }
+  }
+
+  none
+}
+
+// The nearest place that's at least this far from the obstacle.
+fn kept_off(place: Vector, obstacle: Obstacle, distance: F64) -> Vector {
+  (core, reach) = match obstacle {
+    :circle(circle) => (circle.center.vector(), F64(circle.radius) + distance)
+    :rectangle(box) => (place.clamped(box.low.vector(), box.high.vector()), distance)
+  }
+
+  away = place - core
+  if 0.0 < away.length() < reach { core + away * (reach / away.length()) } else { place }
 }
 
 // Changes one stretch of the track, of any length, and leaves its ends alone.

@@ -1,4 +1,5 @@
 // A whole race: everything that the report and the picture show.
+import ./adjustments
 import ./challengers { Challenger, Effort }
 import ./courses { Course }
 import ./descents
@@ -66,5 +67,15 @@ fn search(course: Course, runs: [Run], effort: Effort) -> Challenger? {
     run => obstacles.is_clear(run.entry.track.points, course.obstacles, course.clearance)
   )
   if standings.winner(clear) is some(best) { sketches.push(clear[best].entry.track) }
+
+  // The best entry may show a quicker way round, even if it goes too near.
+  if standings.winner(runs) is some(best) {
+    track = runs[best].entry.track
+    if not obstacles.is_clear(track.points, course.obstacles, course.clearance)
+        and adjustments.pushed_clear(track, course.obstacles, course.clearance) is some(moved) {
+      sketches.push(moved)
+    }
+  }
+
   challengers.best_from(sketches, course, effort)
 }

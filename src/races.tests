@@ -75,6 +75,18 @@ test "the challenger keeps the clearance if it can beat an entry that doesn't" {
   expect gap(own.track, gate) > 0.1
 }
 
+// Its own routes go the other way round, where no track that keeps clear is as quick as the entry.
+test "the challenger takes a wider line on an entry's route before it gives up any clearance" {
+  in_the_way = [disk(6.44, -3.34, 0.65), box(5.36, -4.94, 5.54, -4.15)]
+  skimming = track([(0.0, 0.0), (0.7, -1.32), (3.0, -2.88), (6.5, -4.23), (10.0, -4.0)], :smooth)
+  entries = [Entry { name: "A", track: skimming }]
+  race =
+    hold(Course { ..course_to(10.0, -4.0, 0.05, in_the_way), clearance: 200_000, entries }, usual)
+  some(own) = race.challenger else panic("the entry is legal")
+  expect race.standings[0].run.legal_time() is some(time) and own.time < time
+  expect gap(skimming, in_the_way) < 0.2 < gap(own.track, in_the_way)
+}
+
 test "it follows an entry through a gap that the clearance shuts, with what room it can keep" {
   (height, clearance, room) = each((-2.99, 300_000, 0.2), (-2.75, 1_000_000, 0.2499))
   entries = [through_gate(height)]
