@@ -25,11 +25,21 @@ pub spec fn is_legal_run(track: Track, time: Int, course: Course) -> Bool {
     and taken == time
 }
 
-// Returns the quickest track that it can make from the sketches, or none if none of them is legal.
+// The same, for a track that also keeps the clearance.
+pub spec fn is_clear_run(track: Track, time: Int, course: Course) -> Bool {
+  is_legal_run(track, time, course)
+    and obstacles.keeps_clear(track.points, course.obstacles, course.clearance)
+}
+
+// Returns the quickest track that it can make from the sketches, or none if none of them is legal
+// and clear.
 pub fn best_from(sketches: [Track], course: Course, effort: Effort) -> Challenger? {
-  claim if result is some(best) { is_legal_run(best.track, best.time, course) }
+  claim if result is some(best) { is_clear_run(best.track, best.time, course) }
   claim every sketch in sketches {
-    if legal_time(sketch, course) is some(time) { result is some(best) and best.time <= time }
+    if descents.descend(sketch, course.friction) is :finished(time)
+        and is_clear_run(sketch, time, course) {
+      result is some(best) and best.time <= time
+    }
   }
 
   var best: Challenger? = none
@@ -44,8 +54,8 @@ pub fn best_from(sketches: [Track], course: Course, effort: Effort) -> Challenge
 }
 
 fn refine(sketch: Track, first_time: Microseconds, course: Course, effort: Effort) -> Challenger {
-  proved require is_legal_run(sketch, first_time, course)
-  claim is_legal_run(result.track, result.time, course) and result.time <= first_time
+  proved require is_clear_run(sketch, first_time, course)
+  claim is_clear_run(result.track, result.time, course) and result.time <= first_time
 
   // Cutting the sketch up rounds its points, which can make it slower or graze an obstacle.
   unchanged = Challenger { track: sketch, time: first_time, first_time, kept: 0 }
@@ -54,7 +64,7 @@ fn refine(sketch: Track, first_time: Microseconds, course: Course, effort: Effor
   var rng = random.new(effort.seed), kept = 0
   for _ in 0..effort.adjustments {
     // The track is legal after every adjustment, so the search can stop at any point.
-    invariant is_legal_run(track, time, course)
+    invariant is_clear_run(track, time, course)
 
     proposal = adjustments.propose(track, edit rng) else continue
     time = legal_time(proposal, course, to_beat: time) else continue
@@ -71,7 +81,7 @@ fn refine(sketch: Track, first_time: Microseconds, course: Course, effort: Effor
 
 // The track's time, if it keeps the clearance and its bead finishes sooner than `to_beat`.
 pub fn legal_time(track: Track, course: Course, to_beat: Microseconds? = none) -> Microseconds? {
-  claim if result is some(time) { is_legal_run(track, time, course) }
+  claim if result is some(time) { is_clear_run(track, time, course) }
 
   if track.start() != course.start or track.finish() != course.finish { return none }
   time = try descents.descend(track, course.friction).finishing_time()

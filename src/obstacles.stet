@@ -1,6 +1,6 @@
 // Obstacles, and the exact tests of whether a track touches one or comes near it. An obstacle
 // includes its edge.
-part proofs/inside, proofs/outside
+part proofs/inside, proofs/outside, proofs/within
 
 import ./geometry { Point, max_coordinate }
 
@@ -130,18 +130,66 @@ pub fn first_touched(points: [Point], obstacles: [Obstacle]) -> Size? {
   none
 }
 
-// Whether some point of the line from a to b is no further than `reach` from the obstacle.
+// Whether the point that's `part / whole` of the way from a to b is no further than `reach` from
+// the obstacle's nearest point. It's multiplied out as `covers` is.
+pub spec fn is_near(
+  obstacle: Obstacle,
+  reach: Int,
+  a: Point,
+  b: Point,
+  part: Int,
+  whole: Int,
+) -> Bool {
+  x = a.x * whole + (b.x - a.x) * part
+  y = a.y * whole + (b.y - a.y) * part
+  match obstacle {
+    :circle(circle) => {
+      furthest = (circle.radius + reach) * whole
+      squared(x - circle.center.x * whole, y - circle.center.y * whole) <= furthest * furthest
+    }
+    :rectangle(box) => {
+      across = beyond(x, box.low.x * whole, box.high.x * whole)
+      up = beyond(y, box.low.y * whole, box.high.y * whole)
+      squared(across, up) <= (reach * whole) * (reach * whole)
+    }
+  }
+}
+
+// How far a number is outside a range.
+spec fn beyond(at: Int, low: Int, high: Int) -> Int { max(max(low - at, at - high), 0) }
+
+// The same for some point of the straight line from a to b.
+pub spec fn nears(obstacle: Obstacle, reach: Int, a: Point, b: Point) -> Bool {
+  opaque
+  any way: Fraction {
+    0 <= way.part <= way.whole
+      and way.whole > 0
+      and is_near(obstacle, reach, a, b, way.part, way.whole)
+  }
+}
+
 pub fn Obstacle.is_within(self, reach: Radius, a: Point, b: Point) -> Bool {
+  claim result == nears(self, reach, a, b)
+
   match self {
-    :circle(circle) => Circle { ..circle, radius: circle.radius + reach }.touches(a, b)
+    :circle(circle) => {
+      larger = Circle { ..circle, radius: circle.radius + reach }
+      proof nears_circle(circle, larger, reach, a, b)
+      larger.touches(a, b)
+    }
     :rectangle(rectangle) => rectangle.is_within(reach, a, b)
   }
 }
 
 // What's within reach is a larger rectangle with round corners, which is a cross and four circles.
 fn Rectangle.is_within(self, reach: Radius, a: Point, b: Point) -> Bool {
+  claim result == nears(:rectangle(self), reach, a, b)
+
+  bounds = @grown(reach, reach)
+  proof nears_rectangle(self, reach, a, b)
+
   // Most lines are far away, and this settles those with one test.
-  if not @grown(reach, reach).touches(a, b) { return false }
+  if not bounds.touches(a, b) { return false }
 
   @grown(reach, 0).touches(a, b)
     or @grown(0, reach).touches(a, b)
@@ -158,8 +206,20 @@ fn Rectangle.grown(self, across: Radius, up: Radius) -> Rectangle {
   }
 }
 
-// Whether the whole track is more than the clearance away from every obstacle.
+// Whether every point of the track is more than the clearance away from every obstacle.
+pub spec fn keeps_clear(points: [Point], obstacles: [Obstacle], clearance: Int) -> Bool {
+  every obstacle in obstacles {
+    every i in 1..points.size { not nears(obstacle, clearance, points[i - 1], points[i]) }
+  }
+}
+
 pub fn is_clear(points: [Point], obstacles: [Obstacle], clearance: Radius) -> Bool {
+  claim result == keeps_clear(points, obstacles, clearance)
+  claim if result { avoids(points, obstacles) }
+  claim if clearance == 0 { result == avoids(points, obstacles) }
+
+  proof clear_by_nothing(points, obstacles)
+  proof clear_by_less(points, obstacles, clearance)
   for obstacle in obstacles {
     for i in 1..points.size {
       if obstacle.is_within(clearance, points[i - 1], points[i]) { return false }
@@ -171,12 +231,24 @@ pub fn is_clear(points: [Point], obstacles: [Obstacle], clearance: Radius) -> Bo
 
 // The largest clearance that a track keeps, up to `most`. It's 0 if the track touches an obstacle.
 pub fn room_kept(points: [Point], obstacles: [Obstacle], most: Radius) -> Radius {
+  claim result <= most
+  claim if avoids(points, obstacles) { keeps_clear(points, obstacles, result) }
+  claim every more in result + 1..=most { not keeps_clear(points, obstacles, more) }
+
   if is_clear(points, obstacles, most) { return most }
 
   var kept = 0, too_much = most
   while kept + 1 < too_much {
+    invariant 0 <= kept <= too_much <= most and not keeps_clear(points, obstacles, too_much)
+    invariant kept == 0 or keeps_clear(points, obstacles, kept)
+
     middle = (kept + too_much) / 2
     if is_clear(points, obstacles, middle) { kept = middle } else { too_much = middle }
+  }
+
+  proof clear_by_nothing(points, obstacles)
+  prove every more in too_much..=most { not keeps_clear(points, obstacles, more) } by {
+    clear_by_less(points, obstacles, more)
   }
 
   kept

@@ -37,14 +37,62 @@ pub fn hold(course: Course, effort: Effort) -> Race {
     }
   }
 
+  // It only comes within the clearance, or any part of it, if a winner of the race does too.
+  claim if result.challenger is some(own) {
+    every distance in 0..=course.clearance {
+      obstacles.keeps_clear(own.track.points, course.obstacles, distance)
+        or any standing in result.standings {
+          standing.rank == 1
+            and not obstacles.keeps_clear(
+              standing.run.entry.track.points, course.obstacles, distance,
+            )
+        }
+    }
+  }
+
   runs = course.entries.map(entry => standings.run_entry(entry, course))
   challenger = challenge(course, runs, effort)
-  Race { course, standings: standings.ranked(runs), challenger }
+  ranked = standings.ranked(runs)
+  prove if standings.winner(runs) is some(best) {
+    ranked[best].rank == 1 and identical(ranked[best].run, runs[best])
+  }
+
+  Race { course, standings: ranked, challenger }
+}
+
+// Whether each run is its entry's own on this course.
+spec fn are_true(runs: [Run], course: Course) -> Bool {
+  every run in runs {
+    if run.legal_time() is some(time) { challengers.is_legal_run(run.entry.track, time, course) }
+  }
 }
 
 // An entry may go inside the clearance, and so beat every track that keeps it. The challenger must
 // never be slower, so it then gives way a quarter at a time, toward the room that the entry keeps.
 fn challenge(course: Course, runs: [Run], effort: Effort) -> Challenger? {
+  proved require are_true(runs, course)
+  claim if result is some(own) { challengers.is_legal_run(own.track, own.time, course) }
+  claim every run in runs {
+    if run.legal_time() is some(time) { result is some(own) and own.time <= time }
+  }
+
+  // It keeps as much of the clearance as the best entry does, and all of it if there's none.
+  claim if result is some(own) {
+    every distance in 0..=course.clearance {
+      obstacles.keeps_clear(own.track.points, course.obstacles, distance)
+        or (standings.winner(runs) is some(best)
+          and not obstacles.keeps_clear(runs[best].entry.track.points, course.obstacles, distance))
+    }
+  }
+
+  // It never gives way if the track that it finds with the whole clearance is quick enough.
+  claim if search(course, runs, effort) is some(clear) and every run in runs {
+    if run.legal_time() is some(time) { clear.time <= time }
+  } {
+    result is some(own)
+      and obstacles.keeps_clear(own.track.points, course.obstacles, course.clearance)
+  }
+
   best = standings.winner(runs) else return search(course, runs, effort)
   record = runs[best].legal_time() else panic("the winner has a time")
   room = obstacles.room_kept(runs[best].entry.track.points, course.obstacles, course.clearance)
@@ -62,11 +110,26 @@ fn challenge(course: Course, runs: [Run], effort: Effort) -> Challenger? {
 
 // The quickest track that it can find that keeps the clearance.
 fn search(course: Course, runs: [Run], effort: Effort) -> Challenger? {
+  proved require are_true(runs, course)
+  claim if result is some(own) { challengers.is_clear_run(own.track, own.time, course) }
+  claim if result is some(own) {
+    every less in 0..=course.clearance {
+      obstacles.keeps_clear(own.track.points, course.obstacles, less)
+    }
+  } by {
+    if result is some(own) {
+      obstacles.clear_by_less(own.track.points, course.obstacles, course.clearance)
+    }
+  }
+
+  claim every run in runs {
+    if run.legal_time() is some(time) and keeps_clear(run, course) {
+      result is some(own) and own.time <= time
+    }
+  }
+
   var sketches: List<Track> = Aim.all.filter_map(aim => routes.find(course, aim))
-  clear = runs.filter(
-    run => obstacles.is_clear(run.entry.track.points, course.obstacles, course.clearance)
-  )
-  if standings.winner(clear) is some(best) { sketches.push(clear[best].entry.track) }
+  if best_clear(runs, course) is some(best) { sketches.push(runs[best].entry.track) }
 
   // The best entry may show a quicker way round, even if it goes too near.
   if standings.winner(runs) is some(best) {
@@ -78,4 +141,42 @@ fn search(course: Course, runs: [Run], effort: Effort) -> Challenger? {
   }
 
   challengers.best_from(sketches, course, effort)
+}
+
+// The position of the quickest legal finisher that keeps the clearance.
+fn best_clear(runs: [Run], course: Course) -> Size? {
+  claim if result is some(best) { best < runs.size and keeps_clear(runs[best], course) }
+  claim every run in runs {
+    if run.legal_time() is some(time) and keeps_clear(run, course) {
+      result is some(best) and runs[best].legal_time() is some(record) and record <= time
+    }
+  }
+
+  var best: Size? = none, record = Int.max_value()
+  for i, run in runs {
+    invariant if best is some(so_far) {
+      so_far < i
+        and keeps_clear(runs[so_far], course)
+        and runs[so_far].legal_time() is some(time)
+        and time == record
+    } else {
+      record == Int.max_value()
+    }
+
+    invariant every j in 0..i {
+      if runs[j].legal_time() is some(time) and keeps_clear(runs[j], course) { record <= time }
+    }
+
+    time = run.legal_time() else continue
+    if time < record
+        and obstacles.is_clear(run.entry.track.points, course.obstacles, course.clearance) {
+      (best, record) = (i, time)
+    }
+  }
+
+  best
+}
+
+spec fn keeps_clear(run: Run, course: Course) -> Bool {
+  obstacles.keeps_clear(run.entry.track.points, course.obstacles, course.clearance)
 }
