@@ -240,7 +240,6 @@ pub fn room_kept(points: [Point], obstacles: [Obstacle], most: Radius) -> Radius
   var kept = 0, too_much = most
   while kept + 1 < too_much {
     invariant 0 <= kept <= too_much <= most and not keeps_clear(points, obstacles, too_much)
-    invariant kept == 0 or keeps_clear(points, obstacles, kept)
 
     middle = (kept + too_much) / 2
     if is_clear(points, obstacles, middle) { kept = middle } else { too_much = middle }

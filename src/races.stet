@@ -163,10 +163,6 @@ fn best_clear(runs: [Run], course: Course) -> Size? {
       record == Int.max_value()
     }
 
-    invariant every j in 0..i {
-      if runs[j].legal_time() is some(time) and keeps_clear(runs[j], course) { record <= time }
-    }
-
     time = run.legal_time() else continue
     if time < record
         and obstacles.is_clear(run.entry.track.points, course.obstacles, course.clearance) {

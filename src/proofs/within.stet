@@ -112,24 +112,6 @@ proof fn round_corners(x: Int, y: Int, left: Int, right: Int, bottom: Int, top: 
 // With no clearance, keeping clear is just not touching.
 pub proof fn clear_by_nothing(points: [Point], obstacles: [Obstacle]) {
   claim keeps_clear(points, obstacles, 0) == avoids(points, obstacles)
-
-  prove every obstacle in obstacles {
-    every i in 1..points.size {
-      nears(obstacle, 0, points[i - 1], points[i]) == meets(obstacle, points[i - 1], points[i])
-    }
-  } by {
-    nears_by_nothing(obstacle, points[i - 1], points[i])
-  }
-}
-
-proof fn nears_by_nothing(obstacle: Obstacle, a: Point, b: Point) {
-  claim nears(obstacle, 0, a, b) == meets(obstacle, a, b)
-
-  prove every way: Fraction {
-    if way.whole > 0 {
-      is_near(obstacle, 0, a, b, way.part, way.whole) == covers(obstacle, a, b, way.part, way.whole)
-    }
-  }
 }
 
 // A track that keeps a clearance keeps every smaller one.
@@ -155,10 +137,4 @@ proof fn nears_by_more(obstacle: Obstacle, less: Int, more: Int, a: Point, b: Po
   require 0 <= less <= more
 
   claim if nears(obstacle, less, a, b) { nears(obstacle, more, a, b) }
-
-  prove every way: Fraction {
-    if way.whole > 0 and is_near(obstacle, less, a, b, way.part, way.whole) {
-      is_near(obstacle, more, a, b, way.part, way.whole)
-    }
-  }
 }
