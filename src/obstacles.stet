@@ -220,6 +220,9 @@ pub fn is_clear(points: [Point], obstacles: [Obstacle], clearance: Radius) -> Bo
 
   proof clear_by_nothing(points, obstacles)
   proof clear_by_less(points, obstacles, clearance)
+
+  // The plain test is quicker.
+  if clearance == 0 { return first_touched(points, obstacles) is none }
   for obstacle in obstacles {
     for i in 1..points.size {
       if obstacle.is_within(clearance, points[i - 1], points[i]) { return false }
