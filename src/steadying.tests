@@ -215,3 +215,8 @@ test "the rules hold on any course, with any wobble" (plan: samples.Plan, expone
   course = Course { ..plan.race().course, wobble: 1 << exponent }
   for entry in course.entries { _ = checked_seconds(entry.track, course) }
 }
+
+test "a clearance has no say in steadying" (plan: samples.Plan, exponent: Exponent) {
+  course = Course { ..plan.race().course, wobble: 1 << exponent }
+  expect steadied(Course { ..course, clearance: course.wobble }).entries == steadied(course).entries
+}

@@ -26,6 +26,16 @@ test "$(grep -c '<polyline' race.svg)" -eq 301
 awk '$1 == "Challenger" { own = $2 } $1 == "1" { best = $(NF - 1) }
   END { exit !(own > 0 && own <= best) }' results
 
+# A clearance changes no entry's row. The larger one has to give way, since the winner goes inside it.
+for clearance in 0.05 0.28; do
+  sed "s/\"friction\"/\"clearance\": $clearance, &/" school.json > wary.json
+  "$PROGRAM" wary.json race.svg > "results$clearance"
+  test "$(tail -n +3 "results$clearance")" = "$(tail -n +3 results)"
+  awk '$1 == "Challenger" { own = $2 } $1 == "1" { best = $(NF - 1) }
+    END { exit !(own > 0 && own <= best) }' "results$clearance"
+done
+test "$(grep -l 'inside the clearance' results0.05 results0.28)" = results0.28
+
 # A class of 30 hands in the same curve with shakes of 2 cm, and one of them has 100,000 points.
 mkdir class
 awk 'BEGIN {
