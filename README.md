@@ -25,7 +25,8 @@ To print the picture, name `/dev/stdout` as its file. The results then go to sta
 `--tries N` sets how many adjustments the challenger tries on each track that it starts from (20,000
 by default), and `--seed N` chooses different ones. The exit code is 1 for a mistake in the course
 or a drawing, and 2 for a wrong option or a file or folder that can't be read or written. A class
-takes a few seconds at most. A thousand obstacles take a minute or two.
+takes a few seconds at most. A thousand obstacles take a minute or two. With a clearance they take
+about four, and several times that if the challenger has to give way.
 
 ## A lesson, from sheet to race
 
@@ -80,6 +81,24 @@ double it. Keep it well below the smallest hill that should count. In the lesson
 | 0.05 | 2.083 s | 2.122 s | stalls | about right |
 | 0.5 | 2.079 s | 2.122 s | 3.603 s | so large that it cuts the top off Cy's peak |
 
+### Keeping the challenger clear
+
+The challenger's quickest way often passes within a millimeter of an obstacle, which looks like
+touching. Give the course a `"clearance"`, in meters, and its track stays more than that from every
+obstacle. In the lesson above, `"clearance": 0.25` shows a plain gap, and the challenger takes
+2.054 s.
+
+- Distance is to an obstacle's nearest point, so past a rectangle's corner it's from that corner. A
+  gap has to be wider than twice the clearance, with some room to spare.
+- Entries are judged as before, so only touching makes one illegal. Obstacles are drawn at their true
+  size.
+- The course is refused if its start or its finish is no further than the clearance from an obstacle.
+- **The challenger is still never slower than the best legal entry.** If that entry goes inside the
+  clearance, and the challenger finds no clear track that's as quick, it gives up some of the
+  clearance. It goes no nearer than that entry does, and its note ends with "inside the clearance, as
+  the best entry is". In the lesson, Ann forces that at a clearance of 0.5. A small `--tries` makes it
+  likelier.
+
 ## The course
 
     {
@@ -98,8 +117,9 @@ double it. Keep it well below the smallest hill that should count. In the lesson
     }
 
 - A place is `[x, y]` in meters, with y upward, from -500 to 500. Friction is a coefficient from 0
-  to 1. The title, the obstacles and the entries may be left out. So may `"wobble"`, which is from 0
-  (the default) to 500 meters.
+  to 1. The title, the obstacles and the entries may be left out. So may `"wobble"` and
+  `"clearance"`, which are each from 0 (the default) to 500 meters. The clearance is rounded to
+  micrometers, as places are.
 - A track runs from the start, through its places, to the finish. It's a smooth curve, unless
   `"lines"` is `"straight"`. It may double back or loop.
 - Between two neighboring places, counting the start and the finish, a smooth track is never higher
@@ -143,6 +163,11 @@ Proved, for every run that ends without a crash:
 - The challenger's track joins the start to the finish, and no part of it touches an obstacle. It's
   timed just as the entries are.
 - If any legal entry finishes, there's a challenger, and it's no slower.
+- Every point of the challenger's track is more than the clearance from every obstacle, unless an
+  entry that's ranked first goes inside it. Even then it keeps any whole number of micrometers, up to
+  the clearance, that all such entries keep. It keeps the whole clearance whenever the track that its
+  search finds that way is no slower than every legal entry.
+- Once the tracks are steadied, a clearance has no part in an entry's time, rank or legality.
 - Just the legal finishers are ranked. A rank is one more than the number of them with a quicker
   rounded time, so two share a rank exactly when their times round to the same millisecond.
 - The picture is drawn from a list that has each entry once, with its own track, result, rank and
@@ -169,8 +194,11 @@ Only tested:
 - That a smooth track sets off steeply enough, to within a few micrometers on its first piece. That
   it has no corner, unless its places are crowded or turn by over 150 degrees. That a curve which
   obeys both rules by itself is left alone.
-- The sheet, and reading a drawing: its XML, paths and transforms, which stroke counts, the shift of
-  its ends, and what's refused. The tests' drawings imitate an editor's, and none was saved by one.
+- The sheet, and reading a drawing: its XML, paths and transforms, which stroke counts or is hidden,
+  the shift of its ends, and what's refused. The tests' drawings imitate an editor's, and none was
+  saved by one.
+- That a clearance has no part in steadying or in how obstacles are drawn, which courses it refuses,
+  and the challenger's note about it.
 - That steadying removes shakes. A curve that's traced to the millimeter on A4 takes within 1% of its
   true time, or 2% for each obstacle that it skims. Four shapes drawn with waves, zigzags or curls
   take within 1% of their clean times, and with random shakes 1.5%. The difference can be a few
@@ -187,8 +215,10 @@ Only tested:
   obstacles together. In a dense crowd of them, numbers can overlap.
 - How good the challenger is. With no friction or obstacles, it comes within 0.1% of the cycloid,
   which is the best possible. If no legal entry finishes, it may miss a very tight route, and then
-  says that it found none. Its search favors tracks whose friction is underestimated, so its time
-  can be about 0.1% too quick, or 0.2% with a friction of 1.
+  says that it found none. Beside a circle, that can be a gap that leaves a few percent of the radius
+  free. It may also miss a clear track that would match the best entry, and so give way needlessly.
+  Its search favors tracks whose friction is underestimated, so its time can be about 0.1% too quick,
+  or 0.2% with a friction of 1.
 - Reading the course, the rest of a curve's shape, and the order of the rows.
 - That no course makes the program crash or hang.
 
