@@ -95,9 +95,9 @@ obstacle. In the lesson above, `"clearance": 0.25` shows a plain gap, and the ch
 - The course is refused if its start or its finish is no further than the clearance from an obstacle.
 - **The challenger is still never slower than the best legal entry.** If that entry goes inside the
   clearance, and the challenger finds no clear track that's as quick, it gives up some of the
-  clearance. It goes no nearer than that entry does, and its note ends with "inside the clearance, as
-  the best entry is". In the lesson, Ann forces that at a clearance of 0.5. A small `--tries` makes it
-  likelier.
+  clearance. It may then pass any obstacle as closely as that entry passes its nearest one, and its
+  note ends with "inside the clearance, as the best entry is". In the lesson, Ann forces that at a
+  clearance of 0.5. A small `--tries` makes it likelier.
 
 ## The course
 
@@ -147,27 +147,32 @@ Proved, for every run that ends without a crash:
   it got a time and is at the finish. A frame only marks it as stalled if it got no time, and it's
   then no higher than where it first stopped.
 - A track through a student's typed places keeps the start and the finish as its ends.
-- Before steadying, a smooth track passes through the places that it keeps, in order, and between two
-  neighbors it's never higher than the higher of them. That holds because any higher point would be
-  left out. That the curve itself stays low, and which places it skips as too crowded, are only
-  tested.
+- Before steadying, a typed smooth track passes through its places in order, apart from any that it
+  skips as too crowded. Between two of them it's never higher than the higher one, because any point
+  of its curve above that is left out. That the curve stays low by itself, and which places are
+  skipped, are only tested.
 - With no friction, a typed entry finishes if its places and the finish are all below the start.
 - A steadied track keeps its ends. Every point of it is within the wobble of the unsteadied track,
   and the reverse. A bead that finished still does, and no later. The entry is as legal as it was,
   and its note names the same obstacle. These hold because each steadied track is checked on every
-  run, and the unsteadied one is raced if it fails. That steadying succeeds is only tested.
+  run, and the unsteadied one is raced if it fails. That steadying removes any shake is only tested,
+  and one that's left in can still stall a bead.
 - Steadying changes nothing if the wobble is 0, or for an entry that was read as typed straight.
-- Unless a drawing is refused, there's one more entry for each drawing that was read.
+- Unless a drawing is refused, the race gains as many entries as there were drawings read. Which files
+  are read, and that each entry gets its own file's name and line, are only tested.
 - An entry is illegal exactly when some point of its track is in an obstacle or on its edge. The
   obstacle that's named is the first of those in the list.
 - The challenger's track joins the start to the finish, and no part of it touches an obstacle. It's
   timed just as the entries are.
 - If any legal entry finishes, there's a challenger, and it's no slower.
 - Every point of the challenger's track is more than the clearance from every obstacle, unless an
-  entry that's ranked first goes inside it. Even then it keeps any whole number of micrometers, up to
-  the clearance, that all such entries keep. It keeps the whole clearance whenever the track that its
-  search finds that way is no slower than every legal entry.
-- Once the tracks are steadied, a clearance has no part in an entry's time, rank or legality.
+  entry that's ranked first goes inside the clearance, and the search finds no clear track that's as
+  quick as the best entry. How well it searches is only tested.
+- When the challenger gives way, it still keeps the smallest gap that a first-ranked entry leaves at
+  any obstacle, to the micrometer. That's one distance for the whole course, so it may pass close to
+  an obstacle that those entries stay far from.
+- A clearance has no part in timing an entry, ranking it or judging whether it's legal. That it has
+  no part in shaping the entry's track is only tested.
 - Just the legal finishers are ranked. A rank is one more than the number of them with a quicker
   rounded time, so two share a rank exactly when their times round to the same millisecond.
 - The picture is drawn from a list that has each entry once, with its own track, result, rank and
@@ -197,8 +202,8 @@ Only tested:
 - The sheet, and reading a drawing: its XML, paths and transforms, which stroke counts or is hidden,
   the shift of its ends, and what's refused. The tests' drawings imitate an editor's, and none was
   saved by one.
-- That a clearance has no part in steadying or in how obstacles are drawn, which courses it refuses,
-  and the challenger's note about it.
+- Which courses a clearance refuses, the challenger's note about it, and that it doesn't change how
+  obstacles are drawn.
 - That steadying removes shakes. A curve that's traced to the millimeter on A4 takes within 1% of its
   true time, or 2% for each obstacle that it skims. Four shapes drawn with waves, zigzags or curls
   take within 1% of their clean times, and with random shakes 1.5%. The difference can be a few
