@@ -67,3 +67,10 @@ expect_exit 2 "$PROGRAM" ramp.json race.svg --drawings ramp.json
 ln -s gone class/Bo.svg
 expect_exit 2 "$PROGRAM" ramp.json race.svg --drawings class
 expect_text err Bo.svg
+rm class/Bo.svg
+
+# Nor can it through a link to a drawing that doesn't exist yet.
+ln -s class/New.svg n.svg
+expect_exit 2 "$PROGRAM" ramp.json n.svg --drawings class
+expect_text err 'folder of drawings'
+test ! -e class/New.svg
