@@ -74,3 +74,30 @@ ln -s class/New.svg n.svg
 expect_exit 2 "$PROGRAM" ramp.json n.svg --drawings class
 expect_text err 'folder of drawings'
 test ! -e class/New.svg
+
+# Whatever links the picture's name goes through, a race leaves the next one the same drawings. It's
+# saved just if it can be saved without changing them. Cy's drawing is itself a link.
+mkdir class/kept elsewhere links
+cp ann class/kept/cy
+ln -s kept/cy class/Cy.svg
+drawings() { ls -A class; cat class/*.svg; }
+drawings > before
+for case in 2:class/Ann.svg 2:class/New.svg 2:class/new.txt 2:to_folder/New.svg \
+    2:class/kept/../New.svg 2:class/Cy.svg 2:class/kept/cy \
+    0:class/kept/new.svg 0:to_folder/kept/new.svg 0:elsewhere/new.svg; do
+  target=${case#*:}
+  ln -sf "../$target" links/relative
+  ln -sf "$PWD/$target" links/absolute
+  ln -sf relative links/second
+  ln -sf links/second third
+  for picture in "$target" links/relative links/absolute links/second third; do
+    expect_exit "${case%:*}" "$PROGRAM" ramp.json "$picture" --drawings class --tries 0
+    drawings | cmp - before
+    if [ "$code" = 0 ]; then
+      expect_text "$target" '<polyline'
+      rm "$target"
+    else
+      expect_text err 'folder of drawings'
+    fi
+  done
+done
