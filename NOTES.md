@@ -43,7 +43,8 @@
   characters don't count, and any run of spaces counts as one.
 - An unknown field in the course is refused, and so is a picture that would overwrite the course.
 - A drawing's name has to end in a lowercase `.svg`. Subfolders are passed over, and a race may be
-  saved in one. A link that leads out of the folder counts as unreadable.
+  saved in one, but not over a file that a drawing is a link to. A link that leads out of the folder
+  counts as unreadable.
 - A drawing is malformed if its XML is, or if a stroke that isn't hidden, one of the two circles or a
   transform on those can't be read. If two circles have one id, the first counts. Only `transform`
   attributes place things: styles, `use` and an inner `svg`'s own box don't.

@@ -48,7 +48,7 @@ about four, and several times that if the challenger has to give way.
 3. Put the files in one folder. [examples/lesson/drawings](examples/lesson/drawings) has three: Ann
    drew freehand, Bo drew curves with the pen, and Cy drew a peak, starting from the finish.
 
-4. Race them. The picture has to be saved outside that folder.
+4. Race them. The picture has to be saved outside that folder. A link counts as where it leads.
 
        tmp/slide examples/lesson/course.json tmp/race.svg --drawings examples/lesson/drawings
 

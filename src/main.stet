@@ -1,5 +1,6 @@
 // The command. Only this module reads or writes anything.
 import cli
+import file_details
 import io
 import system
 import ./challengers { Effort }
@@ -38,7 +39,7 @@ fn run(options: Options) {
   }
 
   if options.drawings is some(folder) {
-    if is_directly_in(options.picture.path(), folder.path()) { fail AmongDrawings {} }
+    if is_among_drawings(options.picture.path(), folder.path()) { fail AmongDrawings {} }
     course = submissions.entered(course, read_drawings(folder.path()))
   }
 
@@ -57,23 +58,29 @@ fn run(options: Options) {
   }
 }
 
-// It goes by where a link leads. A picture in a subfolder would never be taken for a drawing.
-fn is_directly_in(file: Path, folder: Path) -> Bool {
+// It goes by where links lead, even to a file that doesn't exist yet. A picture in a subfolder is
+// only taken for a drawing if one is a link to it.
+fn is_among_drawings(picture_file: Path, folder: Path) -> Bool {
+  // `is_within` follows every other link by itself, and `resolve_link` refuses one to a pipe.
+  is_new = io.stat(picture_file) is none
+  file = if is_new { file_details.resolve_link(picture_file) } else { picture_file }
   subfolders = io.list(folder).filter(entry => entry.stat.kind is :folder)
+  if subfolders.any(entry => io.is_within(file, "{folder}/{entry.name}")) {
+    return drawing_names(folder).any(name => io.is_within(file, "{folder}/{name}"))
+  }
+
   io.is_within(file, folder)
-    and not subfolders.any(entry => io.is_within(file, "{folder}/{entry.name}"))
+}
+
+fn drawing_names(folder: Path) -> List<Text> {
+  io.list_names(folder).filter(name => {
+    submissions.is_drawing(name) and io.stat("{folder}/{name}")?.kind is none | some(:file)
+  })
 }
 
 fn read_drawings(folder: Path) -> List<Submission> {
-  var found = List<Submission>()
-  for name in io.list_names(folder) {
-    if not submissions.is_drawing(name) { continue }
-    file: Path = "{folder}/{name}"
-    if io.stat(file) is some(stat) and stat.kind is not :file { continue }
-    found.push(Submission { file_name: name, source: io.read(file) })
-  }
-
-  found
+  drawing_names(folder)
+    .map(name => Submission { file_name: name, source: io.read("{folder}/{name}") })
 }
 
 fn main() -> u8 {

@@ -62,6 +62,7 @@ cmp ann class/Ann.svg
 expect_exit 0 "$PROGRAM" ramp.json /dev/stdout --drawings to_folder
 expect_text err 'Ann         1.303 s'
 "$PROGRAM" ramp.json /dev/stdout --drawings class 2> err | cmp - out
+"$PROGRAM" ramp.json link --drawings class 2> err | cmp - out
 expect_exit 0 "$PROGRAM" ramp.json sheet.svg --sheet --drawings missing
 expect_exit 2 "$PROGRAM" ramp.json race.svg --drawings ramp.json
 ln -s gone class/Bo.svg
