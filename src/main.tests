@@ -613,3 +613,49 @@ test "a clearance changes neither the sheet nor the lesson's steadied entries" w
     expect outputs.size == 1
   })
 }
+
+fn with_entities(strokes: Str) -> Text {
+  declared =
+    `<!ENTITY st0 "display:none;"><!ENTITY st1 'fill:none;stroke:#000;'><!ENTITY off "none">`
+  "<!DOCTYPE svg [{declared}]>{on_sheet(strokes)}"
+}
+
+test "a line that's hidden by an entity isn't raced" with scenarios {
+  (bend, ramp) = ("d='M100 100 300 400 1100 500'", "d='M100 100L1100 500'")
+  handed_in: List<(Text, Text)> = [
+    ("Ann.svg", with_entities("<path {bend}/><g style='&st0;'><path {ramp}/></g>")),
+    ("Bo.svg", with_entities("<path {bend}/><path display='&off;' {ramp}/>")),
+    ("Cy.svg", with_entities("<path {bend}/><path style='&st1;' {ramp}/>")),
+    ("Di.svg", with_entities("<path style='&st1;' {bend}/><path style='&st1;&st0;' {ramp}/>")),
+  ]
+
+  expected = """
+    Rank  Name           Time  Notes
+          Challenger  2.030 s  no adjustment helped
+       1  Ann         2.134 s
+       1  Bo          2.134 s
+       1  Di          2.134 s
+       4  Cy          2.808 s
+    """
+
+  check_class(no_entries, handed_in, expected)
+}
+
+test "a drawing is refused if an entity hides its only line, or is undeclared" with scenarios {
+  (bend, ramp) = ("d='M100 100 300 400 1100 500'", "d='M100 100L1100 500'")
+  handed_in: List<(Text, Text)> = [
+    ("Ann.svg", ann),
+    ("Hid.svg", with_entities("<g style='&st0;'><path {ramp}/></g>")),
+    ("Odd.svg", with_entities("<path {bend}/><path style='&st9;' {ramp}/>")),
+  ]
+
+  expected = """
+    slide: Hid.svg: it has no line with one end near the start and the other near the finish
+    slide: Odd.svg: it's malformed, in line 3: the entity "st9" isn't declared as plain text
+
+    """
+
+  with_class(no_entries, handed_in, () => {
+    expect run_command(race_class) == CommandResult { exit_code: 1, stderr: expected }
+  })
+}
