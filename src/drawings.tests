@@ -70,6 +70,29 @@ test "no other way of hiding is looked for" {
   }
 }
 
+type Spelling = as_is | escaped | entity | escaped_in_entity
+
+test "a stroke is hidden or shown however its attribute is spelled" (
+  spellings: List<Spelling>,
+  is_style: Bool,
+  is_hidden: Bool,
+) {
+  keyword = if is_hidden { "none" } else { "inline" }
+  value = if is_style { "fill:red;display:{keyword}" } else { "{keyword}" }
+  var declared = "", spelled = ""
+  for i, letter in value.char_list() {
+    spelling = if spellings.is_empty() { Spelling.as_is } else { spellings[i % spellings.size] }
+    text = if spelling is :as_is | :entity { "{letter}" } else { "&#{Int(letter)};" }
+    declared.add("<!ENTITY e{i} '{text}'>")
+    spelled.add(if spelling is :as_is | :escaped { text } else { "&e{i};" })
+  }
+
+  for later in ramps_with("{if is_style { "style" } else { "display" }}='{spelled}'") {
+    found = places("<!DOCTYPE svg [{declared}]><svg>{posts}{bent}{later}</svg>")
+    expect found == if is_hidden { bent_places[..] } else { [bent_places[0], bent_places[2]][..] }
+  }
+}
+
 test "a stroke in defs is passed over, and the two circles aren't" {
   inside = "<defs>{posts}</defs>{bent}<defs><g>{ramp}</g></defs>"
   expect places("<svg>{inside}</svg>") == bent_places

@@ -45,3 +45,66 @@ test "tags have to nest in one element, and attributes have to be whole" {
   )
   expect outline(source) == "refused"
 }
+
+const doctype = """
+  <!DOCTYPE svg [
+    <!-- <!ENTITY remark "x"> -->
+    <!ENTITY a "first"><!ENTITY a "second"><!ENTITY empty ''><!ENTITY copy "mine">
+    <!ENTITY
+      é.x-1 '"]>' >
+    <!ENTITY amp "&#38;#38;"><!ENTITY escapes "&amp;a;&#65;&quot;50%;">
+    <!ENTITY outside SYSTEM "x"><!ENTITY outside "x"><!ENTITY public PUBLIC "x" "y">
+    <!ENTITY built "x&a;"><!ENTITY own "&own;"><!ENTITY sly "&#38;a;"><!ENTITY broken "&b;">
+    <!ENTITY copied "&copy;"><!ENTITY % part "x"><!ENTITY whole "%part;">
+  ]>
+  """
+
+fn value_of(attribute: Str, written: Str) -> Text {
+  tags = read("{doctype}<svg><!ENTITY late 'x'><g {attribute}='{written}'/></svg>") catch _ {
+    return "refused"
+  }
+
+  tags[1].get(attribute)
+}
+
+test "in a style or a display, an entity stands for the plain text that's declared first" {
+  (written, meant) = each(
+    ("&a;&empty;:&a;", "first:first"),
+    ("&copy;", "mine"),
+    ("&é.x-1;", `"]>`),
+    ("&escapes;", `&a;A"50%;`),
+  )
+
+  expect value_of(each("style", "display"), written) == meant
+}
+
+test "any other entity is refused there, and left as it's written elsewhere" {
+  name = each(
+    "b",
+    "A",
+    "notb",
+    "remark",
+    "late",
+    "outside",
+    "public",
+    "built",
+    "own",
+    "sly",
+    "broken",
+    "copied",
+    "part",
+    "whole",
+  )
+  expect value_of(each("style", "display"), "x&{name};") == "refused"
+  expect value_of("id", "&a;&{name};&copy;") == "&a;&{name};©"
+}
+
+test "a name that only begins like an escape isn't one" {
+  expect value_of("style", each("&not-b;", "&amp_1;")) == "refused"
+}
+
+test "escapes and bare ampersands are read alike in every attribute" {
+  written = "&amp;a; &#38;a; &#x41;&colon;&semi;&nbsp;&lt & &; url(?b&c=1);&"
+  expect value_of(each("style", "display", "id"), written)
+    == "&a; &a; A:;\u{A0}< & &; url(?b&c=1);&"
+}
