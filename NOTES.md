@@ -50,6 +50,9 @@
   attributes place things: styles, `use` and an inner `svg`'s own box don't.
 - Any `display` of `none` hides a stroke, in capitals too, even if the same element has another
   `display` that a browser would prefer. One in a style's comment or string doesn't.
+- An entity's first declaration counts, and comes before an HTML escape of the same name. Its text may
+  have escapes. One that isn't plain text is refused in any element's `style` or `display`, even if
+  that element is hidden or isn't a stroke.
 - Of two files with the same name, the later is refused. A refused file is given one reason.
 - A drawn line skips a point that's within a micrometer of the straight way past it.
 - Steadying goes by shape, and not by time. A shake is a wave that's shallower than the wobble, a

@@ -43,6 +43,8 @@ about four, and several times that if the challenger has to give way.
    - A hidden line is passed over. That's one inside `defs`, or where it or an element around it has
      a `display` of `none`, as an attribute or in its `style` attribute. No other way of hiding is
      looked for, so a line still counts if it's transparent, or hidden by `visibility` or a style sheet.
+   - In those two attributes, an XML entity stands for the plain text that the file declares for it.
+     The drawing is refused if one there is undeclared, external or built from other entities.
    - The two circles have to stay, since the line is measured by them. They count even when hidden.
 
 3. Put the files in one folder. [examples/lesson/drawings](examples/lesson/drawings) has three: Ann

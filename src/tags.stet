@@ -1,6 +1,7 @@
-// Reads the elements of an XML file, and passes over its text, comments and declarations.
+// Reads the elements of an XML file, and passes over its text and comments.
 import html
 import scan { Scanner }
+import ./entities { Entities }
 
 pub data Tag {
   name: Text,
@@ -19,11 +20,15 @@ const ends_declaration = ascii_set(">['\"")
 pub fn read(source: [u8]) -> List<Tag> {
   text = decoded(source)
   var scanner = scan.new(text.trim_prefix("\u{FEFF}"))
-  var tags = List<Tag>(), unclosed = List<Size>()
+  var tags = List<Tag>(), unclosed = List<Size>(), declared = Entities.new()
   loop {
     if unclosed.is_empty() { scanner.skip_while(spaces) } else { _ = scanner.eat_until('<') }
     if scanner.is_at_end() { break }
-    if skip_aside(edit scanner) { continue }
+    start = scanner.offset()
+    if skip_aside(edit scanner) {
+      if tags.is_empty() { note_entity(scanner.text_since(start), edit declared) }
+      continue
+    }
 
     // An editor may declare things in brackets in its doctype, and this is the end of those.
     if tags.is_empty() and scanner.eat("]") {
@@ -39,7 +44,8 @@ pub fn read(source: [u8]) -> List<Tag> {
       if unclosed.is_empty() and not tags.is_empty() { scanner.expect_end() }
       scanner.expect_token("<")
       name = read_name(edit scanner)
-      tags.push(Tag { name, attributes: read_attributes(edit scanner), parent: unclosed.last() })
+      attributes = read_attributes(edit scanner, declared)
+      tags.push(Tag { name, attributes, parent: unclosed.last() })
       if not scanner.eat("/") { unclosed.push(tags.size - 1) }
       scanner.expect_token(">")
     }
@@ -75,13 +81,36 @@ fn skip_aside(edit scanner: Scanner) -> Bool {
   }
 }
 
-fn read_attributes(edit scanner: Scanner) -> Map<Text, Text> {
+// Does nothing unless the markup declares an entity.
+fn note_entity(markup: Str, edit declared: Entities) {
+  var scanner = scan.new(markup)
+  if not scanner.eat("<!ENTITY") { return }
+  is_parameter = scanner.eat_token("%")
+  scanner.skip_while(spaces)
+  name = scanner.eat_until_one_of(ends_name)
+  if is_parameter {
+    declared.declare_parameter(name)
+  } else if scanner.skip_to_token() is some('"' | '\'') {
+    declared.declare(name, read_quoted(edit scanner))
+  } else {
+    declared.declare(name, none)
+  }
+}
+
+fn read_attributes(edit scanner: Scanner, declared: Entities) -> Map<Text, Text> {
   var attributes = Map<Text, Text>()
   while scanner.skip_to_token() is some(next) and next is not '/' | '>' {
     name = read_name(edit scanner)
     if attributes.has(name) { fail scanner.error("an attribute is repeated") }
     scanner.expect_token("=")
-    attributes[name] = read_quoted(edit scanner)
+    written = read_quoted(edit scanner)
+    attributes[name] = if name is "style" | "display" {
+      declared.expanded(written) catch e {
+        fail scanner.error("the entity \"{e.name}\" isn't declared as plain text")
+      }
+    } else {
+      html.unescape_attribute(written)
+    }
   }
 
   attributes
@@ -96,7 +125,7 @@ fn read_name(edit scanner: Scanner) -> Text {
 fn read_quoted(edit scanner: Scanner) -> Text {
   for quote in ["'", "\""] {
     if not scanner.eat_token(quote) { continue }
-    value = html.unescape_attribute(scanner.eat_until_text(quote))
+    value = scanner.eat_until_text(quote)
     scanner.expect_token(quote)
     return value
   }

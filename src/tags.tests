@@ -55,12 +55,12 @@ const doctype = """
     <!ENTITY amp "&#38;#38;"><!ENTITY escapes "&amp;a;&#65;&quot;50%;">
     <!ENTITY outside SYSTEM "x"><!ENTITY outside "x"><!ENTITY public PUBLIC "x" "y">
     <!ENTITY built "x&a;"><!ENTITY own "&own;"><!ENTITY sly "&#38;a;"><!ENTITY broken "&b;">
-    <!ENTITY copied "&copy;"><!ENTITY % part "x"><!ENTITY whole "%part;">
+    <!ENTITY copied "&copy;"><!ENTITY % piece "x"><!ENTITY whole "%piece;">
   ]>
   """
 
 fn value_of(attribute: Str, written: Str) -> Text {
-  tags = read("{doctype}<svg><!ENTITY late 'x'><g {attribute}='{written}'/></svg>") catch _ {
+  tags = read("{doctype}<svg><!ENTITY tardy 'x'><g {attribute}='{written}'/></svg>") catch _ {
     return "refused"
   }
 
@@ -84,7 +84,7 @@ test "any other entity is refused there, and left as it's written elsewhere" {
     "A",
     "notb",
     "remark",
-    "late",
+    "tardy",
     "outside",
     "public",
     "built",
@@ -92,7 +92,7 @@ test "any other entity is refused there, and left as it's written elsewhere" {
     "sly",
     "broken",
     "copied",
-    "part",
+    "piece",
     "whole",
   )
   expect value_of(each("style", "display"), "x&{name};") == "refused"
