@@ -1,6 +1,8 @@
 import ./courses { Entry }
 import ./helpers { box, course_to, disk, gap, track }
 import ./samples { Plan }
+import ./steadying
+import ./submissions { Submission }
 
 const quick = Effort { adjustments: 300, seed: 1 }
 
@@ -94,6 +96,25 @@ test "it follows an entry through a gap that the clearance shuts, with what room
   some(own) = race.challenger else panic("the entry is legal")
   expect race.standings[0].run.legal_time() is some(time) and own.time <= time
   expect gap(own.track, gate) > room
+}
+
+test "a larger clearance still leaves a plain gap in the gate" {
+  entries = [
+    Entry { name: "A", track: track([(0.0, 0.0), (4.0, -2.998), (5.0, -2.998), (10.0, -4.0)]) },
+  ]
+  clearance = each(300_000, 500_000, 1_000_000, 2_000_000)
+  own = challenger_of(Course { ..course_to(10.0, -4.0, 0.1, gate), clearance, entries }, usual)
+  expect gap(own.track, gate) > 0.225
+}
+
+const ann: [u8] = embed "../examples/lesson/drawings/Ann.svg"
+
+// She wins the lesson, and no track that's much over 0.47 m from the circle is as quick.
+test "a larger clearance still leaves a plain gap against the lesson's Ann" {
+  set_time_limit(120s)
+  course = Course { ..courses.parse(lesson), clearance: each(500_000, 1_000_000, 2_000_000) }
+  entered = submissions.entered(course, [Submission { file_name: "Ann.svg", source: ann }])
+  expect gap(challenger_of(steadying.steadied(entered), usual).track, course.obstacles) > 0.41
 }
 
 type Eighths = Int where 0 <= it <= 16
