@@ -117,6 +117,45 @@ test "a larger clearance still leaves a plain gap against the lesson's Ann" {
   expect gap(challenger_of(steadying.steadied(entered), usual).track, course.obstacles) > 0.41
 }
 
+type Centimeters = Int where 5 <= it <= 100
+type Exponent = Int where 1 <= it <= 15
+type Excess = Int where 0 <= it <= 2_900_000
+
+test "in any gate that the clearance shuts, the challenger keeps nearly all the room there is" (
+  half_width: Centimeters,
+  skimming: Exponent,
+  excess: Excess,
+) {
+  room = F64(half_width) / 100.0
+  walls = [box(4.0, -505.0, 5.0, -3.0 - room), box(4.0, -3.0 + room, 5.0, 495.0)]
+  entries = [through_gate(-3.0 - room + F64(1 << skimming) / 1e6)]
+  course = Course {
+    ..course_to(10.0, -4.0, 0.1, walls),
+    clearance: half_width * 10_000 + excess,
+    entries,
+  }
+
+  // Its own routes need 6 mm to spare.
+  expect gap(challenger_of(course).track, walls) > 0.95 * (room - 0.006)
+}
+
+type Radii = Int where 3 <= it <= 15
+
+test "a clearance that can be kept is nearly kept when a larger one is asked for" (
+  decimeters: Radii,
+  skimming: Exponent,
+  smaller: Centimeters,
+  excess: Excess,
+) {
+  radius = F64(decimeters) / 10.0
+  in_the_way = [disk(4.5, -2.5 - radius, radius), box(4.5, -505.0, 4.5, -3.0)]
+  entries = [through_gate(-2.5 + F64(1 << skimming) / 1e6)]
+  course = Course { ..course_to(10.0, -4.0, 0.1, in_the_way), clearance: smaller * 10_000, entries }
+  kept = min(gap(challenger_of(course).track, in_the_way), F64(smaller) / 100.0)
+  wary = challenger_of(Course { ..course, clearance: course.clearance + excess })
+  expect gap(wary.track, in_the_way) > 0.85 * kept
+}
+
 type Eighths = Int where 0 <= it <= 16
 
 test "a clearance changes no entry, and gives way only to one that would win" (
