@@ -1,12 +1,7 @@
 # Notes
 
 ## Open questions
-- **What should the challenger do when a student wins by going inside the clearance?** Entries may
-  go there, so the best one can be quicker than any track that keeps clear, or use a gap that the
-  clearance shuts. Then the challenger can't both keep the clearance and be no slower. SPEC.md says
-  that it's never slower, and the ticket doesn't lift that, so rule 4 wins, as rule 12 says. To let
-  it lose instead, `races.hold` would call `search` in place of `challenge`, and SPEC.md would have
-  to change.
+None.
 
 ## Rules that must always hold
 1. No bead climbs higher than its energy allows.
@@ -23,10 +18,9 @@
 10. Steadying never changes whether an entry is legal, or which obstacle its note names.
 11. If any drawing is refused, nothing is saved. A race is never saved among the drawings.
 12. The challenger stays more than the clearance from every obstacle. The one exception is when the
-    best legal entry doesn't, and no such track is found that's as quick. Then the challenger gives
-    way a quarter at a time, toward the room that the entry keeps, until it's no slower. It never
-    goes nearer than that entry, in whole micrometers, and its note says if it's inside the
-    clearance.
+    best legal entry doesn't, and no such track is found that's as quick. Then rule 4 wins, and the
+    challenger gives up little more than it must to be no slower. It never goes nearer than that
+    entry, in whole micrometers, and its note says if it's inside the clearance.
 13. A clearance never changes an entry's track, time, rank or note.
 14. With no clearance and no hidden stroke, every race is as it was before there were those rules.
 

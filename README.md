@@ -25,8 +25,9 @@ To print the picture, name `/dev/stdout` as its file. The results then go to sta
 `--tries N` sets how many adjustments the challenger tries on each track that it starts from (20,000
 by default), and `--seed N` chooses different ones. The exit code is 1 for a mistake in the course
 or a drawing, and 2 for a wrong option or a file or folder that can't be read or written. A class
-takes a few seconds at most. A thousand obstacles take a minute or two. With a clearance they take
-about four, and several times that if the challenger has to give way.
+of 30 takes about 2 seconds, or about 6 if the challenger has to give up some of its clearance. A
+thousand obstacles take a minute or two. With a clearance they take about four, and several times
+that if the challenger has to give way.
 
 ## A lesson, from sheet to race
 
@@ -97,9 +98,10 @@ obstacle. In the lesson above, `"clearance": 0.25` shows a plain gap, and the ch
 - The course is refused if its start or its finish is no further than the clearance from an obstacle.
 - **The challenger is still never slower than the best legal entry.** If that entry goes inside the
   clearance, and the challenger finds no clear track that's as quick, it gives up some of the
-  clearance. It may then pass any obstacle as closely as that entry passes its nearest one, and its
-  note ends with "inside the clearance, as the best entry is". In the lesson, Ann forces that at a
-  clearance of 0.5. A small `--tries` makes it likelier.
+  clearance. It then keeps the widest distance at which a short search can match the entry, to within
+  5%. That's one distance for the whole course. Its note ends with "inside the clearance, as the best
+  entry is". In the lesson, Ann forces that at a clearance of 0.5, 1 or 2, and each time the
+  challenger keeps 0.46 m. A small `--tries` makes it likelier.
 
 ## The course
 
@@ -172,7 +174,7 @@ Proved, for every run that ends without a crash:
   quick as the best entry. How well it searches is only tested.
 - When the challenger gives way, it still keeps the smallest gap that a first-ranked entry leaves at
   any obstacle, to the micrometer. That's one distance for the whole course, so it may pass close to
-  an obstacle that those entries stay far from.
+  an obstacle that those entries stay far from. That it keeps more where it can is only tested.
 - A clearance has no part in timing an entry, ranking it or judging whether it's legal. That it has
   no part in shaping the entry's track is only tested.
 - Just the legal finishers are ranked. A rank is one more than the number of them with a quicker

@@ -3,7 +3,7 @@ import ./adjustments
 import ./challengers { Challenger, Effort }
 import ./courses { Course }
 import ./descents
-import ./obstacles
+import ./obstacles { Radius }
 import ./routes { Aim }
 import ./standings { Run, Standing }
 import ./tracks { Track }
@@ -68,7 +68,7 @@ spec fn are_true(runs: [Run], course: Course) -> Bool {
 }
 
 // An entry may go inside the clearance, and so beat every track that keeps it. The challenger must
-// never be slower, so it then gives way a quarter at a time, toward the room that the entry keeps.
+// never be slower, so it then gives up as little of the clearance as it can.
 fn challenge(course: Course, runs: [Run], effort: Effort) -> Challenger? {
   proved require are_true(runs, course)
   claim if result is some(own) { challengers.is_legal_run(own.track, own.time, course) }
@@ -95,17 +95,58 @@ fn challenge(course: Course, runs: [Run], effort: Effort) -> Challenger? {
 
   best = standings.winner(runs) else return search(course, runs, effort)
   record = runs[best].legal_time() else panic("the winner has a time")
+  if search(course, runs, effort) is some(own) and own.time <= record { return own }
+
   room = obstacles.room_kept(runs[best].entry.track.points, course.obstacles, course.clearance)
-  var eased = copy course
-  for quarters in reverse 1..=4 {
-    eased.clearance = room + (course.clearance - room) * quarters / 4
-    own = search(eased, runs, effort) else continue
-    if own.time <= record { return own }
+  widest = widest_between(room, course.clearance, clearance => {
+    can_match(record, Course { ..course, clearance }, runs, effort)
+  })
+
+  if search(Course { ..course, clearance: widest }, runs, effort) is some(own)
+      and own.time <= record {
+    return own
   }
 
   // This starts from the entry's own track, so it can't lose.
-  eased.clearance = room
-  search(eased, runs, effort)
+  search(Course { ..course, clearance: room }, runs, effort)
+}
+
+// The widest distance that works, to within 5%. It bisects the powers of 2^(1/16). Those don't
+// depend on `too_much`, so raising that never lowers the answer, even if what works is patchy.
+fn widest_between(enough: Radius, too_much: Radius, works: fn(Radius) -> Bool) -> Radius {
+  require enough <= too_much
+  claim enough <= result <= too_much
+
+  var widest = enough, exponent = 0.0, step = 16.0
+  while step >= 1.0 / 16.0 {
+    if 2.0.pow(exponent + step).floor().to_int(0, too_much) is some(distance)
+        and (distance <= enough or works(distance)) {
+      widest = max(enough, distance)
+      exponent += step
+    }
+
+    step /= 2.0
+  }
+
+  widest
+}
+
+// After so many adjustments, a track is within about 0.1% of the time that it would end up with.
+const trial_adjustments = 5000
+
+// Whether the beginning of `search` would find a track that's as quick as the record.
+fn can_match(record: Int, course: Course, runs: [Run], effort: Effort) -> Bool {
+  trial = Effort { ..effort, adjustments: min(effort.adjustments, trial_adjustments) }
+
+  // Its own routes come last, since they're slow to find among many obstacles.
+  borrowed_routes(course, runs).any(sketch => reaches(record, sketch, course, trial))
+    or Aim.all.any(
+      aim => routes.find(course, aim) is some(sketch) and reaches(record, sketch, course, trial)
+    )
+}
+
+fn reaches(record: Int, sketch: Track, course: Course, effort: Effort) -> Bool {
+  challengers.best_from([sketch], course, effort) is some(own) and own.time <= record
 }
 
 // The quickest track that it can find that keeps the clearance.
@@ -128,7 +169,13 @@ fn search(course: Course, runs: [Run], effort: Effort) -> Challenger? {
     }
   }
 
-  var sketches: List<Track> = Aim.all.filter_map(aim => routes.find(course, aim))
+  own_routes = Aim.all.filter_map(aim => routes.find(course, aim))
+  challengers.best_from(own_routes + borrowed_routes(course, runs), course, effort)
+}
+
+// The tracks to start from that it takes from the entries.
+fn borrowed_routes(course: Course, runs: [Run]) -> List<Track> {
+  var sketches = List<Track>()
   if best_clear(runs, course) is some(best) { sketches.push(runs[best].entry.track) }
 
   // The best entry may show a quicker way round, even if it goes too near.
@@ -140,7 +187,7 @@ fn search(course: Course, runs: [Run], effort: Effort) -> Challenger? {
     }
   }
 
-  challengers.best_from(sketches, course, effort)
+  sketches
 }
 
 // The position of the quickest legal finisher that keeps the clearance.

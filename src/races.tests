@@ -114,7 +114,8 @@ test "a larger clearance still leaves a plain gap against the lesson's Ann" {
   set_time_limit(120s)
   course = Course { ..courses.parse(lesson), clearance: each(500_000, 1_000_000, 2_000_000) }
   entered = submissions.entered(course, [Submission { file_name: "Ann.svg", source: ann }])
-  expect gap(challenger_of(steadying.steadied(entered), usual).track, course.obstacles) > 0.41
+  own = challenger_of(steadying.steadied(entered), Effort { adjustments: 2000, seed: 1 })
+  expect gap(own.track, course.obstacles) > 0.41
 }
 
 type Centimeters = Int where 5 <= it <= 100
@@ -186,4 +187,22 @@ test "a clearance changes no entry, and gives way only to one that would win" (
       expect best?.legal_time() is some(time) and time < rival.time
     }
   }
+}
+
+test "the widest distance is found to within 5%" (a: Radius, b: Radius, c: Radius) {
+  [enough, limit, too_much] = [a, b, c].sorted() else panic("there are three")
+  found = widest_between(enough, too_much, distance => distance <= limit)
+  expect limit * 95 / 100 <= found <= limit
+}
+
+test "asking for more never finds less, whichever distances work" (
+  a: Radius,
+  b: Radius,
+  c: Radius,
+  salt: u8,
+) {
+  [enough, less, more] = [a, b, c].sorted() else panic("there are three")
+  found =
+    [less, more].map(most => widest_between(enough, most, distance => (distance + salt) % 3 > 0))
+  expect found[0] <= found[1]
 }
