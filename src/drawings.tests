@@ -1,4 +1,5 @@
 import tasks
+import ./descents
 import ./helpers { box, course_to, point }
 import ./samples { Plan }
 import ./sheet
@@ -180,4 +181,20 @@ test "numbers that overflow are refused" {
   expect complaint("{posts}<path d='M100 100A{size} 1 45 1 0 1100 500'/>") != "accepted"
   expect complaint("{posts}<g transform='scale({size})scale({size})'>{bent}</g>") != "accepted"
   expect complaint("<g transform='scale({size})scale({size})'>{posts}</g>{bent}") != "accepted"
+}
+
+// In milliseconds, on a course of this width.
+fn time_of(commands: Str, friction: F64, meters: F64 = 10.0) -> Int? {
+  source = "<svg>{posts}<path d='{commands}'/></svg>"
+  line = track(source, point(0.0, 0.4 * meters), point(meters, 0.0))
+  descents.descend(line, friction).finishing_time().map(time => (time + 500) / 1000)
+}
+
+test "a corner with a one-pixel handle pays for all of its turning" {
+  handle = "M100 100L300 270C301 271 1100 500 1100 500"
+  expect time_of(handle, 0.3) is some(3315..=3360)
+  expect time_of(handle, 0.36) is some(4600..=4960)
+  expect time_of("M100 100L300 270L1100 500", 0.36) == 4262
+  expect time_of(handle, 0.375) is none
+  expect time_of("M100 100L550 370C551 371 1100 500 1100 500", 0.3, 0.25) is some(568..=577)
 }

@@ -659,3 +659,46 @@ test "a drawing is refused if an entity hides its only line, or is undeclared" w
     expect run_command(race_class) == CommandResult { exit_code: 1, stderr: expected }
   })
 }
+
+// Each drawing is one path.
+fn paths(drawn: [(Str, Str)]) -> List<(Text, Text)> {
+  drawn.map(((name, commands)) => ("{name}.svg", on_sheet("<path d='{commands}'/>")))
+}
+
+test "a corner takes the same time when a side is written as a curve" with scenarios {
+  handed_in = paths([
+    ("L", "M100 100L870.7 358.1L1100 500"),
+    ("Q", "M100 100L870.7 358.1Q870.7 358.1 1100 500"),
+    ("T", "M100 100L870.7 358.1T1100 500"),
+  ])
+
+  expected = """
+    Rank  Name           Time  Notes
+          Challenger  2.030 s  no adjustment helped
+       1  L           3.130 s
+       1  Q           3.130 s
+       1  T           3.130 s
+    """
+
+  check_class(no_entries, handed_in, expected)
+}
+
+test "so does a corner in a dip, drawn from either end" with scenarios {
+  handed_in = paths([
+    ("Back", "M1100 500Q851.7 447.6 851.7 447.6L100 100"),
+    ("C", "M100 100L851.7 447.6C851.7 447.6 1100 500 1100 500"),
+    ("L", "M100 100L851.7 447.6L1100 500"),
+    ("T", "M100 100L851.7 447.6T1100 500"),
+  ])
+
+  expected = """
+    Rank  Name           Time  Notes
+          Challenger  2.030 s  no adjustment helped
+       1  Back        2.612 s
+       1  C           2.612 s
+       1  L           2.612 s
+       1  T           2.612 s
+    """
+
+  check_class(no_entries, handed_in, expected)
+}
