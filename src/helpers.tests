@@ -61,3 +61,25 @@ fn piece_gap(a: Vector, b: Vector, obstacle: Obstacle) -> F64 {
     }
   }
 }
+
+// The model: Newton's law along the curve. The time is infinite if the bead stalls.
+pub fn true_seconds(curve: [Vector], friction: F64) -> F64 {
+  g = 9.81
+  var squared_speed = 0.0, time = 0.0
+  for i in 1..curve.size {
+    step = curve[i] - curve[i - 1]
+    turn = if i > 1 { (curve[i - 1] - curve[i - 2]).angle_to(step) } else { 0.0 }
+    pressure = (g * step.x + squared_speed * turn).abs()
+    braking = 2.0 * friction * pressure
+
+    // Friction weakens as it slows the bead, which shows where the curve doubles back at a point.
+    easing = 2.0 * friction * turn.abs()
+    share = if easing.abs() > 1e-6 { (1.0 - (-easing).exp()) / easing } else { 1.0 }
+    next = squared_speed - 2.0 * g * step.y - braking * share
+    if next <= 0.0 { return F64.infinity() }
+    time += 2.0 * step.length() / (squared_speed.sqrt() + next.sqrt())
+    squared_speed = next
+  }
+
+  time
+}

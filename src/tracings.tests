@@ -1,6 +1,6 @@
 import math { pi }
 import ./descents
-import ./helpers { point }
+import ./helpers { point, true_seconds }
 import ./transforms
 
 // The path is in meters, with y upward.
@@ -79,4 +79,108 @@ test "a drawn curve takes the time of the same curve typed" {
   typed =
     descents.descend(helpers.track(places, :smooth), 0.2).finishing_time() else panic("it finishes")
   expect seconds("M0 0C2 -5 6 -1 8 -6").is_near(F64(typed) / 1e6, 0.001)
+}
+
+// These are in pixels, with y upward, on a sheet whose line runs from (0, 0) to (1000, -400).
+const sheet_start = Vector { x: 0.0, y: 0.0 }
+const sheet_finish = Vector { x: 1000.0, y: -400.0 }
+
+type Across = Int where 0 <= it <= 9000
+type Down = Int where 500 <= it <= 6000
+data Corner { across: Across, down: Down }
+
+fn Corner.place(self) -> Vector { Vector { x: F64(@across), y: F64(-@down) } / 10.0 }
+
+type Pixels = Int where -10 <= it <= 10
+data Handle { x: Pixels, y: Pixels }
+
+fn Handle.offset(self) -> Vector { Vector { x: F64(@x), y: F64(@y) } }
+
+table Scale | meters_per_pixel: F64 {
+  hall      | 0.01
+  paper     | 0.00025
+  hill      | 0.4
+}
+
+type Percent = Int where 0 <= it <= 60
+
+fn Scale.seconds(self, drawn: Stroke, grip: Percent) -> F64 {
+  size = @meters_per_pixel
+  placed = drawn.map(curve => curve.transformed(transforms.scaling(size * 1e6, size * 1e6)))
+  line =
+    track(placed, point(0.0, 0.0), point(1000.0 * size, -400.0 * size)) else panic("it's in range")
+  time = descents.descend(line, F64(grip) / 100.0).finishing_time() else return F64.infinity()
+  F64(time) / 1e6
+}
+
+// This is the accuracy that README.md gives for a curve with no hairpin.
+fn check_time(drawn: Stroke, scale: Scale, grip: Percent) {
+  var exact: List<Vector> = [sheet_start]
+  for curve in drawn {
+    for step in 1..=1000 {
+      t = (1.0 - (pi * F64(step) / 1000.0).cos()) / 2.0
+      steered = (curve.leaving * (1.0 - t) + curve.arriving * t) * (3.0 * t * (1.0 - t))
+      place = curve.from * (1.0 - t).powi(3) + steered + curve.to * t.powi(3)
+      exact.push(place * scale.meters_per_pixel)
+    }
+  }
+
+  fitted = shifted(exact, sheet_start, sheet_finish * scale.meters_per_pixel)
+  (time, friction) = (scale.seconds(drawn, grip), F64(grip) / 100.0)
+  doubt = 0.0005 + 0.005 * friction
+  expect true_seconds(fitted, friction - doubt) - 0.001 <= time
+  expect time <= true_seconds(fitted, friction + doubt) + 0.001
+}
+
+test "a corner with any short handles takes the time of its true curve" (
+  corner: Corner,
+  handles: (Handle, Handle),
+  miss: Handle,
+  scale: Scale,
+  grip: Percent,
+) {
+  (at, end) = (corner.place(), sheet_finish + miss.offset() * 3.0)
+  before = Bezier { ..Bezier.straight(sheet_start, at), arriving: at + handles.0.offset() }
+  after = Bezier { ..Bezier.straight(at, end), leaving: at + handles.1.offset() }
+  check_time([before, after], scale, grip)
+}
+
+type Rounding = Int where 1 <= it <= 10
+
+test "a corner that's rounded by a few pixels takes the time of its true curve" (
+  corner: Corner,
+  pixels: Rounding,
+  scale: Scale,
+  grip: Percent,
+) {
+  at = corner.place()
+  [from, to] = [sheet_start, sheet_finish].map(
+    end => at + (end - at) * (F64(pixels) / (end - at).length())
+  ) else panic("there are two")
+  bend = Bezier { from, leaving: (from + at) / 2.0, arriving: (at + to) / 2.0, to }
+  check_time(
+    [Bezier.straight(sheet_start, from), bend, Bezier.straight(to, sheet_finish)],
+    scale,
+    grip,
+  )
+}
+
+test "two straight pieces take the same time however they're written" (
+  corner: Corner,
+  scale: Scale,
+  grip: Percent,
+) {
+  (x, y) = (corner.place().x, corner.place().y)
+  plain = scale.seconds(strokes.of_path("M0 0L{x} {y}L1000 -400")[0], grip)
+  for first in [
+    "L{x} {y}",
+    "T{x} {y}L{x} {y}",
+    "Q{x} {y} {x} {y}",
+    "C0 0 {x + 1e-12} {y} {x} {y}",
+  ] {
+    for second in ["L", "T", "Q{x} {y} ", "S1000 -400 ", "l0 1e-12T"] {
+      time = scale.seconds(strokes.of_path("M0 0{first}{second}1000 -400")[0], grip)
+      expect time == plain or time.is_near(plain, 2e-6)
+    }
+  }
 }
