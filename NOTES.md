@@ -22,7 +22,8 @@ None.
     challenger gives up little more than it must to be no slower. It never goes nearer than that
     entry, in whole micrometers, and its note says if it's inside the clearance.
 13. A clearance never changes an entry's track, time, rank or note.
-14. With no clearance and no hidden stroke, every race is as it was before there were those rules.
+14. The rules for a clearance and for hidden strokes change no race that has neither.
+15. With no wobble, a typed entry's time and note don't depend on how drawings are read or steadied.
 
 ## Other rules
 - Friction is the coefficient of sliding friction for a bead on a wire, and includes the force of
@@ -49,6 +50,8 @@ None.
   that element is hidden or isn't a stroke.
 - Of two files with the same name, the later is refused. A refused file is given one reason.
 - A drawn line skips a point that's within a micrometer of the straight way past it.
+- A corner with a short pen handle pays friction for all of its turning, out along the handle and
+  back, even where that's too small to see. A handle of up to a micrometer counts as none.
 - Steadying goes by shape, and not by time. A shake is a wave that's shallower than the wobble, a
   tight curl or corner, or a slight corner between straight pieces. So a real corner is cut by up to
   the wobble, and a clean curve that bends one way is left alone.

@@ -200,6 +200,8 @@ Only tested:
   and a little more if the curve bends tightly at the start. For most drawings that means a
   millisecond or two. A bead that only just sets off, or only just clears a hump, can be out by much
   more, and may finish where it should stall, or the reverse.
+- That a drawn corner is timed as accurately as a curve with no hairpin, if it has short pen handles
+  or is rounded by a few pixels. That straight sides take the same time however they're written.
 - That a smooth track sets off steeply enough, to within a few micrometers on its first piece. That
   it has no corner, unless its places are crowded or turn by over 150 degrees. That a curve which
   obeys both rules by itself is left alone.

@@ -129,7 +129,7 @@ pub fn Bead.cornered(self, angle: F64, friction: Friction) -> Bead {
 
   if friction == 0.0 or angle == 0.0 or @motion == 0 { return self }
   kept = F64(@motion) * (-2.0 * friction * angle).exp()
-  motion = kept.ceil().to_int(1, @motion) else panic("a corner's angle is from 0 to pi")
+  motion = kept.ceil().to_int(1, @motion) else panic("a corner's angle is a few turns at most")
   Bead { ..self, motion, heat: @heat + @motion - motion }
 }
 

@@ -6,6 +6,12 @@ import ./transforms { Transform }
 // student's drawing into a few hundred pieces.
 const max_straying = 2e-5
 
+// In micrometers. Two ways of working out one place differ by less than this.
+const float_error = 1e-3
+
+// In micrometers, which places are rounded to. A handle that's no longer steers nothing.
+const least_handle = 1.0
+
 // A cubic curve, by its ends and the two points that steer it.
 pub data Bezier { from: Vector, leaving: Vector, arriving: Vector, to: Vector }
 
@@ -28,13 +34,21 @@ pub fn Bezier.reversed(self) -> Bezier {
 
 pub fn Bezier.points(self) -> [Vector; 4] { [@from, @leaving, @arriving, @to] }
 
-// The way that the curve sets off, at any length. It's none if the curve goes nowhere.
+// From the curve's start to the point that it sets off toward. It's none if the curve goes nowhere.
 pub fn Bezier.heading(self) -> Vector? {
-  for point in @points() {
-    if point != @from { return point - @from }
+  for point in [@leaving, @arriving] {
+    if (point - @from).length() > least_handle { return point - @from }
   }
 
-  none
+  if (@to - @from).length() > float_error { @to - @from } else { none }
+}
+
+// Whether the curve bends, and its first handle is under this share of its size, or of the piece of
+// track before it. The shorter a handle is, the tighter its bend.
+pub fn Bezier.has_short_handle(self, share: F64, piece_before: Vector) -> Bool {
+  handle = @heading() else return false
+  lengths = [@arriving - @from, @to - @from, piece_before].map(way => way.length())
+  @straying() > float_error and lengths.any(length => handle.length() < length * share)
 }
 
 // Where to cut this part of a span, in order, so that straight pieces follow it closely. They're

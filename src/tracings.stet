@@ -3,7 +3,7 @@ import ./curves { Bezier }
 import ./geometry { Point, Vector, max_coordinate, max_place }
 import ./polylines
 import ./strokes { Stroke }
-import ./tracks { Joint, Lines, Track }
+import ./tracks { Joint, Track }
 
 // How near an end has to be, as a share of the distance from the start to the finish. The extra
 // keeps a float's error from refusing an end that's right on the limit.
@@ -24,16 +24,16 @@ pub fn oriented(stroke: Stroke, start: Point, finish: Point) -> Stroke? {
 // that leaves the range of places.
 pub fn track(stroke: Stroke, start: Point, finish: Point) -> Track? {
   if not stroke.all(curve => may_be_in_range(curve)) { return none }
-  (line, meetings) = cut_up(stroke)
-  fitted = shifted(line, start.vector(), finish.vector())
-  var joints = List<Joint>()
-  for i in polylines.needed(fitted, (_, _) => true) {
-    at = try fitted[i].nearest_point()
+  joints = shifted(cut_up(stroke), start.vector(), finish.vector())
+  line = joints.map(joint => joint.at)
+  kept =
+    polylines.needed(line, (from, to) => joints[from + 1..to].all(joint => joint.swing.is_empty()))
+  for i in kept {
+    at = try line[i].nearest_point()
     if at.x.abs() > max_place or at.y.abs() > max_place { return none }
-    joints.push(Joint { at, lines: meetings[i] })
   }
 
-  Track.jointed(joints)
+  Track.jointed(kept.map(i => joints[i]))
 }
 
 // A cubic is never steered from over five times as far out as it goes. This turns away curves that
@@ -44,33 +44,54 @@ fn may_be_in_range(curve: Bezier) -> Bool {
 }
 
 // Points along the stroke, and how its pieces meet at each.
-fn cut_up(stroke: Stroke) -> (List<Vector>, List<Lines>) {
-  var line: List<Vector> = [stroke[0].from], meetings: List<Lines> = [:smooth]
-  var arrival: Vector? = none
-  for curve in stroke {
-    heading = curve.heading() else continue
-    joint = line.size - 1
-    line.append(curve.cuts(curve, stroke[0].from) + [curve.to])
-    meetings.grow_to(line.size, :smooth)
-
-    // The pieces turn a little even where two curves meet smoothly. It's a corner if most of their
-    // turn is the curves' own.
-    if arrival is some(before) {
-      turn = (line[joint] - line[joint - 1]).angle_to(line[joint + 1] - line[joint])
-      if before.angle_to(heading).abs() >= turn.abs() / 2.0 { meetings[joint] = :straight }
+fn cut_up(stroke: Stroke) -> List<Joint> {
+  var joints: List<Joint> = [Joint { at: stroke[0].from }]
+  moving =
+    stroke.filter(curve => curve.heading() is not none and curve.reversed().heading() is not none)
+  for i, curve in moving {
+    knot = joints.size - 1
+    for at in curve.cuts(curve, stroke[0].from) + [curve.to] { joints.push(Joint { at }) }
+    if i > 0 {
+      joints[knot] = meeting(moving[i - 1], curve, joints[knot - 1].at, joints[knot + 1].at)
     }
-
-    arrival = curve.reversed().heading().map(back => back * -1.0)
   }
 
-  (line, meetings)
+  joints
+}
+
+// How one curve meets the next, given the cuts on either side.
+fn meeting(first: Bezier, second: Bezier, cut_before: Vector, cut_after: Vector) -> Joint {
+  (at, back) = (first.to, first.reversed())
+  (before, after) = (at - cut_before, cut_after - at)
+  (some(way_back), some(heading)) =
+    (back.heading(), second.heading()) else panic("both curves go somewhere")
+  arrival = way_back * -1.0
+
+  // The pieces turn a little even where two curves meet smoothly. It's a corner if most of their
+  // turn is the curves' own.
+  is_corner = arrival.angle_to(heading).abs() >= before.angle_to(after).abs() / 2.0
+
+  // A short handle's bend is too small for any pieces to follow, but friction goes by its angle. So
+  // it's timed as a corner. Where there's none already, that's only right for the very tightest.
+  share = if is_corner { 0.15 } else { 0.05 }
+  if back.has_short_handle(share, after) or second.has_short_handle(share, before) {
+    return Joint { at, lines: :straight, swing: [arrival, heading] }
+  }
+
+  Joint { at, lines: if is_corner { :straight } else { :smooth } }
 }
 
 // Shares out the two ends' shifts by how far along the line a point is.
-fn shifted(line: [Vector], start: Vector, finish: Vector) -> List<Vector> {
-  (along, last) = (polylines.distances(line), line.size - 1)
-  List.filled_by(line.size, i => {
+fn shifted(joints: [Joint], start: Vector, finish: Vector) -> List<Joint> {
+  (along, last) = (polylines.distances(joints.map(joint => joint.at)), joints.size - 1)
+  (first_shift, last_shift) = (start - joints[0].at, finish - joints[last].at)
+  drift = (last_shift - first_shift) / along[last]
+  List.filled_by(joints.size, i => {
     share = along[i] / along[last]
-    line[i] + (start - line[0]) * (1.0 - share) + (finish - line[last]) * share
+    Joint {
+      at: joints[i].at + first_shift * (1.0 - share) + last_shift * share,
+      lines: joints[i].lines,
+      swing: joints[i].swing.map(way => way + drift * way.length()),
+    }
   })
 }

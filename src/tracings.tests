@@ -125,7 +125,9 @@ fn check_time(drawn: Stroke, scale: Scale, grip: Percent) {
     }
   }
 
-  fitted = shifted(exact, sheet_start, sheet_finish * scale.meters_per_pixel)
+  (along, last) = (polylines.distances(exact), exact.size - 1)
+  miss = sheet_finish * scale.meters_per_pixel - exact[last]
+  fitted = List.filled_by(exact.size, i => exact[i] + miss * (along[i] / along[last]))
   (time, friction) = (scale.seconds(drawn, grip), F64(grip) / 100.0)
   doubt = 0.0005 + 0.005 * friction
   expect true_seconds(fitted, friction - doubt) - 0.001 <= time
@@ -183,4 +185,9 @@ test "two straight pieces take the same time however they're written" (
       expect time == plain or time.is_near(plain, 2e-6)
     }
   }
+}
+
+test "a scribble that's smaller than a micrometer doesn't stop a bead" {
+  scribble = "l3e-7 0c0 11e-7 0 -11e-7 -3e-7 0".repeat(2000)
+  expect seconds("M0 0L2 -3{scribble}L8 -6") >= seconds("M0 0L2 -3L8 -6")
 }

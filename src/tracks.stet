@@ -43,21 +43,51 @@ pub fn Track.joining(path: [Point], lines: Lines) -> Track? {
   Track { points, turns }
 }
 
-// A point of a track, and how the pieces on either side of it meet.
-pub data Joint { at: Point, lines: Lines }
+// A point of a drawn line, and how the pieces on either side of it meet.
+pub data Joint {
+  at: Vector,
+  lines: Lines = :smooth,
+  swing: List<Vector> = [],  // the directions that a corner turns through on its way
+}
 
 // Like `joining`, for a track that has both curves and corners.
 pub fn Track.jointed(path: [Joint]) -> Track? {
-  var joints = copy path
-  joints.dedup_by(joint => joint.at)
-  outline = try Track.joining(joints.map(joint => joint.at), :straight)
-  turns = List.filled_by(outline.points.size, i => turn_at(outline.points, i, joints[i].lines))
+  var points = List<Point>(), joints = List<Joint>()
+  for joint in path {
+    point = try joint.at.nearest_point()
+    if points.last() == point {
+      joints[joints.size - 1].swing.extend(joint.swing)
+    } else {
+      points.push(point)
+      joints.push(joint)
+    }
+  }
+
+  outline = try Track.joining(points, :straight)
+
+  // The pieces around a swing are so short that rounding would turn them by several degrees.
+  has_swing = joints.any(joint => not joint.swing.is_empty())
+  line = if has_swing { joints.map(joint => joint.at) } else { points.map(at => at.vector()) }
+  var turns = List.filled(outline.points.size, Turn {})
+  for i in 1..joints.size - 1 {
+    turns[i] = joints[i].turn(line[i] - line[i - 1], line[i + 1] - line[i])
+  }
+
   Track { points: outline.points, turns }
+}
+
+fn Joint.turn(self, before: Vector, after: Vector) -> Turn {
+  if @swing.is_empty() { return turn_between(before, after, @lines) }
+  ways = [before] + @swing + [after]
+  Turn { corner: List.filled_by(ways.size - 1, i => ways[i].angle_to(ways[i + 1]).abs()).sum() }
 }
 
 fn turn_at(points: [Point], i: Int, lines: Lines) -> Turn {
   if i == 0 or i == points.size - 1 { return Turn {} }
-  (before, after) = (points[i - 1].offset_to(points[i]), points[i].offset_to(points[i + 1]))
+  turn_between(points[i - 1].offset_to(points[i]), points[i].offset_to(points[i + 1]), lines)
+}
+
+fn turn_between(before: Vector, after: Vector, lines: Lines) -> Turn {
   angle = before.angle_to(after)
   (half_before, half_after) = (before.length() / 2.0, after.length() / 2.0)
   curvature = angle / (half_before + half_after)
