@@ -702,3 +702,47 @@ test "so does a corner in a dip, drawn from either end" with scenarios {
 
   check_class(no_entries, handed_in, expected)
 }
+
+const shaky_starts =
+  paths([("Flat", "M100 100h1Q700 220 1100 500"), ("Hook", "M100 100l1 -1Q700 220 1100 500")])
+
+test "a one-pixel shake at the start doesn't cost a student their finish" with scenarios {
+  steep = paths([("Steep", "M100 100l1 -1C400 220 500 600 1100 500")])
+  with_class("\"wobble\": {each(0.05, 0.1, 0.5)}", shaky_starts + steep, () => {
+    rows = run_command(race_class).stdout.lines()[2..]
+    expect rows.size == 3
+    for row in rows {
+      limit = if row.contains("Steep") { 2.54 } else { 4.06 }
+      expect row.words().get(2)?.to_float() is some(time) and time <= limit
+    }
+  })
+}
+
+test "with no wobble, a shake at the start isn't forgiven" with scenarios {
+  expected = """
+    Rank  Name           Time  Notes
+          Challenger  2.030 s  no adjustment helped
+       -  Flat              -  never leaves the start
+       -  Hook              -  never leaves the start
+    """
+
+  check_class(no_entries, shaky_starts, expected)
+}
+
+test "a line that really sets off too gently never leaves" with scenarios {
+  handed_in = paths([
+    ("Gentle", "M100 100Q700 130 1100 500"),
+    ("Hill", "M100 100Q400 -50 1100 500"),
+    ("Ruler", "M100 100L1100 500"),
+  ])
+
+  expected = """
+    Rank  Name           Time  Notes
+          Challenger  2.030 s  no adjustment helped
+       1  Ruler       2.808 s
+       -  Gentle            -  never leaves the start
+       -  Hill              -  never leaves the start
+    """
+
+  check_class("\"wobble\": {each(0.05, 0.5, 500.0)}", handed_in, expected)
+}
