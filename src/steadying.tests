@@ -3,6 +3,8 @@ import random
 import ./helpers { box, course_to, disk, point, track }
 import ./tracks { Lines }
 import ./samples
+import ./strokes
+import ./tracings
 
 fn seconds(line: Track, course: Course) -> F64 {
   time = descents.descend(line, course.friction).finishing_time() else return F64.infinity()
@@ -115,6 +117,56 @@ test "shakes of any kind cost almost nothing, and gain almost nothing" (
   // Random shakes also add up to long, gentle bends, which can't be told from those that were
   // meant.
   expect ratio.is_near(1.0, if hand is :jittery { 0.015 } else { 0.01 })
+}
+
+type Degrees = Int where 0 <= it < 360
+type Hundredths = Int where 1 <= it <= 100
+
+// A place within half the wobble of the start.
+data Slip { degrees: Degrees, reach: Hundredths }
+type Slips = List<Slip> where 1 <= it.size <= 4
+
+// A parabola to (10, -4) that sets off toward (6, -drop), from wherever the slips leave the pen.
+fn after_slips(slips: [Slip], wobble: Int, drop: F64) -> Track {
+  shake = [Vector { x: 0.0, y: 0.0 }] + slips.map(slip => {
+    angle = F64(slip.degrees).to_radians()
+    Vector { x: angle.cos(), y: angle.sin() } * (F64(wobble * slip.reach) / 200.0)
+  })
+
+  commands = "M{shake.map(at => "{at.x} {at.y}").join(" ")}Q6e6 {-1e6 * drop} 10e6 -4e6"
+  tracings.track(strokes.of_path(commands)[0], point(0.0, 0.0), point(10.0, -4.0))
+    else panic("it's in range")
+}
+
+type Wobble = Int where 10_000 <= it <= 200_000
+type Decimeters = Int where 12 <= it <= 60
+
+test "any opening shake costs almost nothing" (slips: Slips, wobble: Wobble, drop: Decimeters) {
+  course = Course { ..hall(), wobble }
+  clean = seconds(after_slips([], wobble, F64(drop) / 10.0), course)
+  expect checked_seconds(after_slips(slips, wobble, F64(drop) / 10.0), course) <= 1.01 * clean
+}
+
+// A shake that goes downward gives its bead a push, so these are all turned upward.
+test "an opening shake doesn't start a bead on a line that's too gentle" (
+  slips: Slips,
+  wobble: Wobble,
+) {
+  upward = slips.map(slip => Slip { ..slip, degrees: slip.degrees % 180 })
+  calm = steady(after_slips(upward, wobble, 0.3), Course { ..hall(), wobble })
+  expect descents.descend(calm, 0.1) is :stalled(stall) and stall.after == 0
+}
+
+test "an opening shake is forgiven whatever the line skims or grazes" (
+  along: Percent,
+  is_touched: Bool,
+) {
+  shaky = after_slips([Slip { degrees: 45, reach: 57 }], 50_000, 1.2)
+  at = shaky.points.first_where(at => at.x >= along * 100_000) else panic("it gets that far")
+  (x, y) = (F64(at.x) / 1e6, F64(at.y) / 1e6)
+  post = if is_touched { box(x, y, x, y + 1.0) } else { box(x, y - 1.0, x, y - 1e-5) }
+  course = Course { ..hall(), obstacles: [post] }
+  expect checked_seconds(shaky, course) <= 1.05 * seconds(after_slips([], 0, 1.2), course)
 }
 
 test "a clean curve isn't moved, though a quicker one is within the wobble" {
