@@ -73,6 +73,11 @@ Every shake of a hand is a bend, and costs friction. The course's `"wobble"` is 
 of the shakes to forgive. Each drawing and each typed smooth track is then steadied, and moves by no
 more than that. Steadying never costs a student time or a finish, or changes who is legal.
 
+A shake at the very start is forgiven, whichever way it points, if it stays within **half the wobble**
+of the start. However large the wobble is, one that strays by over a tenth of the line's length counts
+as meant. The line after the shake still has to set off more steeply than the friction coefficient,
+or its bead never leaves. A wobble of 0 forgives nothing.
+
 Start with half a percent of the distance from start to finish, which is about 3 pixels of the sheet:
 0.05 for a course of 10 m, or 0.001 for one the size of A4. If a track still looks shaky in the race,
 double it. Keep it well below the smallest hill that should count. In the lesson above:
@@ -214,6 +219,9 @@ Only tested:
   true time, or 2% for each obstacle that it skims. Four shapes drawn with waves, zigzags or curls
   take within 1% of their clean times, and with random shakes 1.5%. The difference can be a few
   percent where a track sets off very gently, since a small change there counts for a lot.
+- That an opening shake is forgiven, and doesn't start a bead on a line that's too gentle. Generated
+  ones cost a parabola under 1% of its time, at wobbles of up to 2% of the course's width. One can
+  cost several percent with a larger wobble, beside an obstacle, or on a line that goes on shaking.
 - That the frames mark a bead as finished or stalled at the moment that was timed.
 - That the table and the picture show what was worked out. Tests read both back, for hand-made and
   generated races from millimeters to hundreds of meters across. They compare each rank, time,

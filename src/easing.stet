@@ -18,6 +18,14 @@ pub fn Limits.is_contact(self, from: Vector, to: Vector) -> Bool {
   @touched is some(obstacle) and obstacle.touches(rounded(from), rounded(to))
 }
 
+// Whether a whole line is within the limits, and on the board.
+pub fn Limits.allows(self, line: [Vector]) -> Bool {
+  ends = List.filled_by(line.size - 1, i => i + 1)
+  ends.all(i => (line[i] - @origins[i]).length() <= @slack and line[i].nearest_point() is not none)
+    and not ends.any(i => @blocks(line[i - 1], line[i]))
+    and (@touched is none or ends.any(i => @is_contact(line[i - 1], line[i])))
+}
+
 pub fn rounded(position: Vector) -> Point {
   position.nearest_point() else panic("it's an average of points on the board")
 }

@@ -6,9 +6,11 @@ import ./easing { Limits }
 import ./geometry { Point, Vector }
 import ./nearness
 import ./obstacles { Obstacle }
+import ./openings
 import ./polylines
 import ./shakes
 import ./tracks { Track }
+import ./trends
 
 pub fn steadied(course: Course) -> Course {
   claim identical(result, Course { ..course, entries: result.entries })
@@ -48,12 +50,46 @@ fn steady(track: Track, course: Course) -> Track {
     == obstacles.first_touched(track.points, course.obstacles)
 
   proof nearness.stays_near_itself(track.points, course.wobble)
-  (calmer, beside) = smoothed(track, course) else return track
+  var best = fairly_smoothed(track, 0, course) else copy track
+  ends = openings.shake_ends(track, F64(course.wobble))
+  if ends.kink is some(joint)
+      and fairly_smoothed(track, joint, course) is some(trimmed)
+      and does_better(trimmed, best, course) {
+    best = trimmed
+  }
+
+  // This may take off some of the line that was meant, so it's a last resort.
+  if ends.edge is some(joint)
+      and is_stuck(best, course)
+      and fairly_smoothed(track, joint, course) is some(trimmed)
+      and does_better(trimmed, best, course) {
+    best = trimmed
+  }
+
+  best
+}
+
+// Whether an opening plainly held its bead back: by 0.5% of its time, or from getting under way.
+fn does_better(trimmed: Track, whole: Track, course: Course) -> Bool {
+  after = descents.descend(trimmed, course.friction).finishing_time()
+    else return is_stuck(whole, course) and not is_stuck(trimmed, course)
+  before = descents.descend(whole, course.friction).finishing_time() else return true
+  after < before - before / 200
+}
+
+fn is_stuck(track: Track, course: Course) -> Bool {
+  descents.descend(track, course.friction) is :stalled(stall)
+    and track.start().offset_to(stall.at).length() <= F64(course.wobble)
+}
+
+// Returns none if the smoother track would break one of the rules that `steady` keeps.
+fn fairly_smoothed(track: Track, from: Int, course: Course) -> Track? {
+  (calmer, beside) = try smoothed(track, from, course)
   is_fair = nearness.follows(calmer.points, beside, track.points, course.wobble)
     and obstacles.first_touched(calmer.points, course.obstacles)
       == obstacles.first_touched(track.points, course.obstacles)
     and is_no_slower(calmer, track, course)
-  if is_fair { calmer } else { track }
+  if is_fair { calmer } else { none }
 }
 
 fn is_no_slower(calmer: Track, track: Track, course: Course) -> Bool {
@@ -71,12 +107,12 @@ const size_ratio = 1.3
 const least_pieces = 500.0
 
 // Returns the smoother track, and the piece of the old one that each of its points came from. It's
-// none if there's nothing to smooth.
-fn smoothed(track: Track, course: Course) -> (Track, List<Int>)? {
-  wobble = F64(course.wobble)
+// none if there's nothing to smooth. All that comes before the joint `from` is left out.
+fn smoothed(track: Track, from: Int, course: Course) -> (Track, List<Int>)? {
+  (start, wobble) = (track.start().vector(), F64(course.wobble))
   if wobble <= rounding_room or track.points.size == 2 { return none }
   step = step_along(track.points.map(point => point.vector()))
-  (origins, pieces) = subdivided(track.points, step, course.obstacles)
+  (origins, pieces) = subdivided(track.points, from, step, course.obstacles)
   touched = obstacles.first_touched(track.points, course.obstacles)
   limits = Limits {
     origins,
@@ -85,12 +121,22 @@ fn smoothed(track: Track, course: Course) -> (Track, List<Int>)? {
     touched: touched.map(index => course.obstacles[index]),
   }
 
-  var line = easing.eased(origins, shakes.facet_blurs(track, origins, pieces, wobble), limits)
-  for size in sizes(step, wobble) {
-    line = easing.eased(line, shakes.blurs(line, min(wobble, size), size), limits)
+  var line = copy origins, shifts = List<Vector>()
+  if from > 0 {
+    line = trends.begun_on_trend(origins, pieces.count(piece => piece == from + 1) - 1, start)
+    shifts = try openings.shifts_onto(start, line, limits)
+    for i, shift in shifts { line[i] += shift }
   }
 
-  if line == origins { return none }
+  line = easing.eased(line, shakes.facet_blurs(track, line, pieces, wobble), limits)
+  for size in sizes(step, wobble) {
+    // The shifts bow the line very slightly, which mustn't be taken for a wave.
+    var drawn = copy line
+    for i, shift in shifts { drawn[i] -= shift }
+    line = easing.eased(line, shakes.blurs(drawn, min(wobble, size), size), limits)
+  }
+
+  if from == 0 and line == origins { return none }
   kept = needed(line, limits)
   points = kept.map(i => easing.rounded(line[i]))
   (try Track.joining(points, :smooth), kept.map(i => pieces[i]))
@@ -130,10 +176,16 @@ fn needed(line: [Vector], limits: Limits) -> List<Int> {
 
 fn step_along(line: [Vector]) -> F64 { polylines.distances(line)[line.size - 1] / least_pieces }
 
-// The same line in pieces of about `step` at most, and the old piece that each point is on.
-fn subdivided(line: [Point], step: F64, in_the_way: [Obstacle]) -> (List<Vector>, List<Int>) {
-  var points: List<Vector> = [line[0].vector()], pieces: List<Int> = [1]
-  for i in 1..line.size {
+// The line from one of its joints on, in pieces of about `step` at most, and the old piece that
+// each point is on.
+fn subdivided(
+  line: [Point],
+  from: Int,
+  step: F64,
+  in_the_way: [Obstacle],
+) -> (List<Vector>, List<Int>) {
+  var points: List<Vector> = [line[from].vector()], pieces: List<Int> = [from + 1]
+  for i in from + 1..line.size {
     points.extend(cuts(line[i - 1], line[i], step, in_the_way)[1..])
     pieces.grow_to(points.size, i)
   }

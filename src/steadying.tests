@@ -133,7 +133,11 @@ fn after_slips(slips: [Slip], wobble: Int, drop: F64) -> Track {
     Vector { x: angle.cos(), y: angle.sin() } * (F64(wobble * slip.reach) / 200.0)
   })
 
-  commands = "M{shake.map(at => "{at.x} {at.y}").join(" ")}Q6e6 {-1e6 * drop} 10e6 -4e6"
+  drawn("M{shake.map(at => "{at.x} {at.y}").join(" ")}Q6e6 {-1e6 * drop} 10e6 -4e6")
+}
+
+// The path is in micrometers.
+fn drawn(commands: Str) -> Track {
   tracings.track(strokes.of_path(commands)[0], point(0.0, 0.0), point(10.0, -4.0))
     else panic("it's in range")
 }
@@ -157,6 +161,25 @@ test "an opening shake doesn't start a bead on a line that's too gentle" (
   expect descents.descend(calm, 0.1) is :stalled(stall) and stall.after == 0
 }
 
+// Its slope is 0.05 after the shake, and 0.1 about 0.1 m further on.
+test "no more is taken off than the shake, though the line soon gets steep enough" {
+  calm = steady(drawn("M0 0l1e4 1e4q2e6 -1e5 10e6 -4e6"), Course { ..hall(), wobble: 500_000 })
+  expect descents.descend(calm, 0.1) is :stalled(stall) and stall.after == 0
+}
+
+type Facets = Int where 20 <= it <= 1000
+
+// Its slope is 0.05 at the start, and 0.1 after about 0.1 m.
+test "the facets of a clean curve that sets off too gently aren't a shake" (facets: Facets) {
+  path = List.filled_by(facets + 1, i => {
+    t = F64(i) / F64(facets)
+    "{40e5 * t + 60e5 * t * t} {-2e5 * t - 38e5 * t * t}"
+  })
+
+  calm = steady(drawn("M{path.join(" ")}"), Course { ..hall(), wobble: 500_000 })
+  expect descents.descend(calm, 0.1) is :stalled(stall) and stall.after == 0
+}
+
 test "an opening shake is forgiven whatever the line skims or grazes" (
   along: Percent,
   is_touched: Bool,
@@ -167,6 +190,41 @@ test "an opening shake is forgiven whatever the line skims or grazes" (
   post = if is_touched { box(x, y, x, y + 1.0) } else { box(x, y - 1.0, x, y - 1e-5) }
   course = Course { ..hall(), obstacles: [post] }
   expect checked_seconds(shaky, course) <= 1.05 * seconds(after_slips([], 0, 1.2), course)
+}
+
+test "an opening shake is forgiven if it has no corner" {
+  shake = each("Q1e4 0 2e4 -2e3", "Q0 1e4 1e4 8e3", "Q-1e4 1e4 1e4 6e3")
+  clean = seconds(drawn("M0 0q6e6 -12e5 10e6 -4e6"), hall())
+  expect (checked_seconds(drawn("M0 0{shake}q6e6 -12e5 10e6 -4e6"), hall()) / clean).is_near(
+    1.0,
+    0.015,
+  )
+}
+
+test "a bead sets off after a shake that fades into a tight bend" {
+  shaky = drawn("M0 0Q-51640 19090 27730 3220Q1686030 -328430 10e6 -4e6")
+  expect checked_seconds(shaky, Course { ..hall(), wobble: 500_000 }) < 3.4
+}
+
+test "after an opening shake, a bead gets as far as a real hill" {
+  calm = steady(drawn("M0 0l1e4 1e4Q3e6 -6e5 4e6 -3e6L6e6 5e5L10e6 -4e6"), hall())
+  expect descents.descend(calm, 0.1) is :stalled(stall) and stall.at.x > 4_000_000
+}
+
+test "an opening shake is forgiven on a line that goes on shaking" {
+  var rng = random.new(each(1..=8)), commands = "M0 0l1e4 15e3"
+  for i in 1..=600 {
+    t = F64(i) / 600.0
+    y = 15e3 * (1.0 - t) - 24e5 * t - 16e5 * t * t + 14e3 * (rng.float() - 0.5)
+    commands.add("L{1e4 * (1.0 - t) + 12e6 * t - 2e6 * t * t} {y}")
+  }
+
+  expect (checked_seconds(drawn(commands), hall()) / 3.94).is_near(1.0, 0.03)
+}
+
+test "an opening shake stays if nothing else makes its line illegal" {
+  course = Course { ..hall(), obstacles: [box(0.0, 0.02, 0.0, 1.0)] }
+  _ = checked_seconds(drawn("M0 0V2e4L1e4 0Q6e6 -12e5 10e6 -4e6"), course)
 }
 
 test "a clean curve isn't moved, though a quicker one is within the wobble" {
@@ -186,7 +244,7 @@ test "a straight line stays straight" {
 
 test "a shake that helps its bead is left in" {
   lucky = track([(0.0, 0.0), (0.0, -0.04), (10.0, -4.0)])
-  expect smoothed(lucky, hall()) is not none and steady(lucky, hall()).points == lucky.points
+  expect smoothed(lucky, 0, hall()) is not none and steady(lucky, hall()).points == lucky.points
 }
 
 test "nothing changes with no wobble, or for a track that's typed straight" {
