@@ -50,10 +50,10 @@ fn steady(track: Track, course: Course) -> Track {
     == obstacles.first_touched(track.points, course.obstacles)
 
   proof nearness.stays_near_itself(track.points, course.wobble)
-  var best = fairly_smoothed(track, 0, course) else copy track
+  var best = fairly_redrawn(track, Redrawing {}, course) else copy track
   ends = openings.shake_ends(track, F64(course.wobble))
   if ends.kink is some(joint)
-      and fairly_smoothed(track, joint, course) is some(trimmed)
+      and begun_at(joint, track, course) is some(trimmed)
       and does_better(trimmed, best, course) {
     best = trimmed
   }
@@ -61,12 +61,21 @@ fn steady(track: Track, course: Course) -> Track {
   // This may take off some of the line that was meant, so it's a last resort.
   if ends.edge is some(joint)
       and is_stuck(best, course)
-      and fairly_smoothed(track, joint, course) is some(trimmed)
+      and begun_at(joint, track, course) is some(trimmed)
       and does_better(trimmed, best, course) {
     best = trimmed
   }
 
   best
+}
+
+// The track without its opening. Like one that never had a shake, it's only smoothed if that costs
+// it nothing.
+fn begun_at(joint: Int, track: Track, course: Course) -> Track? {
+  calmer = fairly_redrawn(track, Redrawing { from: joint }, course)
+  plain =
+    fairly_redrawn(track, Redrawing { from: joint, is_smoothed: false }, course) else return calmer
+  if calmer is some(line) and is_no_slower(line, plain, course) { line } else { plain }
 }
 
 // Whether an opening plainly held its bead back: by 0.5% of its time, or from getting under way.
@@ -82,9 +91,14 @@ fn is_stuck(track: Track, course: Course) -> Bool {
     and track.start().offset_to(stall.at).length() <= F64(course.wobble)
 }
 
-// Returns none if the smoother track would break one of the rules that `steady` keeps.
-fn fairly_smoothed(track: Track, from: Int, course: Course) -> Track? {
-  (calmer, beside) = try smoothed(track, from, course)
+data Redrawing {
+  from: Int = 0,  // all that comes before this joint is left out
+  is_smoothed: Bool = true,
+}
+
+// Returns none if the new track would break one of the rules that `steady` keeps.
+fn fairly_redrawn(track: Track, how: Redrawing, course: Course) -> Track? {
+  (calmer, beside) = try redrawn(track, how, course)
   is_fair = nearness.follows(calmer.points, beside, track.points, course.wobble)
     and obstacles.first_touched(calmer.points, course.obstacles)
       == obstacles.first_touched(track.points, course.obstacles)
@@ -106,10 +120,10 @@ const size_ratio = 1.3
 // A line is cut into at least so many pieces, so that any part of it can bend.
 const least_pieces = 500.0
 
-// Returns the smoother track, and the piece of the old one that each of its points came from. It's
-// none if there's nothing to smooth. All that comes before the joint `from` is left out.
-fn smoothed(track: Track, from: Int, course: Course) -> (Track, List<Int>)? {
-  (start, wobble) = (track.start().vector(), F64(course.wobble))
+// Returns the new track, and the piece of the old one that each of its points came from. It's none
+// if there's nothing to change, or no room to.
+fn redrawn(track: Track, how: Redrawing, course: Course) -> (Track, List<Int>)? {
+  (from, start, wobble) = (how.from, track.start().vector(), F64(course.wobble))
   if wobble <= rounding_room or track.points.size == 2 { return none }
   step = step_along(track.points.map(point => point.vector()))
   (origins, pieces) = subdivided(track.points, from, step, course.obstacles)
@@ -128,12 +142,14 @@ fn smoothed(track: Track, from: Int, course: Course) -> (Track, List<Int>)? {
     for i, shift in shifts { line[i] += shift }
   }
 
-  line = easing.eased(line, shakes.facet_blurs(track, line, pieces, wobble), limits)
-  for size in sizes(step, wobble) {
-    // The shifts bow the line very slightly, which mustn't be taken for a wave.
-    var drawn = copy line
-    for i, shift in shifts { drawn[i] -= shift }
-    line = easing.eased(line, shakes.blurs(drawn, min(wobble, size), size), limits)
+  if how.is_smoothed {
+    line = easing.eased(line, shakes.facet_blurs(track, line, pieces, wobble), limits)
+    for size in sizes(step, wobble) {
+      // The shifts bow the line very slightly, which mustn't be taken for a wave.
+      var drawn = copy line
+      for i, shift in shifts { drawn[i] -= shift }
+      line = easing.eased(line, shakes.blurs(drawn, min(wobble, size), size), limits)
+    }
   }
 
   if from == 0 and line == origins { return none }

@@ -119,6 +119,13 @@ test "shakes of any kind cost almost nothing, and gain almost nothing" (
   expect ratio.is_near(1.0, if hand is :jittery { 0.015 } else { 0.01 })
 }
 
+test "a line that opens with a curl gains nothing by losing it" {
+  clean =
+    Track.joining(Hand.steady.draw(:dip_and_hump).points, :smooth) else panic("it has a length")
+  ratio = checked_seconds(Hand.curly.draw(:dip_and_hump), hall()) / seconds(clean, hall())
+  expect ratio.is_near(1.0, 0.01)
+}
+
 type Degrees = Int where 0 <= it < 360
 type Hundredths = Int where 1 <= it <= 100
 
@@ -149,6 +156,11 @@ test "any opening shake costs almost nothing" (slips: Slips, wobble: Wobble, dro
   course = Course { ..hall(), wobble }
   clean = seconds(after_slips([], wobble, F64(drop) / 10.0), course)
   expect checked_seconds(after_slips(slips, wobble, F64(drop) / 10.0), course) <= 1.01 * clean
+}
+
+test "an opening shake doesn't flatten a shallow curve that's quicker than a ramp" {
+  shaky = after_slips([Slip { degrees: 0, reach: 1 }], 46_441, 2.5)
+  expect checked_seconds(shaky, Course { ..hall(), wobble: 46_441 }).is_near(2.761, 0.002)
 }
 
 // A shake that goes downward gives its bead a push, so these are all turned upward.
@@ -244,7 +256,8 @@ test "a straight line stays straight" {
 
 test "a shake that helps its bead is left in" {
   lucky = track([(0.0, 0.0), (0.0, -0.04), (10.0, -4.0)])
-  expect smoothed(lucky, 0, hall()) is not none and steady(lucky, hall()).points == lucky.points
+  expect redrawn(lucky, Redrawing {}, hall()) is not none
+    and steady(lucky, hall()).points == lucky.points
 }
 
 test "nothing changes with no wobble, or for a track that's typed straight" {

@@ -28,7 +28,10 @@ fn beginning(line: [Vector], start: Vector) -> Vector? {
     fitted(line[..count], start)
   })
 
-  fits.filter(fit => fit.crossings >= least_crossings).max_by(fit => fit.crossings)?.beginning
+  // A long stretch may be no parabola, and a short one is swayed by its shakes. So this takes the
+  // answer that's nearest to all the others.
+  places = fits.filter(fit => fit.crossings >= least_crossings).map(fit => fit.beginning)
+  places.min_by(place => places.sum(other => (other - place).length()))
 }
 
 data Fit { beginning: Vector, crossings: Int }
