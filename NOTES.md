@@ -52,15 +52,15 @@ None.
 - A drawn line skips a point that's within a micrometer of the straight way past it.
 - A corner with a short pen handle pays friction for all of its turning, out along the handle and
   back, even where that's too small to see. A handle of up to a micrometer counts as none.
-- Steadying goes by shape, and not by time. A shake is a wave that's shallower than the wobble, a
+- Shakes are found by shape, and not by time. A shake is a wave that's shallower than the wobble, a
   tight curl or corner, or a slight corner between straight pieces. So a real corner is cut by up to
   the wobble, and a clean curve that bends one way is left alone.
 - However large the wobble is, a bend that takes up over half of a line isn't a shake, unless it's
   shallower than 1% of the line's length.
 - An opening shake ends at a corner, or where a tight curve straightens. It's cut off if that gets the
   bead under way, gains it a finish or saves 0.5% of its time. The rest of the line is then shifted
-  onto the start, and keeps the slope that it sets off at. So a shake that helps its bead stays, and
-  so does one that's all that makes its line illegal.
+  onto the start, and keeps the slope that it sets off at. So a shake that helps its bead isn't cut off,
+  and nor is one that's all that makes its line illegal.
 - A track whose bead stalls is steadied too, and may then finish, or stall somewhere else.
 - The wobble is rounded down to micrometers, and one of up to 2 micrometers steadies nothing.
 - The results list ranked entries, then stalled ones, then illegal ones. After two share first place

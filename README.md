@@ -25,7 +25,7 @@ To print the picture, name `/dev/stdout` as its file. The results then go to sta
 `--tries N` sets how many adjustments the challenger tries on each track that it starts from (20,000
 by default), and `--seed N` chooses different ones. The exit code is 1 for a mistake in the course
 or a drawing, and 2 for a wrong option or a file or folder that can't be read or written. A class
-of 30 takes about 2 seconds, or about 6 if the challenger has to give up some of its clearance. A
+of 30 takes about 2 seconds, or 5 to 8 if the challenger has to give up some of its clearance. A
 thousand obstacles take a minute or two. With a clearance they take about four, and several times
 that if the challenger has to give way.
 
@@ -221,7 +221,9 @@ Only tested:
   percent where a track sets off very gently, since a small change there counts for a lot.
 - That an opening shake is forgiven, and doesn't start a bead on a line that's too gentle. Generated
   ones cost a parabola under 1% of its time, at wobbles of up to 2% of the course's width. One can
-  cost several percent with a larger wobble, beside an obstacle, or on a line that goes on shaking.
+  cost 5% beside an obstacle, and more on a gentle line that goes on shaking or has a larger wobble.
+  Where a shake's end is unclear, the cut may go on as far as half the wobble, and so start a bead on
+  a line that only gets steep enough there.
 - That the frames mark a bead as finished or stalled at the moment that was timed.
 - That the table and the picture show what was worked out. Tests read both back, for hand-made and
   generated races from millimeters to hundreds of meters across. They compare each rank, time,
