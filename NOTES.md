@@ -13,17 +13,14 @@ None.
 7. Before steadying, a smooth track never rises above the higher of two neighboring places. So with
    no friction, a typed entry finishes if its places and the finish are all below the start.
 8. If the winner takes at most 10 minutes, the picture shows it finishing.
-9. Steadying keeps a track's ends, never moves it by more than the wobble, and never costs a student
-   time or a finish.
-10. Steadying never changes whether an entry is legal, or which obstacle its note names.
-11. If any drawing is refused, nothing is saved. A race is never saved among the drawings.
-12. The challenger stays more than the clearance from every obstacle. The one exception is when the
+9. Steadying keeps a track's ends, and never moves it by more than the wobble. It never costs a student
+   time or a finish, or changes whether an entry is legal or which obstacle its note names.
+10. If any drawing is refused, nothing is saved. A race is never saved among the drawings.
+11. The challenger stays more than the clearance from every obstacle. The one exception is when the
     best legal entry doesn't, and no such track is found that's as quick. Then rule 4 wins, and the
     challenger gives up little more than it must to be no slower. It never goes nearer than that
     entry, in whole micrometers, and its note says if it's inside the clearance.
-13. A clearance never changes an entry's track, time, rank or note.
-14. The rules for a clearance and for hidden strokes change no race that has neither.
-15. With no wobble, a typed entry's time and note don't depend on how drawings are read or steadied.
+12. A clearance never changes an entry's track, time, rank or note.
 
 ## Other rules
 - Friction is the coefficient of sliding friction for a bead on a wire, and includes the force of
