@@ -2,8 +2,8 @@
 // promises, since each proposal is timed and checked before it's used.
 import math { pi }
 import random
-import ./geometry { Point, Vector }
-import ./obstacles { Obstacle, Radius }
+import ./geometry { Distance, Point, Vector }
+import ./obstacles { Obstacle }
 import ./tracks { Track }
 
 // Enough pieces to look and behave like a curve, and few enough to time thousands of tracks.
@@ -37,7 +37,7 @@ pub fn made_flexible(track: Track) -> Track? {
 }
 
 // Moves a track that touches no obstacle out of the clearance, on the same side of each one.
-pub fn pushed_clear(track: Track, in_the_way: [Obstacle], clearance: Radius) -> Track? {
+pub fn pushed_clear(track: Track, in_the_way: [Obstacle], clearance: Distance) -> Track? {
   points = (try made_flexible(track)).points
 
   // Only the joints are moved, so they need room to spare for the pieces between them.

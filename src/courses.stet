@@ -2,8 +2,8 @@
 import json { Json }
 import unicode
 import ./beads { Friction }
-import ./geometry { Point, micrometers_per_meter }
-import ./obstacles { Circle, Obstacle, Radius, Rectangle }
+import ./geometry { Distance, Point, micrometers_per_meter }
+import ./obstacles { Circle, Obstacle, Rectangle }
 import ./tracks { Lines, Track }
 
 pub const challenger_name = "Challenger"
@@ -19,8 +19,8 @@ pub data Course {
   start: Point,
   finish: Point,
   friction: Friction,
-  wobble: Radius = 0,     // how far steadying may move a track
-  clearance: Radius = 0,  // the challenger stays further than this from every obstacle
+  wobble: Distance = 0,     // how far steadying may move a track
+  clearance: Distance = 0,  // the challenger stays further than this from every obstacle
   obstacles: List<Obstacle>,
   entries: List<Entry>,
 }
@@ -32,7 +32,7 @@ pub data BadCourse { message: Text }
 
 // Half of the board, which leaves room for a smooth curve to swing out past its points.
 type Meters = F64 where -500.0 <= it <= 500.0, "must be from -500 to 500 meters"
-type RadiusMeters = F64 where 0.0 <= it <= 500.0, "must be from 0 to 500 meters"
+type DistanceMeters = F64 where 0.0 <= it <= 500.0, "must be from 0 to 500 meters"
 type Coefficient = F64 where 0.0 <= it <= 1.0, "must be from 0 to 1"
 type Place = (Meters, Meters)
 
@@ -41,8 +41,8 @@ data CourseFile is Json {
   start: Place,
   finish: Place,
   friction: Coefficient,
-  wobble: RadiusMeters = 0.0,
-  clearance: RadiusMeters = 0.0,
+  wobble: DistanceMeters = 0.0,
+  clearance: DistanceMeters = 0.0,
   obstacles: List<ObstacleFile> = [],
   entries: List<EntryFile> = [],
 }
@@ -50,7 +50,7 @@ data CourseFile is Json {
 type ObstacleFile = circle(CircleFile) | rectangle(RectangleFile)
 ObstacleFile is Json { tag = :member("shape") }
 
-data CircleFile { center: Place, radius: RadiusMeters }
+data CircleFile { center: Place, radius: DistanceMeters }
 data RectangleFile { from: Place, to: Place }
 data EntryFile { name: Text, through: List<Place>, lines: Lines = :smooth }
 
@@ -146,6 +146,6 @@ fn to_micrometers(meters: Meters) -> Int {
 }
 
 // A limit is rounded down, so that keeping to it keeps to what the teacher wrote.
-fn whole_micrometers_in(meters: RadiusMeters) -> Int {
+fn whole_micrometers_in(meters: DistanceMeters) -> Int {
   (meters * F64(micrometers_per_meter)).to_int() else panic("it's at most 500 meters")
 }

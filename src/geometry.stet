@@ -11,6 +11,7 @@ pub const max_place = 500 * micrometers_per_meter
 
 pub type Coordinate = Int where -max_coordinate <= it <= max_coordinate
 pub data Point { x: Coordinate, y: Coordinate }
+pub type Distance = Int where 0 <= it <= max_coordinate
 
 // A position or a direction that isn't rounded yet, also in micrometers.
 pub data Vector { x: F64, y: F64 }

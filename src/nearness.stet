@@ -1,8 +1,8 @@
 // The exact test of whether two lines stay near each other.
 part proofs/walking
 
-import ./geometry { Point }
-import ./obstacles { Circle, Fraction, Obstacle, Radius }
+import ./geometry { Distance, Point }
+import ./obstacles { Circle, Fraction, Obstacle }
 
 // Whether every point of the line, at its joints or between them, is within `reach` of the other.
 pub spec fn stays_near(line: [Point], other: [Point], reach: Int) -> Bool {
@@ -59,7 +59,7 @@ spec fn is_short(x: Int, y: Int, limit: Int) -> Bool { x * x + y * y <= limit * 
 // Whether the lines share their ends, and stay within `reach` of each other. It walks along both at
 // once, and checks each joint against the piece that it's passing. `beside` guides the walk: it
 // gives that piece of `original`, by its last point, for each point of `moved`.
-pub fn follows(moved: [Point], beside: [Int], original: [Point], reach: Radius) -> Bool {
+pub fn follows(moved: [Point], beside: [Int], original: [Point], reach: Distance) -> Bool {
   require moved.size >= 2, original.size >= 2
   claim if result {
     moved.first() == original.first() and moved.last() == original.last()
@@ -94,6 +94,6 @@ pub fn follows(moved: [Point], beside: [Int], original: [Point], reach: Radius) 
   true
 }
 
-fn is_near(point: Point, from: Point, to: Point, reach: Radius) -> Bool {
+fn is_near(point: Point, from: Point, to: Point, reach: Distance) -> Bool {
   Obstacle.circle(Circle { center: point, radius: reach }).touches(from, to)
 }

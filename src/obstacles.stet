@@ -2,10 +2,9 @@
 // includes its edge.
 part proofs/inside, proofs/outside, proofs/within
 
-import ./geometry { Point, max_coordinate }
+import ./geometry { Distance, Point, max_coordinate }
 
-pub type Radius = Int where 0 <= it <= max_coordinate
-pub data Circle { center: Point, radius: Radius }
+pub data Circle { center: Point, radius: Distance }
 pub data Rectangle { low: Point, high: Point } where low.x <= high.x and low.y <= high.y
 pub type Obstacle = circle(Circle) | rectangle(Rectangle)
 
@@ -168,7 +167,7 @@ pub spec fn nears(obstacle: Obstacle, reach: Int, a: Point, b: Point) -> Bool {
   }
 }
 
-pub fn Obstacle.is_within(self, reach: Radius, a: Point, b: Point) -> Bool {
+pub fn Obstacle.is_within(self, reach: Distance, a: Point, b: Point) -> Bool {
   claim result == nears(self, reach, a, b)
 
   match self {
@@ -182,7 +181,7 @@ pub fn Obstacle.is_within(self, reach: Radius, a: Point, b: Point) -> Bool {
 }
 
 // What's within reach is a larger rectangle with round corners, which is a cross and four circles.
-fn Rectangle.is_within(self, reach: Radius, a: Point, b: Point) -> Bool {
+fn Rectangle.is_within(self, reach: Distance, a: Point, b: Point) -> Bool {
   claim result == nears(:rectangle(self), reach, a, b)
 
   bounds = @grown(reach, reach)
@@ -199,7 +198,7 @@ fn Rectangle.is_within(self, reach: Radius, a: Point, b: Point) -> Bool {
     or Circle { center: Point { x: @high.x, y: @low.y }, radius: reach }.touches(a, b)
 }
 
-fn Rectangle.grown(self, across: Radius, up: Radius) -> Rectangle {
+fn Rectangle.grown(self, across: Distance, up: Distance) -> Rectangle {
   Rectangle {
     low: Point { x: @low.x - across, y: @low.y - up },
     high: Point { x: @high.x + across, y: @high.y + up },
@@ -213,7 +212,7 @@ pub spec fn keeps_clear(points: [Point], obstacles: [Obstacle], clearance: Int) 
   }
 }
 
-pub fn is_clear(points: [Point], obstacles: [Obstacle], clearance: Radius) -> Bool {
+pub fn is_clear(points: [Point], obstacles: [Obstacle], clearance: Distance) -> Bool {
   claim result == keeps_clear(points, obstacles, clearance)
   claim if result { avoids(points, obstacles) }
   claim if clearance == 0 { result == avoids(points, obstacles) }
@@ -233,7 +232,7 @@ pub fn is_clear(points: [Point], obstacles: [Obstacle], clearance: Radius) -> Bo
 }
 
 // The largest clearance that a track keeps, up to `most`. It's 0 if the track touches an obstacle.
-pub fn room_kept(points: [Point], obstacles: [Obstacle], most: Radius) -> Radius {
+pub fn room_kept(points: [Point], obstacles: [Obstacle], most: Distance) -> Distance {
   claim result <= most
   claim if avoids(points, obstacles) { keeps_clear(points, obstacles, result) }
   claim every more in result + 1..=most { not keeps_clear(points, obstacles, more) }

@@ -3,7 +3,7 @@ type SmallSize = Int where 0 <= it <= 5
 
 fn at(x: geometry.Coordinate, y: geometry.Coordinate) -> Point { Point { x, y } }
 
-fn disk(center: Point, radius: Radius) -> Obstacle { :circle(Circle { center, radius }) }
+fn disk(center: Point, radius: Distance) -> Obstacle { :circle(Circle { center, radius }) }
 
 fn box(low: Point, high: Point) -> Obstacle { :rectangle(Rectangle { low, high }) }
 

@@ -3,7 +3,8 @@ import ./adjustments
 import ./challengers { Challenger, Effort }
 import ./courses { Course }
 import ./descents
-import ./obstacles { Radius }
+import ./geometry { Distance }
+import ./obstacles
 import ./routes { Aim }
 import ./standings { Run, Standing }
 import ./tracks { Track }
@@ -113,7 +114,7 @@ fn challenge(course: Course, runs: [Run], effort: Effort) -> Challenger? {
 
 // The widest distance that works, to within 5%. It bisects the powers of 2^(1/16). Those don't
 // depend on `too_much`, so raising that never lowers the answer, even if what works is patchy.
-fn widest_between(enough: Radius, too_much: Radius, works: fn(Radius) -> Bool) -> Radius {
+fn widest_between(enough: Distance, too_much: Distance, works: fn(Distance) -> Bool) -> Distance {
   require enough <= too_much
   claim enough <= result <= too_much
 

@@ -189,16 +189,16 @@ test "a clearance changes no entry, and gives way only to one that would win" (
   }
 }
 
-test "the widest distance is found to within 5%" (a: Radius, b: Radius, c: Radius) {
+test "the widest distance is found to within 5%" (a: Distance, b: Distance, c: Distance) {
   [enough, limit, too_much] = [a, b, c].sorted() else panic("there are three")
   found = widest_between(enough, too_much, distance => distance <= limit)
   expect limit * 95 / 100 <= found <= limit
 }
 
 test "asking for more never finds less, whichever distances work" (
-  a: Radius,
-  b: Radius,
-  c: Radius,
+  a: Distance,
+  b: Distance,
+  c: Distance,
   salt: u8,
 ) {
   [enough, less, more] = [a, b, c].sorted() else panic("there are three")

@@ -5,8 +5,8 @@
 import math { tau }
 import ./beads { Bead }
 import ./courses { Course }
-import ./geometry { Point, Vector }
-import ./obstacles { Obstacle, Radius }
+import ./geometry { Distance, Point, Vector }
+import ./obstacles { Obstacle }
 import ./tracks { Curvature, Track }
 
 // The quickest way to a waypoint can waste the energy that's needed to go on from there.
@@ -110,7 +110,7 @@ fn waypoints(course: Course) -> List<Point> {
 }
 
 // The corners of a polygon that keeps the clearance from the obstacle, with the margin to spare.
-fn around(obstacle: Obstacle, clearance: Radius, margin: F64) -> List<Vector> {
+fn around(obstacle: Obstacle, clearance: Distance, margin: F64) -> List<Vector> {
   match obstacle {
     :circle(circle) =>
       ring(F64(circle.radius + clearance) + margin, 0.0).map(out => circle.center.vector() + out)

@@ -17,14 +17,14 @@ spec fn is_under_way(a: Point, b: Point, c: Point, d: Point, other: [Point], rea
   }
 }
 
-proof fn set_off(line: [Point], other: [Point], reach: Radius) {
+proof fn set_off(line: [Point], other: [Point], reach: Distance) {
   require line.size >= 2, other.size >= 2, line[0] == other[0]
   claim is_walked(line, 1, other, 1, reach)
 
   begin_piece(Pair { own: 0, other: 0, whole: 1 }, line[0], line[1], other, 1, reach)
 }
 
-proof fn pass_joint(line: [Point], i: Int, other: [Point], j: Int, reach: Radius) {
+proof fn pass_joint(line: [Point], i: Int, other: [Point], j: Int, reach: Distance) {
   require is_walked(line, i, other, j, reach), is_walked(other, j, line, i, reach)
   require i + 1 < line.size, is_near(line[i], other[j - 1], other[j], reach)
   claim is_walked(line, i + 1, other, j, reach) and is_walked(other, j, line, i + 1, reach)
@@ -55,7 +55,7 @@ proof fn pass_joint(line: [Point], i: Int, other: [Point], j: Int, reach: Radius
   }
 }
 
-proof fn arrive(line: [Point], other: [Point], reach: Radius) {
+proof fn arrive(line: [Point], other: [Point], reach: Distance) {
   require is_walked(line, line.size - 1, other, other.size - 1, reach), line.last() == other.last()
   claim stays_near(line, other, reach)
 
@@ -70,7 +70,7 @@ proof fn arrive(line: [Point], other: [Point], reach: Radius) {
   )
 }
 
-pub proof fn stays_near_itself(line: [Point], reach: Radius) {
+pub proof fn stays_near_itself(line: [Point], reach: Distance) {
   claim stays_near(line, line, reach)
 
   prove every i in 1..line.size { is_near_until(1, 1, line[i - 1], line[i], line, reach) } by {
@@ -88,7 +88,7 @@ proof fn pairs_at_joint(
   after: Point,
   c: Point,
   d: Point,
-  reach: Radius,
+  reach: Distance,
 ) {
   require 0 <= part <= whole, whole > 0
   require obstacles.covers(:circle(Circle { center: joint, radius: reach }), c, d, part, whole)

@@ -1,7 +1,7 @@
 // Why `is_within` is exact: a point is near an obstacle just if one of the larger shapes covers it.
 part of obstacles
 
-proof fn nears_circle(circle: Circle, larger: Circle, reach: Radius, a: Point, b: Point) {
+proof fn nears_circle(circle: Circle, larger: Circle, reach: Distance, a: Point, b: Point) {
   require larger.center == circle.center, larger.radius == circle.radius + reach
 
   claim nears(:circle(circle), reach, a, b) == larger.touches(a, b)
@@ -18,11 +18,11 @@ spec fn has_room_to_grow(box: Rectangle, reach: Int) -> Bool {
     and max(box.high.x, box.high.y) + reach <= max_coordinate
 }
 
-spec fn dot(x: geometry.Coordinate, y: geometry.Coordinate, radius: Radius) -> Obstacle {
+spec fn dot(x: geometry.Coordinate, y: geometry.Coordinate, radius: Distance) -> Obstacle {
   :circle(Circle { center: Point { x, y }, radius })
 }
 
-proof fn nears_rectangle(box: Rectangle, reach: Radius, a: Point, b: Point) {
+proof fn nears_rectangle(box: Rectangle, reach: Distance, a: Point, b: Point) {
   require has_room_to_grow(box, reach)
 
   spec bounds = Obstacle.rectangle(box.grown(reach, reach))
@@ -57,7 +57,7 @@ proof fn nears_rectangle(box: Rectangle, reach: Radius, a: Point, b: Point) {
 
 spec fn is_in_pieces(
   box: Rectangle,
-  reach: Radius,
+  reach: Distance,
   a: Point,
   b: Point,
   part: Int,
@@ -75,7 +75,14 @@ spec fn is_in_pieces(
         or covers(dot(box.high.x, box.high.y, reach), a, b, part, whole))
 }
 
-proof fn near_rectangle(box: Rectangle, reach: Radius, a: Point, b: Point, part: Int, whole: Int) {
+proof fn near_rectangle(
+  box: Rectangle,
+  reach: Distance,
+  a: Point,
+  b: Point,
+  part: Int,
+  whole: Int,
+) {
   require has_room_to_grow(box, reach), whole > 0
 
   claim is_in_pieces(box, reach, a, b, part, whole)
