@@ -26,8 +26,9 @@ pub fn Limits.allows(self, line: [Vector]) -> Bool {
     and (@touched is none or ends.any(i => @is_contact(line[i - 1], line[i])))
 }
 
+// Cutting and averaging keep a line on the board. Where a point is shifted, that's checked first.
 pub fn rounded(position: Vector) -> Point {
-  position.nearest_point() else panic("it's an average of points on the board")
+  position.nearest_point() else panic("a line that's being redrawn stays on the board")
 }
 
 // How many times half of the pins are pulled out and placed again.

@@ -2,10 +2,13 @@
 //
 // Averaging can't remove such a shake. It may leave the rest of the line a little above the start,
 // and spreading that climb over a short way makes a slope that's too gentle for a bead at rest.
+import ./courses { Course }
+import ./drafts { Draft }
 import ./easing { Limits }
 import ./geometry { Vector }
 import ./polylines
 import ./tracks { Track }
+import ./trends
 
 // Whatever the wobble, an opening that goes further than this share of a line's length was meant.
 const max_opening = 0.1
@@ -74,12 +77,21 @@ fn bending(line: [Vector]) -> F64 {
   if line.size > 2 { angle / length } else { 0.0 }
 }
 
+// The track from a joint on, moved to begin at the start. Returns none if the limits forbid that.
+pub fn cut_off(track: Track, joint: Int, course: Course) -> Draft? {
+  start = track.start().vector()
+  var draft = Draft.of(track, joint, course)
+  draft.line = trends.begun_on_trend(draft.line, draft.end_of_first_piece(), start)
+  draft.shift(try shifts_onto(start, draft.line, draft.limits))
+  draft
+}
+
 // The least share of a line that its shift may be spread over.
 const least_spread = 0.001
 
 // A shift for each point, that puts the first on the start and keeps the slope that it sets off at.
 // They fade over as much of the line as the obstacles allow. Returns none if that's too little.
-pub fn shifts_onto(start: Vector, line: [Vector], limits: Limits) -> List<Vector>? {
+fn shifts_onto(start: Vector, line: [Vector], limits: Limits) -> List<Vector>? {
   along = polylines.distances(line)
   var spread = along[line.size - 1]
   while spread > along[line.size - 1] * least_spread {

@@ -1,5 +1,6 @@
 import math { pi, tau }
 import random
+import ./geometry { Vector }
 import ./helpers { box, course_to, disk, point, track }
 import ./tracks { Lines }
 import ./samples
@@ -256,8 +257,10 @@ test "a straight line stays straight" {
 
 test "a shake that helps its bead is left in" {
   lucky = track([(0.0, 0.0), (0.0, -0.04), (10.0, -4.0)])
-  expect redrawn(lucky, Redrawing {}, hall()) is not none
-    and steady(lucky, hall()).points == lucky.points
+  draft = Draft.of(lucky, 0, hall())
+  calmer = draft.smoothed(lucky, F64(hall().wobble))
+  expect calmer.line != draft.line and calmer.thinned() is not none
+  expect steady(lucky, hall()).points == lucky.points
 }
 
 test "nothing changes with no wobble, or for a track that's typed straight" {
