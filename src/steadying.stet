@@ -48,19 +48,12 @@ fn steady(track: Track, course: Course) -> Track {
   proof nearness.stays_near_itself(track.points, course.wobble)
   if not drafts.can_redraw(track, course) { return track }
   var best = smoothed(track, course) else copy track
-  ends = openings.shake_ends(track, F64(course.wobble))
-  if ends.kink is some(joint)
-      and begun_at(joint, track, course) is some(trimmed)
-      and does_better(trimmed, best, course) {
-    best = trimmed
-  }
-
-  // This may take off some of the line that was meant, so it's a last resort.
-  if ends.edge is some(joint)
-      and is_stuck(best, course)
-      and begun_at(joint, track, course) is some(trimmed)
-      and does_better(trimmed, best, course) {
-    best = trimmed
+  for cut in openings.cuts(track, F64(course.wobble)) {
+    if cut.is_worth_trying(best, course)
+        and begun_at(cut.joint, track, course) is some(trimmed)
+        and openings.held_back(best, trimmed, course) {
+      best = trimmed
+    }
   }
 
   best
@@ -80,19 +73,6 @@ fn begun_at(joint: Int, track: Track, course: Course) -> Track? {
   calmer = accepted(draft.smoothed(track, F64(course.wobble)), track, course)
   plain = accepted(draft, track, course) else return calmer
   if calmer is some(line) and is_no_slower(line, plain, course) { line } else { plain }
-}
-
-// Whether an opening plainly held its bead back: by 0.5% of its time, or from getting under way.
-fn does_better(trimmed: Track, whole: Track, course: Course) -> Bool {
-  after = descents.descend(trimmed, course.friction).finishing_time()
-    else return is_stuck(whole, course) and not is_stuck(trimmed, course)
-  before = descents.descend(whole, course.friction).finishing_time() else return true
-  after < before - before / 200
-}
-
-fn is_stuck(track: Track, course: Course) -> Bool {
-  descents.descend(track, course.friction) is :stalled(stall)
-    and track.start().offset_to(stall.at).length() <= F64(course.wobble)
 }
 
 // The draft as a track. Returns none if that would break one of the rules that `steady` keeps.

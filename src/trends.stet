@@ -11,17 +11,8 @@ const least_waver = 3.0
 // The shares of a line's length that a trend is tried on.
 const stretches = [0.4, 0.28, 0.2, 0.14, 0.1, 0.07, 0.05, 0.035, 0.025]
 
-// A shaky line's own first point is a poor guide to where it was meant to begin. This swings its
-// first straight piece, which ends at `joint`, to begin on the trend. A steady line is left alone.
-pub fn begun_on_trend(take line: List<Vector>, joint: Int, start: Vector) -> List<Vector> {
-  meant = beginning(line, start) else return line
-  miss = meant - line[0]
-  for i in 0..joint { line[i] += miss * (1.0 - F64(i) / F64(joint)) }
-  line
-}
-
-// Where the trend begins, if it's carried back as far as the start.
-fn beginning(line: [Vector], start: Vector) -> Vector? {
+// Where the trend begins, if it's carried back as far as the start. It's none for a steady line.
+pub fn beginning(line: [Vector], start: Vector) -> Vector? {
   along = polylines.distances(line)
   fits = stretches.filter_map(share => {
     count = along.partition_point(distance => distance <= along[line.size - 1] * share)
