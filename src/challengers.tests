@@ -1,6 +1,8 @@
 import math { pi }
 import ./geometry { Point }
-import ./helpers { box, course_to, disk, track }
+import ./helpers { box, course_to, disk, gap, track }
+import ./races
+import ./samples { Plan }
 
 fn from_ramp(course: Course, tries: Size, seed: Int = 1) -> Challenger {
   ramp = Track.joining([course.start, course.finish], :straight) else panic("the ends differ")
@@ -54,4 +56,54 @@ test "a sketch is no use if it's blocked, stalls or ends somewhere else" {
   ]
 
   expect best_from(sketches, course, Effort { adjustments: 10, seed: 1 }) is none
+}
+
+type Eighths = Int where 0 <= it <= 16
+
+test "a clearance changes no entry, and gives way only to one that would win" (
+  plan: Plan,
+  eighths: Eighths,
+) {
+  plain = plan.race().course
+  meters = plan.unit.meters * F64(eighths) / 8.0
+  course = Course { ..plain, clearance: helpers.point(meters, 0.0).x }
+  effort = Effort { adjustments: 10, seed: 1 }
+  race = races.hold(course, effort)
+  expect race.standings == races.hold(plain, effort).standings
+
+  best =
+    standings.winner(race.standings.map(standing => standing.run)).map(i => race.standings[i].run)
+  own = race.challenger else {
+    expect best is none
+    return
+  }
+
+  expect obstacles.first_touched(own.track.points, course.obstacles) is none
+  if best is some(run) { expect run.legal_time() is some(time) and own.time <= time }
+  room = gap(own.track, course.obstacles)
+  if room <= meters - 1e-9 {
+    expect best is some(run) and room > gap(run.entry.track, course.obstacles) - 1.001e-6
+    clear = search(course, race.standings.map(standing => standing.run), effort)
+    if clear is some(rival) {
+      expect best?.legal_time() is some(time) and time < rival.time
+    }
+  }
+}
+
+test "the widest distance is found to within 5%" (a: Distance, b: Distance, c: Distance) {
+  [enough, limit, too_much] = [a, b, c].sorted() else panic("there are three")
+  found = widest_between(enough, too_much, distance => distance <= limit)
+  expect limit * 95 / 100 <= found <= limit
+}
+
+test "asking for more never finds less, whichever distances work" (
+  a: Distance,
+  b: Distance,
+  c: Distance,
+  salt: u8,
+) {
+  [enough, less, more] = [a, b, c].sorted() else panic("there are three")
+  found =
+    [less, more].map(most => widest_between(enough, most, distance => (distance + salt) % 3 > 0))
+  expect found[0] <= found[1]
 }

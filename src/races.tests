@@ -1,6 +1,7 @@
+// How the challenger does in whole races.
 import ./courses { Entry }
 import ./helpers { box, course_to, disk, gap, track }
-import ./samples { Plan }
+import ./routes { Aim }
 import ./steadying
 import ./submissions { Submission }
 
@@ -155,54 +156,4 @@ test "a clearance that can be kept is nearly kept when a larger one is asked for
   kept = min(gap(challenger_of(course).track, in_the_way), F64(smaller) / 100.0)
   wary = challenger_of(Course { ..course, clearance: course.clearance + excess })
   expect gap(wary.track, in_the_way) > 0.85 * kept
-}
-
-type Eighths = Int where 0 <= it <= 16
-
-test "a clearance changes no entry, and gives way only to one that would win" (
-  plan: Plan,
-  eighths: Eighths,
-) {
-  plain = plan.race().course
-  meters = plan.unit.meters * F64(eighths) / 8.0
-  course = Course { ..plain, clearance: helpers.point(meters, 0.0).x }
-  effort = Effort { adjustments: 10, seed: 1 }
-  race = hold(course, effort)
-  expect race.standings == hold(plain, effort).standings
-
-  best =
-    standings.winner(race.standings.map(standing => standing.run)).map(i => race.standings[i].run)
-  own = race.challenger else {
-    expect best is none
-    return
-  }
-
-  expect obstacles.first_touched(own.track.points, course.obstacles) is none
-  if best is some(run) { expect run.legal_time() is some(time) and own.time <= time }
-  room = gap(own.track, course.obstacles)
-  if room <= meters - 1e-9 {
-    expect best is some(run) and room > gap(run.entry.track, course.obstacles) - 1.001e-6
-    clear = search(course, race.standings.map(standing => standing.run), effort)
-    if clear is some(rival) {
-      expect best?.legal_time() is some(time) and time < rival.time
-    }
-  }
-}
-
-test "the widest distance is found to within 5%" (a: Distance, b: Distance, c: Distance) {
-  [enough, limit, too_much] = [a, b, c].sorted() else panic("there are three")
-  found = widest_between(enough, too_much, distance => distance <= limit)
-  expect limit * 95 / 100 <= found <= limit
-}
-
-test "asking for more never finds less, whichever distances work" (
-  a: Distance,
-  b: Distance,
-  c: Distance,
-  salt: u8,
-) {
-  [enough, less, more] = [a, b, c].sorted() else panic("there are three")
-  found =
-    [less, more].map(most => widest_between(enough, most, distance => (distance + salt) % 3 > 0))
-  expect found[0] <= found[1]
 }
