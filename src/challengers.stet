@@ -155,7 +155,7 @@ fn borrowed_routes(course: Course, runs: [Run]) -> List<Track> {
   // The best entry may show a quicker way round, even if it goes too near.
   if standings.winner(runs) is some(best) {
     track = runs[best].entry.track
-    if not obstacles.is_clear(track.points, course.obstacles, course.clearance)
+    if not is_clear(track, course)
         and adjustments.pushed_clear(track, course.obstacles, course.clearance) is some(moved) {
       sketches.push(moved)
     }
@@ -173,25 +173,7 @@ fn best_clear(runs: [Run], course: Course) -> Size? {
     }
   }
 
-  var best: Size? = none, record = Int.max_value()
-  for i, run in runs {
-    invariant if best is some(so_far) {
-      so_far < i
-        and keeps_clear(runs[so_far], course)
-        and runs[so_far].legal_time() is some(time)
-        and time == record
-    } else {
-      record == Int.max_value()
-    }
-
-    time = run.legal_time() else continue
-    if time < record
-        and obstacles.is_clear(run.entry.track.points, course.obstacles, course.clearance) {
-      (best, record) = (i, time)
-    }
-  }
-
-  best
+  standings.winner_among(runs, run => is_clear(run.entry.track, course))
 }
 
 spec fn keeps_clear(run: Run, course: Course) -> Bool {
@@ -211,7 +193,7 @@ fn best_from(sketches: [Track], course: Course, effort: Effort) -> Challenger? {
 
   var best: Challenger? = none
   for sketch in sketches {
-    time = legal_time(sketch, course) else continue
+    time = clear_time(sketch, course) else continue
     rival = refine(sketch, time, course, effort)
     if best is some(so_far) and so_far.time <= rival.time { continue }
     best = rival
@@ -227,14 +209,14 @@ fn refine(sketch: Track, first_time: Microseconds, course: Course, effort: Effor
   // Cutting the sketch up rounds its points, which can make it slower or graze an obstacle.
   unchanged = Challenger { track: sketch, time: first_time, first_time, kept: 0 }
   var track = adjustments.made_flexible(sketch) else return unchanged
-  var time = legal_time(track, course) else return unchanged
+  var time = clear_time(track, course) else return unchanged
   var rng = random.new(effort.seed), kept = 0
   for _ in 0..effort.adjustments {
     // The track is legal after every adjustment, so the search can stop at any point.
     invariant is_clear_run(track, time, course)
 
     proposal = adjustments.propose(track, edit rng) else continue
-    time = legal_time(proposal, course, to_beat: time) else continue
+    time = clear_time(proposal, course, to_beat: time) else continue
     track = proposal
     kept += 1
   }
@@ -247,7 +229,7 @@ fn refine(sketch: Track, first_time: Microseconds, course: Course, effort: Effor
 }
 
 // The track's time, if it keeps the clearance and its bead finishes sooner than `to_beat`.
-pub fn legal_time(track: Track, course: Course, to_beat: Microseconds? = none) -> Microseconds? {
+pub fn clear_time(track: Track, course: Course, to_beat: Microseconds? = none) -> Microseconds? {
   claim if result is some(time) { is_clear_run(track, time, course) }
 
   if track.start() != course.start or track.finish() != course.finish { return none }
@@ -255,5 +237,9 @@ pub fn legal_time(track: Track, course: Course, to_beat: Microseconds? = none) -
 
   // Most proposals end here, before the obstacles, which may be many.
   if to_beat is some(limit) and time >= limit { return none }
-  if obstacles.is_clear(track.points, course.obstacles, course.clearance) { time } else { none }
+  if is_clear(track, course) { time } else { none }
+}
+
+fn is_clear(track: Track, course: Course) -> Bool {
+  obstacles.is_clear(track.points, course.obstacles, course.clearance)
 }

@@ -34,7 +34,7 @@ test "there's no challenger if the finish is above the start" {
 test "the challenger starts from both of its own routes" {
   // On the second course, only the route that saves heat gets through.
   course = each(course_to(4.0, -3.0, 0.1), course_to(10.0, -4.0, 0.3, [disk(8.0, -3.1, 1.0)]))
-  times = Aim.all.filter_map(aim => challengers.legal_time(try routes.find(course, aim), course))
+  times = Aim.all.filter_map(aim => challengers.clear_time(try routes.find(course, aim), course))
   expect hold(course, Effort { adjustments: 0, seed: 1 }).challenger is some(own)
     and own.time == times.min()
 }

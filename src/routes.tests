@@ -2,7 +2,7 @@ import ./challengers
 import ./helpers { box, course_to, disk }
 
 fn has_legal_route(course: Course, aim: Aim) -> Bool {
-  find(course, aim) is some(route) and challengers.legal_time(route, course) is not none
+  find(course, aim) is some(route) and challengers.clear_time(route, course) is not none
 }
 
 test "it threads a gap of a centimeter in a wall" {
@@ -54,5 +54,5 @@ test "a route that it finds is legal" (
 
   course = course_to(6.0, -3.0, F64(grip - 1) / 150.0, in_the_way)
   route = find(course, aim) else return
-  expect challengers.legal_time(route, course) is not none
+  expect challengers.clear_time(route, course) is not none
 }

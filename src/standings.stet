@@ -40,8 +40,35 @@ pub fn winner(runs: [Run]) -> Size? {
     }
   }
 
-  best = try runs.find_min_by(run => run.legal_time() else Int.max_value())
-  if runs[best].legal_time() is none { none } else { best }
+  winner_among(runs, _ => true)
+}
+
+// The same among the runs that qualify, and the first of them in a tie. The test may be slow, so a
+// run is only put to it if it would take the lead.
+pub fn winner_among(runs: [Run], qualifies: fn(Run) -> Bool) -> Size? {
+  claim if result is some(best) { best < runs.size and qualifies(runs[best]) }
+  claim every run in runs {
+    if run.legal_time() is some(time) and qualifies(run) {
+      result is some(best) and runs[best].legal_time() is some(record) and record <= time
+    }
+  }
+
+  var best: Size? = none, record = Int.max_value()
+  for i, run in runs {
+    invariant if best is some(so_far) {
+      so_far < i
+        and qualifies(runs[so_far])
+        and runs[so_far].legal_time() is some(time)
+        and time == record
+    } else {
+      record == Int.max_value()
+    }
+
+    time = run.legal_time() else continue
+    if time < record and qualifies(run) { (best, record) = (i, time) }
+  }
+
+  best
 }
 
 // Just the legal finishers have a rank, so a bead that stalled never does.

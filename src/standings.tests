@@ -29,3 +29,16 @@ test "stalled and illegal entries come last, and push nobody down" {
   expect summary(runs) == "fair1 stuck0 cheat0"
   expect summary([]) == ""
 }
+
+test "the winner is the first of the quickest legal finishers that qualify" {
+  runs = [
+    run("cheat", :finished(1), 0),
+    run("slow", :finished(9)),
+    run("quick", :finished(5)),
+    run("twin", :finished(5)),
+  ]
+
+  expect winner(runs) == 2 and winner(runs[..1]) is none
+  expect winner_among(runs, each => each.entry.name != "quick") == 3
+  expect winner_among(runs, _ => false) is none
+}
