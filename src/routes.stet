@@ -50,12 +50,7 @@ pub fn find(course: Course, aim: Aim) -> Track? {
 }
 
 fn is_blocked(from: Point, to: Point, course: Course) -> Bool {
-  // This gives the same answer, and is up to twice as quick.
-  if course.clearance == 0 {
-    return course.obstacles.any(obstacle => obstacle.touches(from, to))
-  }
-
-  course.obstacles.any(obstacle => obstacle.is_within(course.clearance, from, to))
+  not obstacles.is_clear([from, to], course.obstacles, course.clearance)
 }
 
 fn reached(arrivals: [Arrival?], place: Int) -> Arrival {
