@@ -4,6 +4,7 @@ import unicode
 import ./beads { Friction }
 import ./geometry { Distance, Point, micrometers_per_meter }
 import ./obstacles { Circle, Obstacle, Rectangle }
+import ./splines
 import ./tracks { Lines, Track }
 
 pub const challenger_name = "Challenger"
@@ -118,7 +119,8 @@ fn to_entry(entry: EntryFile, start: Point, finish: Point) -> Entry {
   var path: List<Point> = [start]
   for place in entry.through { path.push(to_point(place)) }
   path.push(finish)
-  track = Track.drawn(path, entry.lines) else panic("the ends differ, and the curve has room")
+  track =
+    splines.typed_track(path, entry.lines) else panic("the ends differ, and the curve has room")
   Entry { name: unicode.trim(entry.name), track, is_ruled: entry.lines is :straight }
 }
 

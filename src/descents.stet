@@ -2,6 +2,7 @@
 // can't finish later, since it never again has the energy to pass that place.
 import ./beads { Bead, Friction, energy_of }
 import ./geometry { Point }
+import ./splines
 import ./tracks { Lines, Track }
 
 pub type Microseconds = Int where 0 <= it <= 1 << 62
@@ -96,7 +97,7 @@ pub fn descend(track: Track, friction: Friction) -> Outcome {
 // its places and the finish are all below the start.
 pub proof fn low_drawings_finish(path: [Point], lines: Lines) {
   require path.size <= 1 << 48, tracks.is_below_start(path)
-  claim if Track.drawn(path, lines) returns some(track) {
+  claim if splines.typed_track(path, lines) returns some(track) {
     if descend(track, 0.0) returns outcome { outcome is :finished(_) }
   }
 }

@@ -1,6 +1,7 @@
 import math { pi }
 import ./geometry { Vector }
 import ./helpers { point, track }
+import ./splines
 
 const g = 9.81
 
@@ -123,7 +124,7 @@ test "a curve takes the same time however densely it's traced, and scales with i
 type Percent = Int where 0 <= it <= 100
 
 test "any track on the board can be timed" (path: List<Point>, lines: tracks.Lines, grip: Percent) {
-  any_track = Track.drawn(path, lines) else return
+  any_track = splines.typed_track(path, lines) else return
   _ = descend(any_track, F64(grip) / 100.0)
 }
 

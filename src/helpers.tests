@@ -3,6 +3,7 @@ import ./beads
 import ./courses { Course }
 import ./geometry { Point, Vector }
 import ./obstacles { Circle, Obstacle, Rectangle }
+import ./splines
 import ./tracks { Lines, Track }
 
 pub fn point(x: F64, y: F64) -> Point {
@@ -10,7 +11,8 @@ pub fn point(x: F64, y: F64) -> Point {
 }
 
 pub fn track(path: [(F64, F64)], lines: Lines = :straight) -> Track {
-  Track.drawn(path.map(((x, y)) => point(x, y)), lines) else panic("a test's track has a length")
+  splines.typed_track(path.map(((x, y)) => point(x, y)), lines)
+    else panic("a test's track has a length")
 }
 
 pub fn disk(x: F64, y: F64, radius: F64) -> Obstacle {
