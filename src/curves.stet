@@ -3,7 +3,7 @@ import ./geometry { Vector }
 import ./transforms { Transform }
 
 // How far a piece may stray from its curve, as a share of its distance from the start. It cuts a
-// student's drawing into a few hundred pieces.
+// student's track into a few hundred pieces.
 const max_straying = 2e-5
 
 // In micrometers. Two ways of working out one place differ by less than this.

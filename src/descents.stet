@@ -93,9 +93,9 @@ pub fn descend(track: Track, friction: Friction) -> Outcome {
   :finished(microseconds(seconds))
 }
 
-// A student never loses to a hill that they didn't draw: with no friction, a drawing finishes if
-// its places and the finish are all below the start.
-pub proof fn low_drawings_finish(path: [Point], lines: Lines) {
+// A student never loses to a hill that they didn't type: with no friction, a typed track finishes
+// if its places and the finish are all below the start.
+pub proof fn low_typed_tracks_finish(path: [Point], lines: Lines) {
   require path.size <= 1 << 48, tracks.is_below_start(path)
   claim if splines.typed_track(path, lines) returns some(track) {
     if descend(track, 0.0) returns outcome { outcome is :finished(_) }

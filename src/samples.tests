@@ -50,7 +50,7 @@ type Small = Int where -4 <= it <= 4
 type Extent = Int where 0 <= it <= 2
 type Percent = Int where 0 <= it <= 100
 type Places = List<(Small, Small)> where it.size <= 4
-type Drawings = List<(Places, Lines)> where it.size <= 4
+type Entries = List<(Places, Lines)> where it.size <= 4
 type Shape = circle(Small, Small, Extent) | rectangle(Small, Small, Extent, Extent)
 type Shapes = List<Shape> where it.size <= 3
 
@@ -65,7 +65,7 @@ pub data Plan {
   finish: (Small, Small),
   grip: Percent,
   shapes: Shapes,
-  drawings: Drawings,
+  entries: Entries,
   unit: Unit,
 }
 
@@ -80,7 +80,7 @@ pub fn Plan.race(self) -> Race {
   })
 
   var entries = List<Entry>()
-  for index, (places, lines) in @drawings {
+  for index, (places, lines) in @entries {
     through = places.map(((x, y)) => (F64(x) * unit, F64(y) * unit))
     entries.push(Entry { name: "E{index}", track: track([start] + through + [finish], lines) })
   }

@@ -1,4 +1,4 @@
-// The drawing of the course: a grid, the obstacles, and the tracks with their marks and beads.
+// The picture of the course: a grid, the obstacles, and the tracks with their marks and beads.
 import markup
 import ./animation { animate }
 import ./courses { Course }

@@ -4,14 +4,14 @@ import ./curves { Bezier }
 import ./geometry { Point, Vector }
 import ./tracks { Lines, Track, is_below_start, shortest_piece }
 
-// The track through a student's points. Returns none if they're all the same, or if the curve
+// The track through the typed places. Returns none if they're all the same, or if the curve
 // through them leaves the board.
 pub fn typed_track(path: [Point], lines: Lines) -> Track? {
   claim if result is some(track) {
     track.start() == path.first() and track.finish() == path.last()
   }
 
-  // A straight track has just the student's points, in order.
+  // A straight track has just those places, in order.
   claim if lines is :straight and result is some(track) { track.points == path.deduped() }
 
   // A smooth one has no hills between the points that it keeps.
@@ -21,7 +21,7 @@ pub fn typed_track(path: [Point], lines: Lines) -> Track? {
     }
   }
 
-  // No track climbs back to its start unless the student's points do.
+  // No track climbs back to its start unless the typed places do.
   claim if is_below_start(path) and result is some(track) { is_below_start(track.points) }
 
   outline = try Track.joining(path, :straight)
@@ -150,7 +150,7 @@ fn level(knots: [Point], edit tangents: List<Vector>, span: Int) {
   }
 }
 
-// 1 if the drawing passes a knot to the right, -1 if to the left, and 0 if neither. Where it turns
+// 1 if the places pass a knot to the right, -1 if to the left, and 0 if neither. Where it turns
 // back, the flatter side decides, which leaves the steeper one room to swing round.
 fn heading(knots: [Point], i: Int) -> F64 {
   before = if i > 0 { knots[i - 1].direction_to(knots[i]).x } else { 0.0 }
@@ -158,8 +158,8 @@ fn heading(knots: [Point], i: Int) -> F64 {
   (before + after).sign()
 }
 
-// A knot's direction, going by its neighbors. Its length is at most 1, and less where the drawing
-// turns sharply, so the curve never swings out by more than a third of the way between two knots.
+// A knot's direction, going by its neighbors. Its length is at most 1, and less where the places
+// turn sharply, so the curve never swings out by more than a third of the way between two knots.
 fn natural_tangent(knots: [Point], i: Int) -> Vector {
   require knots.size >= 3
 

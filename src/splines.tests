@@ -5,7 +5,7 @@ import ./tracks { Curvature }
 
 type Small = Int where -4 <= it <= 4
 
-test "a straight drawing keeps its corners, and drops a repeated point" {
+test "a straight track keeps its corners, and drops a repeated point" {
   ramp = track([(0.0, 1.0), (0.0, 0.0), (0.0, 0.0), (2.0, 0.0)])
   expect ramp.points == [point(0.0, 1.0), point(0.0, 0.0), point(2.0, 0.0)]
   expect ramp.corner(1).is_near(pi / 2.0, 1e-12)
@@ -17,7 +17,7 @@ test "one place isn't a track" {
   expect typed_track([point(1.0, 1.0), point(1.0, 1.0)], :smooth) is none
 }
 
-test "a smooth drawing through points of a circle follows the circle" {
+test "a smooth track through points of a circle follows the circle" {
   bowl = track(
     List.filled_by(13, i => {
       angle = pi * F64(i) / 12.0
@@ -37,17 +37,17 @@ test "a smooth drawing through points of a circle follows the circle" {
   expect bowl.curvature(at + 1, at).first_half == -bowl.curvature(at, at + 1).second_half
 }
 
-test "a smooth drawing that doubles back has a corner there" {
+test "a smooth track that doubles back has a corner there" {
   hairpin = track([(0.0, 2.0), (1.0, 0.0), (0.0, 2.0)], :smooth)
   expect hairpin.corner(hairpin.points.size / 2) > 3.0
 }
 
-test "a smooth drawing may pass its finish on the way" {
+test "a smooth track may pass its finish on the way" {
   there_and_back = track([(0.0, 0.0), (0.0, 1.0), (0.0, 0.0), (0.0, 1.0)], :smooth)
   expect there_and_back.points.count(each => each == point(0.0, 1.0)) == 2
 }
 
-test "a smooth drawing passes through its points, in order" (places: List<(Small, Small)>) {
+test "a smooth track passes through its points, in order" (places: List<(Small, Small)>) {
   var knots = places.map(((x, y)) => point(F64(x), F64(y)))
   knots.dedup()
   if knots.size < 2 { return }
@@ -131,10 +131,10 @@ fn has_hairpin(curve: [Vector]) -> Bool {
 
 type Across = Int where -20 <= it <= 100
 type Down = Int where 1 <= it <= 60
-type Drawing = List<(Across, Down)> where 1 <= it.size <= 6
+type Through = List<(Across, Down)> where 1 <= it.size <= 6
 type Percent = Int where 0 <= it <= 100
 
-fn knots_of(places: Drawing) -> List<Point> {
+fn knots_of(places: Through) -> List<Point> {
   through = places.map(((x, y)) => point(F64(x) / 10.0, F64(-y) / 10.0))
   var knots = [point(0.0, 0.0)] + through + [point(10.5, -6.5)]
   knots.dedup()
@@ -143,11 +143,11 @@ fn knots_of(places: Drawing) -> List<Point> {
 
 // Near a stall, the least change in friction changes the time a lot. So the time has to be between
 // the true ones for a little less friction and a little more, and that covers stalls too.
-fn check_time(places: Drawing, grip: Percent) {
+fn check_time(places: Through, grip: Percent) {
   knots = knots_of(places)
   friction = (F64(grip) / 100.0).powi(2)
-  drawn = typed_track(knots, :smooth) else panic("it has a length")
-  time = descents.descend(drawn, friction).finishing_time().map(micros => F64(micros) / 1e6)
+  typed = typed_track(knots, :smooth) else panic("it has a length")
+  time = descents.descend(typed, friction).finishing_time().map(micros => F64(micros) / 1e6)
     else F64.infinity()
 
   curve = true_curve(knots, steered_tangents(knots))
@@ -156,7 +156,7 @@ fn check_time(places: Drawing, grip: Percent) {
   expect time <= true_seconds(curve, friction + doubt) + 0.001
 }
 
-test "any smooth drawing takes the time of its true curve" (places: Drawing, grip: Percent) {
+test "any smooth track takes the time of its true curve" (places: Through, grip: Percent) {
   check_time(places, grip)
 }
 
@@ -183,7 +183,7 @@ test "places in a line make no bends" (step: (Step, Step), gaps: List<Down>) {
   expect line.points.all(at => at.x * step.1 == at.y * step.0)
 }
 
-// A drawing on a coarse grid, where level stretches, peaks and turns back are common. Its rows are
+// Places on a coarse grid, where level stretches, peaks and turns back are common. Its rows are
 // from a micrometer to a meter apart.
 data Sketch { places: Places, squashing: Squashing }
 type Places = List<(Small, Small)> where 2 <= it.size <= 7
@@ -210,7 +210,7 @@ test "a smooth track is never above both of two neighboring places" (sketch: Ske
   }
 }
 
-test "with no friction, any drawing below its start finishes" (sketch: Sketch) {
+test "with no friction, any typed track below its start finishes" (sketch: Sketch) {
   expect descents.descend(smooth(sketch.path(5)), 0.0) is :finished(_)
 }
 
@@ -254,7 +254,7 @@ fn hills(knots: [Point], tangents: [Vector]) -> List<F64> {
   })
 }
 
-test "a curve is only changed where it breaks a rule" (places: Drawing) {
+test "a curve is only changed where it breaks a rule" (places: Through) {
   knots = knots_of(places)
   natural = List.filled_by(knots.size, i => natural_tangent(knots, i))
   steered = steered_tangents(knots)

@@ -74,7 +74,7 @@ pub fn Element.frames(self, attribute: Str) -> List<F64> {
   values[25..=275]
 }
 
-// The drawing of the course.
+// The picture of the course.
 pub fn Element.scene(self) -> Element { @named("svg")[0] }
 
 // The clock and the results.
