@@ -51,19 +51,21 @@ pub fn Bezier.has_short_handle(self, share: F64, piece_before: Vector) -> Bool {
   @straying() > float_error and lengths.any(length => handle.length() < length * share)
 }
 
-// Where to cut this part of a span, in order, so that straight pieces follow it closely. They're
+// Where to cut the curve, in order, so that straight pieces follow it closely. They're
 // shortest in tight bends and near the track's start, where a small error costs a slow bead most.
-pub fn Bezier.cuts(self, span: Bezier, start: Vector) -> List<Vector> {
+pub fn Bezier.cuts(self, start: Vector) -> List<Vector> { @cuts_as_part_of(self, start) }
+
+fn Bezier.cuts_as_part_of(self, whole: Bezier, start: Vector) -> List<Vector> {
   (first, second) = @halves()
   middle = first.to
 
-  // The curve may turn sharply or change sides at a knot, and a long piece would hide that.
-  is_at_knot = @from == span.from or @to == span.to
-  allowed = if is_at_knot { 0.0 } else { (middle - start).length() * max_straying }
+  // The curve may turn sharply or change sides at either end, and a long piece would hide that.
+  is_at_end = @from == whole.from or @to == whole.to
+  allowed = if is_at_end { 0.0 } else { (middle - start).length() * max_straying }
 
   // Within a micrometer, rounding the cut would do more harm than good.
   if @straying() <= max(allowed, 1.0) { return [] }
-  first.cuts(span, start) + [middle] + second.cuts(span, start)
+  first.cuts_as_part_of(whole, start) + [middle] + second.cuts_as_part_of(whole, start)
 }
 
 // The curve is at most about this far from the straight piece between its ends.

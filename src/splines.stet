@@ -100,8 +100,7 @@ fn span_cuts(knots: [Point], tangents: [Vector], span: Int) -> List<Vector> {
   (from, to) = (knots[span].vector(), knots[span + 1].vector())
   leaving = from + tangents[span] * reach(knots, span)
   arriving = to - tangents[span + 1] * reach(knots, span)
-  curve = Bezier { from, leaving, arriving, to }
-  curve.cuts(curve, knots[0].vector())
+  Bezier { from, leaving, arriving, to }.cuts(knots[0].vector())
 }
 
 // The curve's direction at each knot. It's the natural one, unless that would set off too gently or

@@ -50,7 +50,7 @@ fn cut_up(stroke: Stroke) -> List<Joint> {
     stroke.filter(curve => curve.heading() is not none and curve.reversed().heading() is not none)
   for i, curve in moving {
     knot = joints.size - 1
-    for at in curve.cuts(curve, stroke[0].from) + [curve.to] { joints.push(Joint { at }) }
+    for at in curve.cuts(stroke[0].from) + [curve.to] { joints.push(Joint { at }) }
     if i > 0 {
       joints[knot] = meeting(moving[i - 1], curve, joints[knot - 1].at, joints[knot + 1].at)
     }
