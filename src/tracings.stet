@@ -3,7 +3,7 @@ import ./curves { Bezier }
 import ./geometry { Point, Vector, max_coordinate, max_place }
 import ./polylines
 import ./strokes { Stroke }
-import ./tracks { Joint, Track }
+import ./tracks { Joint, Meeting, Track }
 
 // How near an end has to be, as a share of the distance from the start to the finish. The extra
 // keeps a float's error from refusing an end that's right on the limit.
@@ -26,15 +26,24 @@ pub fn track(stroke: Stroke, start: Point, finish: Point) -> Track? {
   if not stroke.all(curve => may_be_in_range(curve)) { return none }
   joints = shifted(cut_up(stroke), start.vector(), finish.vector())
   line = joints.map(joint => joint.at)
-  kept =
-    polylines.needed(line, (from, to) => joints[from + 1..to].all(joint => joint.swing.is_empty()))
-  for i in kept {
-    at = try line[i].nearest_point()
+  needed =
+    polylines.needed(line, (from, to) => not joints[from + 1..to].any(joint => swings(joint)))
+  exact = needed.map(i => joints[i])
+  var rounded = List<Joint>()
+  for joint in exact {
+    at = try joint.at.nearest_point()
     if at.x.abs() > max_place or at.y.abs() > max_place { return none }
+    rounded.push(Joint { ..joint, at: at.vector() })
   }
 
-  Track.jointed(kept.map(i => joints[i]))
+  // A line's turns are measured between its rounded places, as any other track's are. But the
+  // pieces around a swing are so short that rounding would turn them by several degrees. Two
+  // neighboring turns have to agree on the piece between them, so such a line is measured unrounded
+  // throughout.
+  Track.jointed(if exact.any(joint => swings(joint)) { exact } else { rounded })
 }
+
+fn swings(joint: Joint) -> Bool { joint.meeting is :swing(_) }
 
 // A cubic is never steered from over five times as far out as it goes. This turns away curves that
 // are too large to cut up, or whose numbers have overflowed.
@@ -52,7 +61,7 @@ fn cut_up(stroke: Stroke) -> List<Joint> {
     knot = joints.size - 1
     for at in curve.cuts(stroke[0].from) + [curve.to] { joints.push(Joint { at }) }
     if i > 0 {
-      joints[knot] = meeting(moving[i - 1], curve, joints[knot - 1].at, joints[knot + 1].at)
+      joints[knot].meeting = meeting(moving[i - 1], curve, joints[knot - 1].at, joints[knot + 1].at)
     }
   }
 
@@ -60,7 +69,7 @@ fn cut_up(stroke: Stroke) -> List<Joint> {
 }
 
 // How one curve meets the next, given the cuts on either side.
-fn meeting(first: Bezier, second: Bezier, cut_before: Vector, cut_after: Vector) -> Joint {
+fn meeting(first: Bezier, second: Bezier, cut_before: Vector, cut_after: Vector) -> Meeting {
   (at, back) = (first.to, first.reversed())
   (before, after) = (at - cut_before, cut_after - at)
   (some(way_back), some(heading)) =
@@ -75,10 +84,10 @@ fn meeting(first: Bezier, second: Bezier, cut_before: Vector, cut_after: Vector)
   // it's timed as a corner. Where there's none already, that's only right for the very tightest.
   share = if is_corner { 0.15 } else { 0.05 }
   if back.has_short_handle(share, after) or second.has_short_handle(share, before) {
-    return Joint { at, lines: :straight, swing: [arrival, heading] }
+    return :swing([arrival, heading])
   }
 
-  Joint { at, lines: if is_corner { :straight } else { :smooth } }
+  :plain(if is_corner { :straight } else { :smooth })
 }
 
 // Shares out the two ends' shifts by how far along the line a point is.
@@ -90,8 +99,10 @@ fn shifted(joints: [Joint], start: Vector, finish: Vector) -> List<Joint> {
     share = along[i] / along[last]
     Joint {
       at: joints[i].at + first_shift * (1.0 - share) + last_shift * share,
-      lines: joints[i].lines,
-      swing: joints[i].swing.map(way => way + drift * way.length()),
+      meeting: match joints[i].meeting {
+        :plain(lines) => :plain(lines)
+        :swing(ways) => :swing(ways.map(way => way + drift * way.length()))
+      },
     }
   })
 }

@@ -43,42 +43,51 @@ pub fn Track.joining(path: [Point], lines: Lines) -> Track? {
 }
 
 // A point of a drawn line, and how the pieces on either side of it meet.
-pub data Joint {
-  at: Vector,
-  lines: Lines = :smooth,
-  swing: List<Vector> = [],  // the directions that a corner turns through on its way
-}
+pub data Joint { at: Vector, meeting: Meeting = :plain(:smooth) }
 
-// Like `joining`, for a track that has both curves and corners.
+pub type Meeting =
+  | plain(Lines)         // as they would on a track with such lines
+  | swing(List<Vector>)  // at a corner that turns through these directions on its way
+
+// Like `joining`, for a track that has both curves and corners. Its points are the joints' places
+// once they're rounded, and its turns are measured between those places as they're given. Returns
+// none if they're all the same, or one is off the board.
 pub fn Track.jointed(path: [Joint]) -> Track? {
   var points = List<Point>(), joints = List<Joint>()
   for joint in path {
     point = try joint.at.nearest_point()
     if points.last() == point {
-      joints[joints.size - 1].swing.extend(joint.swing)
+      joints[joints.size - 1].meeting.absorb(joint.meeting)
     } else {
       points.push(point)
       joints.push(joint)
     }
   }
 
-  outline = try Track.joining(points, :straight)
-
-  // The pieces around a swing are so short that rounding would turn them by several degrees.
-  has_swing = joints.any(joint => not joint.swing.is_empty())
-  line = if has_swing { joints.map(joint => joint.at) } else { points.map(at => at.vector()) }
-  var turns = List.filled(outline.points.size, Turn {})
+  if points.size < 2 { return none }
+  var turns = List.filled(points.size, Turn {})
   for i in 1..joints.size - 1 {
-    turns[i] = joints[i].turn(line[i] - line[i - 1], line[i + 1] - line[i])
+    (before, after) = (joints[i].at - joints[i - 1].at, joints[i + 1].at - joints[i].at)
+    turns[i] = joints[i].meeting.turn(before, after)
   }
 
-  Track { points: outline.points, turns }
+  Track { points, turns }
 }
 
-fn Joint.turn(self, before: Vector, after: Vector) -> Turn {
-  if @swing.is_empty() { return turn_between(before, after, @lines) }
-  ways = [before] + @swing + [after]
-  Turn { corner: List.filled_by(ways.size - 1, i => ways[i].angle_to(ways[i + 1]).abs()).sum() }
+// Joints that round to one point become one, which still has to turn through all of their swings.
+fn Meeting.absorb(edit self, next: Meeting) {
+  :swing(more) = next else return
+  if edit self is :swing(ways) { ways.extend(more) } else { self = next }
+}
+
+fn Meeting.turn(self, before: Vector, after: Vector) -> Turn {
+  match self {
+    :plain(lines) => turn_between(before, after, lines)
+    :swing(through) => {
+      ways = [before] + through + [after]
+      Turn { corner: List.filled_by(ways.size - 1, i => ways[i].angle_to(ways[i + 1]).abs()).sum() }
+    }
+  }
 }
 
 fn turn_at(points: [Point], i: Int, lines: Lines) -> Turn {
