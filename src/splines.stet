@@ -149,7 +149,7 @@ fn level(knots: [Point], edit tangents: List<Vector>, span: Int) {
   }
 }
 
-// 1 if the places pass a knot to the right, -1 if to the left, and 0 if neither. Where it turns
+// 1 if the places pass a knot to the right, -1 if to the left, and 0 if neither. Where they turn
 // back, the flatter side decides, which leaves the steeper one room to swing round.
 fn heading(knots: [Point], i: Int) -> F64 {
   before = if i > 0 { knots[i - 1].direction_to(knots[i]).x } else { 0.0 }
