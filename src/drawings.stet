@@ -52,8 +52,14 @@ fn transformed(stroke: Stroke, transform: Transform) -> Stroke {
   stroke.map(curve => curve.transformed(transform))
 }
 
+// Some editors save styles as entities. These attributes can hide a stroke, so a drawing is refused
+// if an entity in one can't be read. One in any other attribute is left as it's written.
+const hiding_attributes: List<Text> = ["style", "display"]
+
 fn read(source: [u8]) -> Drawing {
-  elements = tags.read(source) catch e { fail malformed("line {e.line}", e.message) }
+  elements = tags.read(source, expanded: hiding_attributes) catch e {
+    fail malformed("line {e.line}", e.message)
+  }
 
   // Some programs give every element a prefix, as in `svg:path`.
   if elements[0].name.split(':').last() != "svg" { fail malformed("its first tag", "expected svg") }

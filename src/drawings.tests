@@ -94,6 +94,12 @@ test "a stroke is hidden or shown however its attribute is spelled" (
   }
 }
 
+test "an undeclared entity is only refused in a style or a display" {
+  attribute = each("style", "display", "id", "class", "fill")
+  is_refused = complaint("{posts}{bent}<g {attribute}='&x;'/>").ends_with("as plain text")
+  expect is_refused == (attribute is "style" | "display")
+}
+
 test "a stroke in defs is passed over, and the two circles aren't" {
   inside = "<defs>{posts}</defs>{bent}<defs><g>{ramp}</g></defs>"
   expect places("<svg>{inside}</svg>") == bent_places

@@ -1,5 +1,10 @@
 // The entities that an XML file declares, which are names for pieces of text.
 import html
+import scan
+
+// These are XML's own, so they go for tags and attributes too.
+pub const spaces = ascii_set(" \t\r\n")
+pub const ends_name = ascii_set(" \t\r\n<>/='\"")
 
 pub type Entities {
   texts: Map<Text, Text?> = Map(),  // it's none for one that's external
@@ -10,13 +15,29 @@ pub data NotPlain { name: Text }
 
 pub fn Entities.new() -> Entities { Entities {} }
 
+// Takes one whole piece of markup, and does nothing unless it declares an entity.
+pub fn Entities.note(edit self, markup: Str) {
+  var scanner = scan.new(markup)
+  if not scanner.eat("<!ENTITY") { return }
+  is_parameter = scanner.eat_token("%")
+  scanner.skip_while(spaces)
+  name = scanner.eat_until_one_of(ends_name)
+  if is_parameter {
+    @parameters.add(name)
+  } else if scanner.eat_token("'") {
+    @declare(name, scanner.eat_until('\''))
+  } else if scanner.eat_token("\"") {
+    @declare(name, scanner.eat_until('"'))
+  } else {
+    @declare(name, none)
+  }
+}
+
 // The first declaration of a name counts, and XML's own five can't be changed.
-pub fn Entities.declare(edit self, name: Str, written: Str?) {
+fn Entities.declare(edit self, name: Str, written: Str?) {
   if @texts.has(name) or name is "amp" | "lt" | "gt" | "quot" | "apos" { return }
   @texts[name] = written.map(text => with_numbers_decoded(text))
 }
-
-pub fn Entities.declare_parameter(edit self, name: Str) { @parameters.add(name) }
 
 // What an attribute's value stands for. It fails if that needs an entity which isn't plain text.
 pub fn Entities.expanded(self, written: Str) -> Text {

@@ -1,7 +1,7 @@
 // Reads the elements of an XML file, and passes over its text and comments.
 import html
 import scan { Scanner }
-import ./entities { Entities }
+import ./entities { Entities, ends_name, spaces }
 
 pub data Tag {
   name: Text,
@@ -12,12 +12,11 @@ pub data Tag {
 // It's empty if there's no such attribute.
 pub fn Tag.get(self, attribute: Str) -> Text { @attributes.get(attribute) else "" }
 
-const spaces = ascii_set(" \t\r\n")
-const ends_name = ascii_set(" \t\r\n<>/='\"")
 const ends_declaration = ascii_set(">['\"")
 
-// In the file's order, so the first is the one around all the others.
-pub fn read(source: [u8]) -> List<Tag> {
+// In the file's order, so the first is the one around all the others. The file's own entities
+// are only expanded in the attributes that `expanded` names. In the rest, they're left as written.
+pub fn read(source: [u8], expanded: [Text]) -> List<Tag> {
   text = decoded(source)
   var scanner = scan.new(text.trim_prefix("\u{FEFF}"))
   var tags = List<Tag>(), unclosed = List<Size>(), declared = Entities.new()
@@ -26,7 +25,7 @@ pub fn read(source: [u8]) -> List<Tag> {
     if scanner.is_at_end() { break }
     start = scanner.offset()
     if skip_aside(edit scanner) {
-      if tags.is_empty() { note_entity(scanner.text_since(start), edit declared) }
+      if tags.is_empty() { declared.note(scanner.text_since(start)) }
       continue
     }
 
@@ -44,7 +43,7 @@ pub fn read(source: [u8]) -> List<Tag> {
       if unclosed.is_empty() and not tags.is_empty() { scanner.expect_end() }
       scanner.expect_token("<")
       name = read_name(edit scanner)
-      attributes = read_attributes(edit scanner, declared)
+      attributes = read_attributes(edit scanner, declared, expanded)
       tags.push(Tag { name, attributes, parent: unclosed.last() })
       if not scanner.eat("/") { unclosed.push(tags.size - 1) }
       scanner.expect_token(">")
@@ -81,30 +80,14 @@ fn skip_aside(edit scanner: Scanner) -> Bool {
   }
 }
 
-// Does nothing unless the markup declares an entity.
-fn note_entity(markup: Str, edit declared: Entities) {
-  var scanner = scan.new(markup)
-  if not scanner.eat("<!ENTITY") { return }
-  is_parameter = scanner.eat_token("%")
-  scanner.skip_while(spaces)
-  name = scanner.eat_until_one_of(ends_name)
-  if is_parameter {
-    declared.declare_parameter(name)
-  } else if scanner.skip_to_token() is some('"' | '\'') {
-    declared.declare(name, read_quoted(edit scanner))
-  } else {
-    declared.declare(name, none)
-  }
-}
-
-fn read_attributes(edit scanner: Scanner, declared: Entities) -> Map<Text, Text> {
+fn read_attributes(edit scanner: Scanner, declared: Entities, expanded: [Text]) -> Map<Text, Text> {
   var attributes = Map<Text, Text>()
   while scanner.skip_to_token() is some(next) and next is not '/' | '>' {
     name = read_name(edit scanner)
     if attributes.has(name) { fail scanner.error("an attribute is repeated") }
     scanner.expect_token("=")
     written = read_quoted(edit scanner)
-    attributes[name] = if name is "style" | "display" {
+    attributes[name] = if expanded.has(name) {
       declared.expanded(written) catch e {
         fail scanner.error("the entity \"{e.name}\" isn't declared as plain text")
       }

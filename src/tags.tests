@@ -6,13 +6,13 @@ const saved = """
   """
 
 fn outline(source: [u8]) -> Text {
-  tags = read(source) catch _ { return "refused" }
+  tags = read(source, expanded: []) catch _ { return "refused" }
   tags.map(tag => "{tag.parent else -1}:{tag.name}").join(" ")
 }
 
 test "an editor's file is read as its elements" {
   expect outline(saved) == "-1:svg 0:style 0:g 2:path 0:circle"
-  expect read(saved)[2].attributes == Map.of_pairs([("a", "1>2"), ("ed:b", "M&\"")])
+  expect read(saved, expanded: [])[2].attributes == Map.of_pairs([("a", "1>2"), ("ed:b", "M&\"")])
 }
 
 test "a file may be in UTF-16 or Latin-1" {
@@ -60,10 +60,8 @@ const doctype = """
   """
 
 fn value_of(attribute: Str, written: Str) -> Text {
-  tags = read("{doctype}<svg><!ENTITY tardy 'x'><g {attribute}='{written}'/></svg>") catch _ {
-    return "refused"
-  }
-
+  source = "{doctype}<svg><!ENTITY tardy 'x'><g {attribute}='{written}'/></svg>"
+  tags = read(source, expanded: ["style", "display"]) catch _ { return "refused" }
   tags[1].get(attribute)
 }
 
