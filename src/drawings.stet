@@ -65,17 +65,13 @@ fn read(source: [u8]) -> Drawing {
   if elements[0].name.split(':').last() != "svg" { fail malformed("its first tag", "expected svg") }
   prefix = elements[0].name.trim_suffix("svg")
 
-  var drawing = Drawing { centers: Map(), strokes: [] }, frames = List<Transform?>()
-  var hidden = List<Bool>()
+  var drawing = Drawing { centers: Map(), strokes: [] }, contexts = List<Context>()
   for tag in elements {
-    outer = if tag.parent is some(parent) { frames[parent] } else { Transform {} }
-    frame = frame_of(tag, outer)
-    frames.push(frame)
-
     kind = tag.name.trim_prefix(prefix)
-    is_hidden = (tag.parent is some(parent) and hidden[parent]) or hides(kind, tag)
-    hidden.push(is_hidden)
-    drawing.add(kind, tag, frame, is_hidden) catch scan.ParseError(e) {
+    outer = if tag.parent is some(parent) { contexts[parent] } else { Context {} }
+    context = outer.inside(kind, tag)
+    contexts.push(context)
+    drawing.add(kind, tag, context) catch scan.ParseError(e) {
       fail malformed("a {tag.name}", e.message)
     }
   }
@@ -83,8 +79,18 @@ fn read(source: [u8]) -> Drawing {
   drawing
 }
 
-// Takes an element's places to the page. It's none if a transform can't be read, which only matters
-// for a stroke or one of the two circles.
+// What holds for an element and all that's inside it.
+data Context {
+  // It's none if a transform can't be read, which only matters for a stroke or one of the circles.
+  to_page: Transform? = Transform {},
+  is_hidden: Bool = false,
+}
+
+fn Context.inside(self, kind: Str, tag: Tag) -> Context {
+  Context { to_page: frame_of(tag, @to_page), is_hidden: @is_hidden or hides(kind, tag) }
+}
+
+// Takes an element's places to the page.
 fn frame_of(tag: Tag, outer: Transform?) -> Transform? {
   own = transforms.parse(tag.get("transform")) catch _ { return none }
   (try outer).after(own)
@@ -105,11 +111,11 @@ fn hides(kind: Str, tag: Tag) -> Bool {
 fn is_keyword(text: Str, keyword: Str) -> Bool { text.trim().equals_no_case_ascii(keyword) }
 
 // The two circles count even if they're hidden, but a hidden stroke isn't read at all.
-fn Drawing.add(edit self, kind: Str, tag: Tag, frame: Transform?, is_hidden: Bool) {
+fn Drawing.add(edit self, kind: Str, tag: Tag, context: Context) {
   id = tag.get("id")
   is_post = kind == "circle" and id is "start" | "finish" and not @centers.has(id)
-  if not is_post and (is_hidden or kind is not "path" | "polyline") { return }
-  to_page = frame else fail malformed("a {kind}", "a transform can't be read")
+  if not is_post and (context.is_hidden or kind is not "path" | "polyline") { return }
+  to_page = context.to_page else fail malformed("a {kind}", "a transform can't be read")
   if is_post {
     @centers[id] = to_page.apply(Vector { x: length(tag.get("cx")), y: length(tag.get("cy")) })
     return
