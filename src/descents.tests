@@ -1,14 +1,9 @@
 import math { pi }
 import ./geometry { Vector }
-import ./helpers { point, track }
+import ./helpers { point, seconds, track }
 import ./splines
 
 const g = 9.81
-
-fn seconds(slide: Track, friction: Friction) -> F64 {
-  :finished(time) = descend(slide, friction) else panic("the bead stalled")
-  F64(time) / 1e6
-}
 
 fn stall(slide: Track, friction: Friction) -> Stall {
   :stalled(found) = descend(slide, friction) else panic("the bead finished")
@@ -118,6 +113,7 @@ fn parabola(points: Size, scale: F64) -> Track {
 test "a curve takes the same time however densely it's traced, and scales with its size" {
   (points, scale) = (each(300, 2000, 50_000), each(0.01, 1.0, 40.0))
   expected = seconds(parabola(60, 1.0), 0.2) * scale.sqrt()
+  expect expected.is_finite()
   expect seconds(parabola(points, scale), 0.2).is_near(expected, expected / 2000.0)
 }
 

@@ -1,6 +1,5 @@
 import tasks
-import ./descents
-import ./helpers { box, course_to, point }
+import ./helpers { box, course_to, point, seconds }
 import ./samples { Plan }
 import ./sheet
 import ./viewer
@@ -189,18 +188,17 @@ test "numbers that overflow are refused" {
   expect complaint("<g transform='scale({size})scale({size})'>{posts}</g>{bent}") != "accepted"
 }
 
-// In milliseconds, on a course of this width.
-fn time_of(commands: Str, friction: F64, meters: F64 = 10.0) -> Int? {
+// To the millisecond, on a course of this width.
+fn time_of(commands: Str, friction: F64, meters: F64 = 10.0) -> F64 {
   source = "<svg>{posts}<path d='{commands}'/></svg>"
-  line = track(source, point(0.0, 0.4 * meters), point(meters, 0.0))
-  descents.descend(line, friction).finishing_time().map(time => (time + 500) / 1000)
+  seconds(track(source, point(0.0, 0.4 * meters), point(meters, 0.0)), friction).round_to(3)
 }
 
 test "a corner with a one-pixel handle pays for all of its turning" {
   handle = "M100 100L300 270C301 271 1100 500 1100 500"
-  expect time_of(handle, 0.3) is some(3315..=3360)
-  expect time_of(handle, 0.36) is some(4600..=4960)
-  expect time_of("M100 100L300 270L1100 500", 0.36) == 4262
-  expect time_of(handle, 0.375) is none
-  expect time_of("M100 100L550 370C551 371 1100 500 1100 500", 0.3, 0.25) is some(568..=577)
+  expect 3.315 <= time_of(handle, 0.3) <= 3.36
+  expect 4.6 <= time_of(handle, 0.36) <= 4.96
+  expect time_of("M100 100L300 270L1100 500", 0.36) == 4.262
+  expect time_of(handle, 0.375) == F64.infinity()
+  expect 0.568 <= time_of("M100 100L550 370C551 371 1100 500 1100 500", 0.3, 0.25) <= 0.577
 }

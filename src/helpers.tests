@@ -1,6 +1,7 @@
-// Shapes for tests, in meters.
+// Shapes and measurements for tests, in meters and seconds.
 import ./beads
 import ./courses { Course }
+import ./descents
 import ./geometry { Point, Vector }
 import ./obstacles { Circle, Obstacle, Rectangle }
 import ./splines
@@ -62,6 +63,12 @@ fn piece_gap(a: Vector, b: Vector, obstacle: Obstacle) -> F64 {
       least
     }
   }
+}
+
+// The time that the program gives a track. Like `true_seconds`, it's infinite if the bead stalls.
+pub fn seconds(line: Track, friction: beads.Friction) -> F64 {
+  time = descents.descend(line, friction).finishing_time() else return F64.infinity()
+  F64(time) / 1e6
 }
 
 // The model: Newton's law along the curve. The time is infinite if the bead stalls.

@@ -1,9 +1,11 @@
 import math { pi }
 import ./descents
-import ./helpers { point, track, true_seconds }
+import ./helpers { point, seconds, track, true_seconds }
 import ./tracks { Curvature }
 
 type Small = Int where -4 <= it <= 4
+
+fn smooth(path: [Point]) -> Track { typed_track(path, :smooth) else panic("it has a length") }
 
 test "a straight track keeps its corners, and drops a repeated point" {
   ramp = track([(0.0, 1.0), (0.0, 0.0), (0.0, 0.0), (2.0, 0.0)])
@@ -51,7 +53,7 @@ test "a smooth track passes through its points, in order" (places: List<(Small, 
   var knots = places.map(((x, y)) => point(F64(x), F64(y)))
   knots.dedup()
   if knots.size < 2 { return }
-  curve = typed_track(knots, :smooth) else panic("it has a length")
+  curve = smooth(knots)
   expect curve.start() == knots[0] and curve.finish() == knots.last()
 
   var passed = 0
@@ -146,10 +148,7 @@ fn knots_of(places: Through) -> List<Point> {
 fn check_time(places: Through, grip: Percent) {
   knots = knots_of(places)
   friction = (F64(grip) / 100.0).powi(2)
-  typed = typed_track(knots, :smooth) else panic("it has a length")
-  time = descents.descend(typed, friction).finishing_time().map(micros => F64(micros) / 1e6)
-    else F64.infinity()
-
+  time = seconds(smooth(knots), friction)
   curve = true_curve(knots, steered_tangents(knots))
   doubt = 0.0005 + hidden_turn(curve) + friction * if has_hairpin(curve) { 0.05 } else { 0.005 }
   expect true_seconds(curve, friction - doubt) - 0.001 <= time
@@ -179,7 +178,7 @@ test "places in a line make no bends" (step: (Step, Step), gaps: List<Down>) {
     knots.push(Point { x: step.0 * steps * 1000, y: step.1 * steps * 1000 })
   }
 
-  line = typed_track(knots, :smooth) else panic("it has a length")
+  line = smooth(knots)
   expect line.points.all(at => at.x * step.1 == at.y * step.0)
 }
 
@@ -198,8 +197,6 @@ fn Sketch.path(self, lift: Int = 0) -> List<Point> {
   path.dedup()
   path
 }
-
-fn smooth(path: [Point]) -> Track { typed_track(path, :smooth) else panic("it has a length") }
 
 test "a smooth track is never above both of two neighboring places" (sketch: Sketch) {
   knots = thinned(sketch.path(each(0, 5)))

@@ -1,16 +1,11 @@
 import math { pi, tau }
 import random
 import ./geometry { Vector }
-import ./helpers { box, course_to, disk, point, track }
+import ./helpers { box, course_to, disk, point, seconds, track }
 import ./tracks { Lines }
 import ./samples
 import ./strokes
 import ./tracings
-
-fn seconds(line: Track, course: Course) -> F64 {
-  time = descents.descend(line, course.friction).finishing_time() else return F64.infinity()
-  F64(time) / 1e6
-}
 
 // Samples along every piece, and measures to every piece of the other line.
 fn check_near(line: Track, other: Track, reach: Int) {
@@ -35,10 +30,10 @@ fn checked_seconds(shaky: Track, course: Course) -> F64 {
   expect calm.start() == shaky.start() and calm.finish() == shaky.finish()
   check_near(calm, shaky, course.wobble)
   check_near(shaky, calm, course.wobble)
-  expect seconds(calm, course) <= seconds(shaky, course)
+  expect seconds(calm, course.friction) <= seconds(shaky, course.friction)
   expect obstacles.first_touched(calm.points, course.obstacles)
     == obstacles.first_touched(shaky.points, course.obstacles)
-  seconds(calm, course)
+  seconds(calm, course.friction)
 }
 
 // A cycloid on a sheet of A4, with each place rounded to a millimeter.
@@ -113,7 +108,7 @@ test "shakes of any kind cost almost nothing, and gain almost nothing" (
   seed: u8,
 ) {
   clean = Track.joining(Hand.steady.draw(meant).points, :smooth) else panic("it has a length")
-  ratio = checked_seconds(hand.draw(meant, seed), hall()) / seconds(clean, hall())
+  ratio = checked_seconds(hand.draw(meant, seed), hall()) / seconds(clean, hall().friction)
 
   // Random shakes also add up to long, gentle bends, which can't be told from those that were
   // meant.
@@ -123,7 +118,7 @@ test "shakes of any kind cost almost nothing, and gain almost nothing" (
 test "a line that opens with a curl gains nothing by losing it" {
   clean =
     Track.joining(Hand.steady.draw(:dip_and_hump).points, :smooth) else panic("it has a length")
-  ratio = checked_seconds(Hand.curly.draw(:dip_and_hump), hall()) / seconds(clean, hall())
+  ratio = checked_seconds(Hand.curly.draw(:dip_and_hump), hall()) / seconds(clean, hall().friction)
   expect ratio.is_near(1.0, 0.01)
 }
 
@@ -155,7 +150,7 @@ type Decimeters = Int where 12 <= it <= 60
 
 test "any opening shake costs almost nothing" (slips: Slips, wobble: Wobble, drop: Decimeters) {
   course = Course { ..hall(), wobble }
-  clean = seconds(after_slips([], wobble, F64(drop) / 10.0), course)
+  clean = seconds(after_slips([], wobble, F64(drop) / 10.0), course.friction)
   expect checked_seconds(after_slips(slips, wobble, F64(drop) / 10.0), course) <= 1.01 * clean
 }
 
@@ -202,12 +197,12 @@ test "an opening shake is forgiven whatever the line skims or grazes" (
   (x, y) = (F64(at.x) / 1e6, F64(at.y) / 1e6)
   post = if is_touched { box(x, y, x, y + 1.0) } else { box(x, y - 1.0, x, y - 1e-5) }
   course = Course { ..hall(), obstacles: [post] }
-  expect checked_seconds(shaky, course) <= 1.05 * seconds(after_slips([], 0, 1.2), course)
+  expect checked_seconds(shaky, course) <= 1.05 * seconds(after_slips([], 0, 1.2), course.friction)
 }
 
 test "an opening shake is forgiven if it has no corner" {
   shake = each("Q1e4 0 2e4 -2e3", "Q0 1e4 1e4 8e3", "Q-1e4 1e4 1e4 6e3")
-  clean = seconds(drawn("M0 0q6e6 -12e5 10e6 -4e6"), hall())
+  clean = seconds(drawn("M0 0q6e6 -12e5 10e6 -4e6"), hall().friction)
   expect (checked_seconds(drawn("M0 0{shake}q6e6 -12e5 10e6 -4e6"), hall()) / clean).is_near(
     1.0,
     0.015,

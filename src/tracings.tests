@@ -1,6 +1,5 @@
 import math { pi }
-import ./descents
-import ./helpers { point, true_seconds }
+import ./helpers { point, seconds, true_seconds }
 import ./transforms
 
 // The path is in meters, with y upward.
@@ -14,10 +13,7 @@ fn traced(commands: Str) -> Track? {
   track(try oriented(stroke_of(commands), start, finish), start, finish)
 }
 
-fn seconds(commands: Str) -> F64 {
-  line = traced(commands) else panic("it's a track")
-  F64(descents.descend(line, 0.2).finishing_time() else panic("it finishes")) / 1e6
-}
+fn time_of(commands: Str) -> F64 { seconds(traced(commands) else panic("it's a track"), 0.2) }
 
 test "a stroke counts in either direction, if both ends are within 5%" {
   expect traced(each("M.3 .4L8.5 -6", "M8.5 -6L.3 .4"))?.points
@@ -54,12 +50,13 @@ test "a hump takes the same time however many curves it's drawn with" {
     )
   }
 
-  expect seconds(commands).is_near(seconds("M0 0Q4 -1.5 8 -6"), 0.0005)
+  expect time_of(commands).is_near(time_of("M0 0Q4 -1.5 8 -6"), 0.0005)
 }
 
 test "a straight line pays nothing for being drawn with many points" {
   places = List.filled_by(30_001, i => "{8.0 * F64(i) / 3e4} {-6.0 * F64(i) / 3e4}")
-  expect seconds("M{places.join(" ")}") == seconds("M0 0L8 -6")
+  expect time_of("M{places.join(" ")}") == time_of("M0 0L8 -6")
+  expect time_of("M0 0L8 -6").is_finite()
 }
 
 test "a line has to stay in the range of places, though what steers it needn't" {
@@ -76,9 +73,8 @@ test "a drawn curve takes the time of the same curve typed" {
     (6.0 * t + 6.0 * t * t - 4.0 * t.powi(3), -15.0 * t + 27.0 * t * t - 18.0 * t.powi(3))
   })
 
-  typed =
-    descents.descend(helpers.track(places, :smooth), 0.2).finishing_time() else panic("it finishes")
-  expect seconds("M0 0C2 -5 6 -1 8 -6").is_near(F64(typed) / 1e6, 0.001)
+  typed = seconds(helpers.track(places, :smooth), 0.2)
+  expect time_of("M0 0C2 -5 6 -1 8 -6").is_near(typed, 0.001)
 }
 
 // These are in pixels, with y upward, on a sheet whose line runs from (0, 0) to (1000, -400).
@@ -104,13 +100,12 @@ table Scale | meters_per_pixel: F64 {
 
 type Percent = Int where 0 <= it <= 60
 
-fn Scale.seconds(self, drawn: Stroke, grip: Percent) -> F64 {
+fn Scale.time_of(self, drawn: Stroke, grip: Percent) -> F64 {
   size = @meters_per_pixel
   placed = drawn.map(curve => curve.transformed(transforms.scaling(size * 1e6, size * 1e6)))
   line =
     track(placed, point(0.0, 0.0), point(1000.0 * size, -400.0 * size)) else panic("it's in range")
-  time = descents.descend(line, F64(grip) / 100.0).finishing_time() else return F64.infinity()
-  F64(time) / 1e6
+  seconds(line, F64(grip) / 100.0)
 }
 
 // This is the accuracy that README.md gives for a curve with no hairpin.
@@ -128,7 +123,7 @@ fn check_time(drawn: Stroke, scale: Scale, grip: Percent) {
   (along, last) = (polylines.distances(exact), exact.size - 1)
   miss = sheet_finish * scale.meters_per_pixel - exact[last]
   fitted = List.filled_by(exact.size, i => exact[i] + miss * (along[i] / along[last]))
-  (time, friction) = (scale.seconds(drawn, grip), F64(grip) / 100.0)
+  (time, friction) = (scale.time_of(drawn, grip), F64(grip) / 100.0)
   doubt = 0.0005 + 0.005 * friction
   expect true_seconds(fitted, friction - doubt) - 0.001 <= time
   expect time <= true_seconds(fitted, friction + doubt) + 0.001
@@ -173,7 +168,7 @@ test "two straight pieces take the same time however they're written" (
   grip: Percent,
 ) {
   (x, y) = (corner.place().x, corner.place().y)
-  plain = scale.seconds(strokes.of_path("M0 0L{x} {y}L1000 -400")[0], grip)
+  plain = scale.time_of(strokes.of_path("M0 0L{x} {y}L1000 -400")[0], grip)
   for first in [
     "L{x} {y}",
     "T{x} {y}L{x} {y}",
@@ -181,7 +176,7 @@ test "two straight pieces take the same time however they're written" (
     "C0 0 {x + 1e-12} {y} {x} {y}",
   ] {
     for second in ["L", "T", "Q{x} {y} ", "S1000 -400 ", "l0 1e-12T"] {
-      time = scale.seconds(strokes.of_path("M0 0{first}{second}1000 -400")[0], grip)
+      time = scale.time_of(strokes.of_path("M0 0{first}{second}1000 -400")[0], grip)
       expect time == plain or time.is_near(plain, 2e-6)
     }
   }
@@ -189,5 +184,5 @@ test "two straight pieces take the same time however they're written" (
 
 test "a scribble that's smaller than a micrometer doesn't stop a bead" {
   scribble = "l3e-7 0c0 11e-7 0 -11e-7 -3e-7 0".repeat(2000)
-  expect seconds("M0 0L2 -3{scribble}L8 -6") >= seconds("M0 0L2 -3L8 -6")
+  expect time_of("M0 0L2 -3L8 -6") <= time_of("M0 0L2 -3{scribble}L8 -6") < F64.infinity()
 }
