@@ -1,6 +1,6 @@
 import math { pi }
 import ./geometry { Vector }
-import ./helpers { point, seconds, track }
+import ./helpers { Percent, Small, friction_of, point, seconds, track }
 import ./splines
 
 const g = 9.81
@@ -117,8 +117,6 @@ test "a curve takes the same time however densely it's traced, and scales with i
   expect seconds(parabola(points, scale), 0.2).is_near(expected, expected / 2000.0)
 }
 
-type Percent = Int where 0 <= it <= 100
-
 test "any track on the board can be timed" (path: List<Point>, lines: tracks.Lines, grip: Percent) {
   any_track = splines.typed_track(path, lines) else return
   _ = descend(any_track, F64(grip) / 100.0)
@@ -152,12 +150,11 @@ fn textbook(path: [Vector], friction: F64) -> (F64, Vector, Bool)? {
   (time, path[path.size - 1], true)
 }
 
-type Small = Int where -4 <= it <= 4
 type Corners = List<(Small, Small)> where it.size <= 5
 
 test "any track with corners agrees with the textbook" (corners: Corners, grip: Percent) {
   zigzag = track([(0.0, 3.0)] + corners.map(((x, y)) => (F64(x), F64(y))) + [(2.0, -5.0)])
-  friction = (F64(grip) / 100.0).powi(2)
+  friction = friction_of(grip)
   (time, place, finishes) =
     textbook(zigzag.points.map(at => at.vector() / 1e6), friction) else return
   if finishes {

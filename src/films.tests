@@ -1,4 +1,4 @@
-import ./helpers { point, track }
+import ./helpers { Percent, Small, friction_of, point, track }
 
 const g = 9.81
 
@@ -39,9 +39,6 @@ test "with friction, each swing is lower, and the bead ends at the bottom" {
   expect frames[20_000].bead.at.offset_to(point(1.0, 0.0)).length() <= 5.0
 }
 
-type Small = Int where -4 <= it <= 4
-type Percent = Int where 0 <= it <= 100
-
 test "the film shows the race that was timed" (
   through: List<(Small, Small)>,
   lines: tracks.Lines,
@@ -49,7 +46,7 @@ test "the film shows the race that was timed" (
 ) {
   middle = through.first_items(12).map(((x, y)) => (F64(x), F64(y)))
   slide = track([(0.0, 3.0)] + middle + [(5.0, 0.0)], lines)
-  friction = (F64(grip) / 100.0).powi(2)
+  friction = friction_of(grip)
   frames = shoot(slide, friction, 0.05, 600)
   outcome = descents.descend(slide, friction)
   for i, frame in frames {

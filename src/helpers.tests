@@ -7,6 +7,14 @@ import ./obstacles { Circle, Obstacle, Rectangle }
 import ./splines
 import ./tracks { Lines, Track }
 
+pub type Percent = Int where 0 <= it <= 100
+
+// A coordinate on a coarse grid, in meters.
+pub type Small = Int where -4 <= it <= 4
+
+// Most of these are low, since few beads get far when the friction is high.
+pub fn friction_of(grip: Percent) -> beads.Friction { (F64(grip) / 100.0).powi(2) }
+
 pub fn point(x: F64, y: F64) -> Point {
   (Vector { x, y } * 1e6).nearest_point() else panic("a test's point is on the board")
 }
@@ -37,7 +45,7 @@ pub fn course_to(x: F64, y: F64, friction: beads.Friction, in_the_way: [Obstacle
 }
 
 // The least distance in meters from a track to an obstacle that it doesn't cross. This is worked
-// out with floats, from the ticket's words, so that it shares no mistake with the exact test.
+// out with floats, from README.md's words, so that it shares no mistake with the exact test.
 pub fn gap(track: Track, in_the_way: [Obstacle]) -> F64 {
   var least = F64.infinity()
   for obstacle in in_the_way {

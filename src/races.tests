@@ -57,7 +57,7 @@ test "a clearance costs the lesson's challenger little time" {
   expect gap(own.track, course.obstacles) > 0.25 and 2_040_000 <= own.time <= 2_070_000
 }
 
-// The ticket's wall, seen from its start. The gap is 0.5 m wide.
+// A wall across the whole course, with one gap that's 0.5 m wide.
 const gate = [box(4.0, -505.0, 5.0, -3.0), box(4.0, -2.5, 5.0, 495.0)]
 
 test "the challenger still uses a gap that's wide enough" {

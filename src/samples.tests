@@ -2,7 +2,7 @@
 import ./challengers { Effort }
 import ./courses { Course, Entry }
 import ./descents { Outcome }
-import ./helpers { box, course_to, disk, point, track }
+import ./helpers { Percent, Small, box, course_to, disk, friction_of, point, track }
 import ./layout { Span }
 import ./obstacles
 import ./races { Race }
@@ -46,9 +46,7 @@ fn alone(path: [(F64, F64)]) -> Race {
   races.hold(Course { ..course_to(x, y, 0.0), entries }, quick)
 }
 
-type Small = Int where -4 <= it <= 4
 type Extent = Int where 0 <= it <= 2
-type Percent = Int where 0 <= it <= 100
 type Places = List<(Small, Small)> where it.size <= 4
 type Entries = List<(Places, Lines)> where it.size <= 4
 type Shape = circle(Small, Small, Extent) | rectangle(Small, Small, Extent, Extent)
@@ -89,7 +87,7 @@ pub fn Plan.race(self) -> Race {
     title: "Test",
     start: point(start.0, start.1),
     finish: point(finish.0, finish.1),
-    friction: (F64(@grip) / 100.0).powi(2),
+    friction: friction_of(@grip),
     obstacles: in_the_way,
     entries,
   }

@@ -1,9 +1,7 @@
 import math { pi }
 import ./descents
-import ./helpers { point, seconds, track, true_seconds }
+import ./helpers { Percent, Small, friction_of, point, seconds, track, true_seconds }
 import ./tracks { Curvature }
-
-type Small = Int where -4 <= it <= 4
 
 fn smooth(path: [Point]) -> Track { typed_track(path, :smooth) else panic("it has a length") }
 
@@ -134,7 +132,6 @@ fn has_hairpin(curve: [Vector]) -> Bool {
 type Across = Int where -20 <= it <= 100
 type Down = Int where 1 <= it <= 60
 type Through = List<(Across, Down)> where 1 <= it.size <= 6
-type Percent = Int where 0 <= it <= 100
 
 fn knots_of(places: Through) -> List<Point> {
   through = places.map(((x, y)) => point(F64(x) / 10.0, F64(-y) / 10.0))
@@ -147,7 +144,7 @@ fn knots_of(places: Through) -> List<Point> {
 // the true ones for a little less friction and a little more, and that covers stalls too.
 fn check_time(places: Through, grip: Percent) {
   knots = knots_of(places)
-  friction = (F64(grip) / 100.0).powi(2)
+  friction = friction_of(grip)
   time = seconds(smooth(knots), friction)
   curve = true_curve(knots, steered_tangents(knots))
   doubt = 0.0005 + hidden_turn(curve) + friction * if has_hairpin(curve) { 0.05 } else { 0.005 }

@@ -1,7 +1,7 @@
 import math { pi, tau }
 import random
 import ./geometry { Vector }
-import ./helpers { box, course_to, disk, point, seconds, track }
+import ./helpers { Percent, box, course_to, disk, point, seconds, track }
 import ./tracks { Lines }
 import ./samples
 import ./strokes
@@ -188,8 +188,11 @@ test "the facets of a clean curve that sets off too gently aren't a shake" (face
   expect descents.descend(calm, 0.1) is :stalled(stall) and stall.after == 0
 }
 
+// How far across the course an obstacle is, which is well away from both ends.
+type Along = Percent where 10 <= it <= 90
+
 test "an opening shake is forgiven whatever the line skims or grazes" (
-  along: Percent,
+  along: Along,
   is_touched: Bool,
 ) {
   shaky = after_slips([Slip { degrees: 45, reach: 57 }], 50_000, 1.2)
@@ -273,8 +276,7 @@ test "a tracing that just clears an obstacle is steadied, and stays legal" {
 }
 
 type Shape = ball | grain | block | wall
-type Percent = Int where 10 <= it <= 90
-data Skim { shape: Shape, along: Percent, is_above: Bool, is_touched: Bool }
+data Skim { shape: Shape, along: Along, is_above: Bool, is_touched: Bool }
 type Skims = List<Skim> where 1 <= it.size <= 3
 
 // An obstacle that's moved up or down until it's a micrometer from touching the track, or from

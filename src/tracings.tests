@@ -1,5 +1,5 @@
 import math { pi }
-import ./helpers { point, seconds, true_seconds }
+import ./helpers { Percent, point, seconds, true_seconds }
 import ./transforms
 
 // The path is in meters, with y upward.
@@ -98,9 +98,9 @@ table Scale | meters_per_pixel: F64 {
   hill      | 0.4
 }
 
-type Percent = Int where 0 <= it <= 60
+type Grip = Percent where it <= 60
 
-fn Scale.time_of(self, drawn: Stroke, grip: Percent) -> F64 {
+fn Scale.time_of(self, drawn: Stroke, grip: Grip) -> F64 {
   size = @meters_per_pixel
   placed = drawn.map(curve => curve.transformed(transforms.scaling(size * 1e6, size * 1e6)))
   line =
@@ -109,7 +109,7 @@ fn Scale.time_of(self, drawn: Stroke, grip: Percent) -> F64 {
 }
 
 // This is the accuracy that README.md gives for a curve with no hairpin.
-fn check_time(drawn: Stroke, scale: Scale, grip: Percent) {
+fn check_time(drawn: Stroke, scale: Scale, grip: Grip) {
   var exact: List<Vector> = [sheet_start]
   for curve in drawn {
     for step in 1..=1000 {
@@ -134,7 +134,7 @@ test "a corner with any short handles takes the time of its true curve" (
   handles: (Handle, Handle),
   miss: Handle,
   scale: Scale,
-  grip: Percent,
+  grip: Grip,
 ) {
   (at, end) = (corner.place(), sheet_finish + miss.offset() * 3.0)
   before = Bezier { ..Bezier.straight(sheet_start, at), arriving: at + handles.0.offset() }
@@ -148,7 +148,7 @@ test "a corner that's rounded by a few pixels takes the time of its true curve" 
   corner: Corner,
   pixels: Rounding,
   scale: Scale,
-  grip: Percent,
+  grip: Grip,
 ) {
   at = corner.place()
   [from, to] = [sheet_start, sheet_finish].map(
@@ -165,7 +165,7 @@ test "a corner that's rounded by a few pixels takes the time of its true curve" 
 test "two straight pieces take the same time however they're written" (
   corner: Corner,
   scale: Scale,
-  grip: Percent,
+  grip: Grip,
 ) {
   (x, y) = (corner.place().x, corner.place().y)
   plain = scale.time_of(strokes.of_path("M0 0L{x} {y}L1000 -400")[0], grip)
