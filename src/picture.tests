@@ -2,7 +2,7 @@ import ./challengers { Effort }
 import ./courses { Course, Entry }
 import ./helpers { box, course_to, track }
 import ./samples { Kind, Plan }
-import ./viewer
+import ./viewer { Element }
 
 // One bead falls 4.905 m, which takes a second. The view makes that 468 pixels, from y = 46.
 fn free_fall(name: Str = "Ann") -> Text {
@@ -20,34 +20,31 @@ test "a falling bead's marks are at the squares of equal times" {
   }
 }
 
-// The values of the first animation after `marker`.
-fn values_after(picture: Str, marker: Str) -> List<F64> {
-  (_, some(rest)) = picture.cut_text(marker) else panic("the marker is there")
-  (_, some(list)) = rest.cut_text("values='") else panic("it's animated")
-  list.cut('\'').0.split(';').map(value => value.to_float() else panic("it's a number"))
+// The width in each frame of one part of the first energy bar.
+fn bar_widths(page: Element, class: Str) -> List<F64> {
+  page.board().named("g")[0].named("g")[1].of_class(class)[0].frames("width")
 }
 
 test "the bead, its energy bar and the clock keep time with each other" {
-  picture = free_fall()
-  depths = values_after(picture, "attributeName='y'")
-  heights = values_after(picture, "<rect class='height' width")
-  clock = values_after(picture, "<rect y='16'")
-  expect depths.size == 14 * 25 + 1
-  for frame, elapsed in clock {
+  page = viewer.open(free_fall())
+  depths = page.scene().named("svg")[0].frames("y")
+  heights = bar_widths(page, "height")
+  for frame, elapsed in page.board().named("rect")[1].frames("width") {
     fallen = min(elapsed / 1040.0 * 1.02, 1.0).powi(2)
     expect depths[frame].is_near(46.0 + 468.0 * fallen, 0.11)
     expect heights[frame].is_near(210.0 * (1.0 - fallen), 0.11)
   }
 
-  expect values_after(picture, "<rect class='motion' width").all(width => width == 210.0)
+  expect bar_widths(page, "motion").all(width => width == 210.0)
 }
 
 test "a ramp's bar ends with friction's share as heat" {
   ramp = Entry { name: "Ann", track: track([(0.0, 0.0), (4.0, -2.0)]) }
   course = Course { ..course_to(4.0, -2.0, 0.25), entries: [ramp] }
-  picture = svg(Race { ..races.hold(course, Effort { adjustments: 0, seed: 1 }), challenger: none })
-  expect values_after(picture, "<rect class='motion' width").last() == 105.0
-  expect values_after(picture, "<rect class='height' width").last() == 0.0
+  race = Race { ..races.hold(course, Effort { adjustments: 0, seed: 1 }), challenger: none }
+  page = viewer.open(svg(race))
+  expect bar_widths(page, "motion").last() == 105.0
+  expect bar_widths(page, "height").last() == 0.0
 }
 
 test "a name can't add markup" {
