@@ -3,6 +3,45 @@ import tasks
 import server/scenarios { CommandResult, read_file, run_command, write_file }
 import ./viewer
 
+// Sets up a machine that has course.json, and the files that were handed in, if any, in class/.
+fn with_course(course: Str, handed_in: [(Text, Text)] = [], scene: fn()) {
+  named = handed_in.map(((name, source)) => ("class/{name}", source))
+  var files: List<(Str, [u8])> = [("course.json", course.bytes)]
+  for file in named { files.push((file.0, file.1.bytes)) }
+  scenarios.run(main, autostart: false, files: files, scene)
+}
+
+const race_entries = "course.json race.svg --tries 0"
+const race_class = "course.json race.svg --drawings class --tries 0"
+
+fn saved(path: Str) -> Text { read_file(path) else panic("it was saved") }
+
+// Holds a race with no adjustments, and checks its table. Returns its picture.
+fn check_table(course: Str, expected: Str, handed_in: [(Text, Text)] = []) -> Text {
+  var svg = ""
+  with_course(course, handed_in, () => {
+    command = if handed_in.is_empty() { race_entries } else { race_class }
+    expect run_command(command) == CommandResult { stdout: "{expected}\n" }
+    svg = saved("race.svg")
+  })
+
+  svg
+}
+
+fn check_refused(course: Str, expected: Str, handed_in: [(Text, Text)]) {
+  with_course(course, handed_in, () => {
+    expect run_command(race_class) == CommandResult { exit_code: 1, stderr: expected }
+    expect read_file("race.svg") is none
+  })
+}
+
+// The course that `on_sheet` draws for, with these fields as well.
+fn course_with(fields: Str) -> Text {
+  `{"start": [0, 5], "finish": [10, 1], "friction": 0.1, ` + fields + "}"
+}
+
+const plain_course = course_with(`"entries": []`)
+
 const class: [u8] = embed "../examples/class.json"
 
 const small = """
@@ -17,11 +56,6 @@ const small = """
    ]}
   """
 
-fn with_tool(scene: fn()) {
-  files: [(Str, [u8])] = [("small.json", small), ("bad.json", `{"start": [0, 1]}`)]
-  scenarios.run(main, autostart: false, files: files, scene)
-}
-
 // The cycloid for this course takes 1.136 s.
 test "the results have ties, stalls and illegal entries" with scenarios {
   expected = """
@@ -35,13 +69,14 @@ test "the results have ties, stalls and illegal entries" with scenarios {
 
     """
 
-  with_tool(() => {
-    expect run_command("small.json out.svg") == CommandResult { stdout: expected }
+  with_course(small, () => {
+    expect run_command("course.json out.svg") == CommandResult { stdout: expected }
   })
 }
 
 test "a bad course exits with 1, and a missing file with 2" with scenarios {
-  with_tool(() => {
+  with_course(small, () => {
+    write_file("bad.json", `{"start": [0, 1]}`)
     expect run_command("bad.json out.svg")
       == CommandResult { exit_code: 1, stderr: "slide: \"finish\": is needed\n" }
     expect run_command("x out.svg")
@@ -52,23 +87,22 @@ test "a bad course exits with 1, and a missing file with 2" with scenarios {
 }
 
 test "the picture is saved, but never over the course" with scenarios {
-  with_tool(() => {
-    expect run_command("small.json out.svg --tries 10").exit_code == 0
+  with_course(small, () => {
+    expect run_command("course.json out.svg --tries 10").exit_code == 0
     expect read_file("out.svg") is some(svg) and svg.starts_with("<svg ")
-    expect run_command("small.json ./small.json")
+    expect run_command("course.json ./course.json")
       == CommandResult { exit_code: 2, stderr: "slide: the picture would overwrite the course\n" }
-    expect read_file("small.json") == small
+    expect read_file("course.json") == small
   })
 }
 
 test "the saved picture has the printed results, for the options that were given" with scenarios {
-  with_tool(() => {
+  with_course(small, () => {
     var times = Set<Text>()
     for options in ["--tries 0", "--tries 40", "--tries 40 --seed 2"] {
-      printed = run_command("small.json out.svg {options}").stdout
+      printed = run_command("course.json out.svg {options}").stdout
       time = printed.lines()[1].words().get(1) else panic("the challenger has a time")
-      saved = read_file("out.svg") else panic("it was saved")
-      expect viewer.open(saved).board().results() == [
+      expect viewer.open(saved("out.svg")).board().results() == [
         "|Challenger|{time} s",
         "1|Ramp|1.303 s",
         "1|Twin|1.303 s",
@@ -83,17 +117,6 @@ test "the saved picture has the printed results, for the options that were given
 
     expect times.size == 3
   })
-}
-
-// Runs the command on a course, with no adjustments, and checks its table. Returns its picture.
-fn check_table(course: Str, expected: Str) -> Text {
-  var saved = ""
-  scenarios.run(main, autostart: false, files: [("course.json", course.bytes)], () => {
-    expect run_command("course.json race.svg --tries 0") == CommandResult { stdout: "{expected}\n" }
-    saved = read_file("race.svg") else panic("it was saved")
-  })
-
-  saved
 }
 
 test "smooth tracks with no hills keep their times" with scenarios {
@@ -219,12 +242,12 @@ const friday = """
   """
 
 test "a sheet is saved with no race and no table" with scenarios {
-  scenarios.run(main, autostart: false, files: [("course.json", friday.bytes)], () => {
+  with_course(friday, () => {
     expect run_command("course.json sheet.svg --sheet") == CommandResult {}
-    saved = read_file("sheet.svg") else panic("it was saved")
-    expect viewer.open(saved).of_class("title")[0].text == "Friday's race"
+    blank = saved("sheet.svg")
+    expect viewer.open(blank).of_class("title")[0].text == "Friday's race"
     expect ["ramp", "challenger", "polyline", "animate"].all(
-      word => not saved.lower_ascii().contains(word)
+      word => not blank.lower_ascii().contains(word)
     )
   })
 }
@@ -238,25 +261,6 @@ fn on_sheet(strokes: Str) -> Text {
 }
 
 const ann = on_sheet("<polyline points='100,100 300,400 1100,500'/>")
-const race_class = "course.json race.svg --drawings class --tries 0"
-
-// The course has the sheet's ends, and the given fields as well. The files are in class/.
-fn with_class(fields: Str, handed_in: [(Text, Text)], scene: fn()) {
-  course = `{"start": [0, 5], "finish": [10, 1], "friction": 0.1, ` + fields + "}"
-  var files = handed_in.map(((name, source)) => ("class/{name}", source))
-  files.push(("course.json", course))
-  var borrowed = List<(Str, [u8])>()
-  for file in files { borrowed.push((file.0, file.1.bytes)) }
-  scenarios.run(main, autostart: false, files: borrowed, scene)
-}
-
-const no_entries = `"entries": []`
-
-fn check_class(fields: Str, handed_in: [(Text, Text)], expected: Str) {
-  with_class(fields, handed_in, () => {
-    expect run_command(race_class) == CommandResult { stdout: "{expected}\n" }
-  })
-}
 
 test "drawings race after the course's own entries, in the order of their names" with scenarios {
   typed = `"entries": [{"name": "Typed", "through": [[2, 2]], "lines": "straight"}]`
@@ -279,7 +283,18 @@ test "drawings race after the course's own entries, in the order of their names"
        -  Di                -  stalls at (4.99, 3.79) after 2.023 s and slides back
     """
 
-  check_class(typed, handed_in, expected)
+  _ = check_table(course_with(typed), expected, handed_in)
+}
+
+test "a folder with no drawings adds no entries" with scenarios {
+  expected = """
+    Rank  Name           Time  Notes
+          Challenger  2.030 s  no adjustment helped
+       1  Ramp        2.808 s
+    """
+
+  course = course_with(`"entries": [{"name": "Ramp", "through": []}]`)
+  _ = check_table(course, expected, [("notes.txt", "Due on Friday.")])
 }
 
 test "drawings may have curves and transforms" with scenarios {
@@ -318,7 +333,7 @@ test "drawings may have curves and transforms" with scenarios {
        -  Quad        2.047 s  illegal: touches obstacle 1
     """
 
-  check_class(obstacle, handed_in, expected)
+  _ = check_table(course_with(obstacle), expected, handed_in)
 }
 
 test "a student doesn't race a line that they hid" with scenarios {
@@ -345,16 +360,14 @@ test "a student doesn't race a line that they hid" with scenarios {
        4  Cy          2.808 s
     """
 
-  check_class(no_entries, handed_in, expected)
+  _ = check_table(plain_course, expected, handed_in)
 }
 
 test "a drawing whose only line is hidden is refused" with scenarios {
   hid = on_sheet("<g style='display:none'><path d='M100 100 300 400 1100 500'/></g>")
   refusal =
     "slide: Hid.svg: it has no line with one end near the start and the other near the finish\n"
-  with_class(no_entries, [("Ann.svg", ann), ("Hid.svg", hid)], () => {
-    expect run_command(race_class) == CommandResult { exit_code: 1, stderr: refusal }
-  })
+  check_refused(plain_course, refusal, [("Ann.svg", ann), ("Hid.svg", hid)])
 }
 
 test "a line's ends are shifted onto the circles" with scenarios {
@@ -370,7 +383,7 @@ test "a line's ends are shifted onto the circles" with scenarios {
        2  High        2.808 s
     """
 
-  check_class(no_entries, handed_in, expected)
+  _ = check_table(plain_course, expected, handed_in)
 }
 
 test "every refused drawing is named, and nothing is saved" with scenarios {
@@ -388,10 +401,7 @@ test "every refused drawing is named, and nothing is saved" with scenarios {
 
     """
 
-  with_class(no_entries, handed_in, () => {
-    expect run_command(race_class) == CommandResult { exit_code: 1, stderr: expected }
-    expect read_file("race.svg") is none
-  })
+  check_refused(plain_course, expected, handed_in)
 }
 
 test "the rules for names apply to drawings" with scenarios {
@@ -404,18 +414,13 @@ test "the rules for names apply to drawings" with scenarios {
 
     """
 
-  with_class(
-    `"entries": [{"name": "ANN", "through": []}]`,
-    names.map(name => ("{name}", copy ann)),
-    () => {
-      expect run_command(race_class) == CommandResult { exit_code: 1, stderr: expected }
-    },
-  )
+  course = course_with(`"entries": [{"name": "ANN", "through": []}]`)
+  check_refused(course, expected, names.map(name => ("{name}", copy ann)))
 }
 
 test "a race isn't saved among the drawings, and needs their folder" with scenarios {
   refusal = "slide: the picture can't be saved in the folder of drawings\n"
-  with_class(no_entries, [("Ann.svg", ann), ("old.svg/Bo.svg", "")], () => {
+  with_course(plain_course, [("Ann.svg", ann), ("old.svg/Bo.svg", "")], () => {
     for picture in ["class/Ann.svg", "./class/new.txt", "class/old.svg/../new.svg"] {
       expect run_command("course.json {picture} --drawings class --tries 0")
         == CommandResult { exit_code: 2, stderr: refusal }
@@ -429,12 +434,11 @@ test "a race isn't saved among the drawings, and needs their folder" with scenar
 }
 
 test "a sheet is refused until it's drawn on" with scenarios {
-  with_class(no_entries, [("Ann.svg", "a sheet ignores this")], () => {
-    write_file("course.json", friday)
+  with_course(friday, [("Ann.svg", "a sheet ignores this")], () => {
     expect run_command("course.json class/Ann.svg --sheet --drawings class") == CommandResult {}
     expect run_command(race_class).exit_code == 1
 
-    blank = read_file("class/Ann.svg") else panic("it was saved")
+    blank = saved("class/Ann.svg")
     ends = viewer.open(blank).named("circle").map(post => "{post.get("cx")} {post.get("cy")}")
     write_file("class/Ann.svg", blank.replace("</svg>", "<path d='M{ends[0]}L{ends[1]}'/></svg>"))
     expect run_command(race_class).stdout.ends_with("   1  Ann         2.808 s\n")
@@ -458,14 +462,14 @@ test "a wobble leaves straight lines and typed corners alone" with scenarios {
        2  Ruler       2.808 s
     """
 
-  check_class(fields, handed_in, expected)
+  _ = check_table(course_with(fields), expected, handed_in)
 }
 
 test "a shaky drawing is timed and shown as it's steadied" with scenarios {
   shaky = on_sheet("<path d='M100 100 300 176 500 264 700 336 900 424 1100 500'/>")
-  with_class(`"wobble": 0.05`, [("Ann.svg", shaky)], () => {
+  with_course(course_with(`"wobble": 0.05`), [("Ann.svg", shaky)], () => {
     expect run_command(race_class).stdout.ends_with("   1  Ann         2.808 s\n")
-    shown = viewer.open(read_file("race.svg") else panic("it was saved")).scene()
+    shown = viewer.open(saved("race.svg")).scene()
     pixels = shown.of_class("wire")[0].numbers("points")
     for i in 0..pixels.size by 2 {
       expect (pixels[i + 1] - pixels[1]).is_near(0.4 * (pixels[i] - pixels[0]), 0.2)
@@ -473,13 +477,12 @@ test "a shaky drawing is timed and shown as it's steadied" with scenarios {
   })
 }
 
-const lesson: [u8] = embed "../examples/lesson/course.json"
-const lesson_drawings = embed "../examples/lesson/drawings/"
+const lesson: Str = embed "../examples/lesson/course.json"
+const lesson_files = embed "../examples/lesson/drawings/"
+const lesson_drawings = lesson_files.map(((name, source)) => ("{name}", source.utf8_lossy()))
 
 test "the lesson in README.md has the results that it gives" with scenarios {
-  with_class(no_entries, [("notes.txt", "")], () => {
-    write_file("course.json", lesson)
-    for (name, source) in lesson_drawings { write_file("class/{name}", source) }
+  with_course(lesson, lesson_drawings, () => {
     expect run_command(race_class).stdout.lines()[2..] == [
       "   1  Ann         2.083 s",
       "   2  Bo          2.122 s",
@@ -511,7 +514,7 @@ test "a course is refused if an end is within the clearance of an obstacle" with
 
   course = each(with_cycloid(0.5, behind_start), near_finish)
   refusal = "slide: obstacle 1 is within the clearance of the start or the finish\n"
-  scenarios.run(main, autostart: false, files: [("course.json", course.bytes)], () => {
+  with_course(course, () => {
     for option in ["--tries 0", "--sheet"] {
       expect run_command("course.json race.svg {option}")
         == CommandResult { exit_code: 1, stderr: refusal }
@@ -534,7 +537,7 @@ test "a clearance changes nothing where no obstacle is near" with scenarios {
        2  Ramp        2.808 s
     """
 
-  check_class(fields, [("notes.txt", "")], expected)
+  _ = check_table(course_with(fields), expected)
 }
 
 test "past a corner, the clearance is measured from that corner" with scenarios {
@@ -597,8 +600,7 @@ test "the challenger says when it has to go inside the clearance" with scenarios
 }
 
 test "a clearance changes neither the sheet nor the lesson's steadied entries" with scenarios {
-  with_class(no_entries, [("notes.txt", "")], () => {
-    for (name, source) in lesson_drawings { write_file("class/{name}", source) }
+  with_course(lesson, lesson_drawings, () => {
     var outputs = Set<(Text, Text?)>()
     for clearance in [0.0, 0.5] {
       write_file(
@@ -638,7 +640,7 @@ test "a line that's hidden by an entity isn't raced" with scenarios {
        4  Cy          2.808 s
     """
 
-  check_class(no_entries, handed_in, expected)
+  _ = check_table(plain_course, expected, handed_in)
 }
 
 test "a drawing is refused if an entity hides its only line, or is undeclared" with scenarios {
@@ -655,9 +657,7 @@ test "a drawing is refused if an entity hides its only line, or is undeclared" w
 
     """
 
-  with_class(no_entries, handed_in, () => {
-    expect run_command(race_class) == CommandResult { exit_code: 1, stderr: expected }
-  })
+  check_refused(plain_course, expected, handed_in)
 }
 
 // Each drawing is one path.
@@ -680,7 +680,7 @@ test "a corner takes the same time when a side is written as a curve" with scena
        1  T           3.130 s
     """
 
-  check_class(no_entries, handed_in, expected)
+  _ = check_table(plain_course, expected, handed_in)
 }
 
 test "so does a corner in a dip, drawn from either end" with scenarios {
@@ -700,7 +700,7 @@ test "so does a corner in a dip, drawn from either end" with scenarios {
        1  T           2.612 s
     """
 
-  check_class(no_entries, handed_in, expected)
+  _ = check_table(plain_course, expected, handed_in)
 }
 
 const shaky_starts =
@@ -708,7 +708,7 @@ const shaky_starts =
 
 test "a one-pixel shake at the start doesn't cost a student their finish" with scenarios {
   steep = paths([("Steep", "M100 100l1 -1C400 220 500 600 1100 500")])
-  with_class("\"wobble\": {each(0.05, 0.1, 0.5)}", shaky_starts + steep, () => {
+  with_course(course_with("\"wobble\": {each(0.05, 0.1, 0.5)}"), shaky_starts + steep, () => {
     rows = run_command(race_class).stdout.lines()[2..]
     expect rows.size == 3
     for row in rows {
@@ -726,7 +726,7 @@ test "with no wobble, a shake at the start isn't forgiven" with scenarios {
        -  Hook              -  never leaves the start
     """
 
-  check_class(no_entries, shaky_starts, expected)
+  _ = check_table(plain_course, expected, shaky_starts)
 }
 
 test "a line that really sets off too gently never leaves" with scenarios {
@@ -744,5 +744,5 @@ test "a line that really sets off too gently never leaves" with scenarios {
        -  Hill              -  never leaves the start
     """
 
-  check_class("\"wobble\": {each(0.05, 0.5, 500.0)}", handed_in, expected)
+  _ = check_table(course_with("\"wobble\": {each(0.05, 0.5, 500.0)}"), expected, handed_in)
 }
