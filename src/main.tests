@@ -4,7 +4,7 @@ import server/scenarios { CommandResult, read_file, run_command, write_file }
 import ./viewer
 
 // Sets up a machine that has course.json, and the files that were handed in, if any, in class/.
-fn with_course(course: Str, handed_in: [(Text, Text)] = [], scene: fn()) {
+pub fn with_course(course: Str, handed_in: [(Text, Text)] = [], scene: fn()) {
   named = handed_in.map(((name, source)) => ("class/{name}", source))
   var files: List<(Str, [u8])> = [("course.json", course.bytes)]
   for file in named { files.push((file.0, file.1.bytes)) }
@@ -12,12 +12,12 @@ fn with_course(course: Str, handed_in: [(Text, Text)] = [], scene: fn()) {
 }
 
 const race_entries = "course.json race.svg --tries 0"
-const race_class = "course.json race.svg --drawings class --tries 0"
+pub const race_class = "course.json race.svg --drawings class --tries 0"
 
 fn saved(path: Str) -> Text { read_file(path) else panic("it was saved") }
 
 // Holds a race with no adjustments, and checks its table. Returns its picture.
-fn check_table(course: Str, expected: Str, handed_in: [(Text, Text)] = []) -> Text {
+pub fn check_table(course: Str, expected: Str, handed_in: [(Text, Text)] = []) -> Text {
   var svg = ""
   with_course(course, handed_in, () => {
     command = if handed_in.is_empty() { race_entries } else { race_class }
@@ -28,7 +28,7 @@ fn check_table(course: Str, expected: Str, handed_in: [(Text, Text)] = []) -> Te
   svg
 }
 
-fn check_refused(course: Str, expected: Str, handed_in: [(Text, Text)]) {
+pub fn check_refused(course: Str, expected: Str, handed_in: [(Text, Text)]) {
   with_course(course, handed_in, () => {
     expect run_command(race_class) == CommandResult { exit_code: 1, stderr: expected }
     expect read_file("race.svg") is none
@@ -36,11 +36,11 @@ fn check_refused(course: Str, expected: Str, handed_in: [(Text, Text)]) {
 }
 
 // The course that `on_sheet` draws for, with these fields as well.
-fn course_with(fields: Str) -> Text {
+pub fn course_with(fields: Str) -> Text {
   `{"start": [0, 5], "finish": [10, 1], "friction": 0.1, ` + fields + "}"
 }
 
-const plain_course = course_with(`"entries": []`)
+pub const plain_course = course_with(`"entries": []`)
 
 const class: [u8] = embed "../examples/class.json"
 
@@ -252,7 +252,7 @@ test "a sheet is saved with no race and no table" with scenarios {
   })
 }
 
-fn on_sheet(strokes: Str) -> Text {
+pub fn on_sheet(strokes: Str) -> Text {
   """
     <svg xmlns='http://www.w3.org/2000/svg' viewBox='0 0 1200 900'>
     <circle id='start' cx='100' cy='100' r='15'/><circle id='finish' cx='1100' cy='500' r='15'/>
@@ -260,7 +260,7 @@ fn on_sheet(strokes: Str) -> Text {
     """
 }
 
-const ann = on_sheet("<polyline points='100,100 300,400 1100,500'/>")
+pub const ann = on_sheet("<polyline points='100,100 300,400 1100,500'/>")
 
 test "drawings race after the course's own entries, in the order of their names" with scenarios {
   typed = `"entries": [{"name": "Typed", "through": [[2, 2]], "lines": "straight"}]`
@@ -334,40 +334,6 @@ test "drawings may have curves and transforms" with scenarios {
     """
 
   _ = check_table(course_with(obstacle), expected, handed_in)
-}
-
-test "a student doesn't race a line that they hid" with scenarios {
-  (bend, ramp) = ("<path d='M100 100 300 400 1100 500'/>", "d='M100 100L1100 500'")
-  hidden_layer =
-    "<g style='opacity:1; display: none'><g style='display:inline'><path {ramp}/></g></g>"
-  shown_layer = "<g style='display:inline'><path style='fill:none;stroke:#000' {ramp}/></g>"
-  hidden_circles = on_sheet("</g>{bend}")
-    .replace("<circle id='start'", "<g style='display:none'><circle id='start'")
-
-  handed_in: List<(Text, Text)> = [
-    ("Ann.svg", on_sheet("{bend}{hidden_layer}")),
-    ("Bo.svg", on_sheet("{bend}<path display='none' {ramp}/><defs><path {ramp}/></defs>")),
-    ("Cy.svg", on_sheet("{bend}{shown_layer}")),
-    ("Di.svg", hidden_circles),
-  ]
-
-  expected = """
-    Rank  Name           Time  Notes
-          Challenger  2.030 s  no adjustment helped
-       1  Ann         2.134 s
-       1  Bo          2.134 s
-       1  Di          2.134 s
-       4  Cy          2.808 s
-    """
-
-  _ = check_table(plain_course, expected, handed_in)
-}
-
-test "a drawing whose only line is hidden is refused" with scenarios {
-  hid = on_sheet("<g style='display:none'><path d='M100 100 300 400 1100 500'/></g>")
-  refusal =
-    "slide: Hid.svg: it has no line with one end near the start and the other near the finish\n"
-  check_refused(plain_course, refusal, [("Ann.svg", ann), ("Hid.svg", hid)])
 }
 
 test "a line's ends are shifted onto the circles" with scenarios {
@@ -477,9 +443,9 @@ test "a shaky drawing is timed and shown as it's steadied" with scenarios {
   })
 }
 
-const lesson: Str = embed "../examples/lesson/course.json"
+pub const lesson: Str = embed "../examples/lesson/course.json"
 const lesson_files = embed "../examples/lesson/drawings/"
-const lesson_drawings = lesson_files.map(((name, source)) => ("{name}", source.utf8_lossy()))
+pub const lesson_drawings = lesson_files.map(((name, source)) => ("{name}", source.utf8_lossy()))
 
 test "the lesson in README.md has the results that it gives" with scenarios {
   with_course(lesson, lesson_drawings, () => {
@@ -490,174 +456,6 @@ test "the lesson in README.md has the results that it gives" with scenarios {
       "   -  Cy                -  stalls at (6.28, 4.10) after 2.252 s and slides back",
     ]
   })
-}
-
-// A course with one entry that's nearly the cycloid, and any others.
-fn with_cycloid(clearance: F64, obstacle: Str, others: Str = "") -> Text {
-  """
-    \{"start": [0, 6], "finish": [9.425, 0], "friction": 0, "clearance": {clearance},
-     "obstacles": [{obstacle}],
-     "entries": [\{"name": "Cycloid", "through": [
-       [0.009, 5.898], [0.071, 5.598], [0.235, 5.121], [0.544, 4.5], [1.029, 3.776], [1.712, 3.0],
-       [2.6, 2.224], [3.685, 1.5], [4.947, 0.879], [6.354, 0.402], [7.863, 0.102]]}{others}]}
-    """
-}
-
-// Its corner is 0.5 m from the cycloid's start.
-const behind_start = `{"shape": "rectangle", "from": [-2, 6.4], "to": [-0.3, 8]}`
-
-test "a course is refused if an end is within the clearance of an obstacle" with scenarios {
-  near_finish = """
-    \{"start": [0, 5], "finish": [10, 1], "friction": 0.1, "clearance": 0.25,
-     "obstacles": [\{"shape": "circle", "center": [10, 0], "radius": 0.8}]}
-    """
-
-  course = each(with_cycloid(0.5, behind_start), near_finish)
-  refusal = "slide: obstacle 1 is within the clearance of the start or the finish\n"
-  with_course(course, () => {
-    for option in ["--tries 0", "--sheet"] {
-      expect run_command("course.json race.svg {option}")
-        == CommandResult { exit_code: 1, stderr: refusal }
-    }
-
-    expect read_file("race.svg") is none
-  })
-}
-
-test "a clearance changes nothing where no obstacle is near" with scenarios {
-  fields = """
-    "clearance": 2, "entries": [
-      \{"name": "Bend", "through": [[2, 2]], "lines": "straight"}, \{"name": "Ramp", "through": []}]
-    """
-
-  expected = """
-    Rank  Name           Time  Notes
-          Challenger  2.030 s  no adjustment helped
-       1  Bend        2.134 s
-       2  Ramp        2.808 s
-    """
-
-  _ = check_table(course_with(fields), expected)
-}
-
-test "past a corner, the clearance is measured from that corner" with scenarios {
-  expected = """
-    Rank  Name           Time  Notes
-          Challenger  1.737 s  no adjustment helped
-       1  Cycloid     1.737 s
-    """
-
-  _ = check_table(with_cycloid(0.45, behind_start), expected)
-}
-
-test "with a clearance, only touching makes an entry illegal" with scenarios {
-  circle = `{"shape": "circle", "center": [5, 3.5], "radius": 0.5}`
-  others = """
-    , \{"name": "Ramp", "through": []},
-    \{"name": "Through", "through": [[5, 3.5]], "lines": "straight"}
-    """
-
-  expected = """
-    Rank  Name           Time  Notes
-          Challenger  1.737 s  no adjustment helped
-       1  Cycloid     1.737 s
-       2  Ramp        2.060 s
-       -  Through     2.228 s  illegal: touches obstacle 1
-    """
-
-  // The challenger has the same track in both, so the obstacle has to be drawn the same too.
-  expect check_table(with_cycloid(0.3, circle, others), expected)
-    == check_table(with_cycloid(0.0, circle, others), expected)
-}
-
-test "there's no challenger if the clearance shuts the only gap" with scenarios {
-  course = """
-    \{"start": [0, 5], "finish": [10, 1], "friction": 0.1, "clearance": 0.3,
-     "obstacles": [
-       \{"shape": "rectangle", "from": [4, -500], "to": [5, 2]},
-       \{"shape": "rectangle", "from": [4, 2.5], "to": [5, 500]}],
-     "entries": [\{"name": "Ramp", "through": []}]}
-    """
-
-  expected = """
-    Rank  Name           Time  Notes
-          Challenger        -  found no track that finishes
-       -  Ramp        2.808 s  illegal: touches obstacle 2
-    """
-
-  _ = check_table(course, expected)
-}
-
-test "the challenger says when it has to go inside the clearance" with scenarios {
-  under_cycloid = `{"shape": "circle", "center": [3.4, 1], "radius": 0.5}`
-  expected = """
-    Rank  Name           Time  Notes
-          Challenger  1.737 s  no adjustment helped; inside the clearance, as the best entry is
-       1  Cycloid     1.737 s
-    """
-
-  _ = check_table(with_cycloid(1.0, under_cycloid), expected)
-}
-
-test "a clearance changes neither the sheet nor the lesson's steadied entries" with scenarios {
-  with_course(lesson, lesson_drawings, () => {
-    var outputs = Set<(Text, Text?)>()
-    for clearance in [0.0, 0.5] {
-      write_file(
-        "course.json",
-        lesson.replace(`"wobble"`, "\"clearance\": {clearance}, \"wobble\""),
-      )
-      rows = run_command(race_class).stdout.lines()[2..].join("\n")
-      expect run_command("course.json sheet.svg --sheet") == CommandResult {}
-      outputs.add((rows, read_file("sheet.svg")))
-    }
-
-    expect outputs.size == 1
-  })
-}
-
-fn with_entities(strokes: Str) -> Text {
-  declared =
-    `<!ENTITY st0 "display:none;"><!ENTITY st1 'fill:none;stroke:#000;'><!ENTITY off "none">`
-  "<!DOCTYPE svg [{declared}]>{on_sheet(strokes)}"
-}
-
-test "a line that's hidden by an entity isn't raced" with scenarios {
-  (bend, ramp) = ("d='M100 100 300 400 1100 500'", "d='M100 100L1100 500'")
-  handed_in: List<(Text, Text)> = [
-    ("Ann.svg", with_entities("<path {bend}/><g style='&st0;'><path {ramp}/></g>")),
-    ("Bo.svg", with_entities("<path {bend}/><path display='&off;' {ramp}/>")),
-    ("Cy.svg", with_entities("<path {bend}/><path style='&st1;' {ramp}/>")),
-    ("Di.svg", with_entities("<path style='&st1;' {bend}/><path style='&st1;&st0;' {ramp}/>")),
-  ]
-
-  expected = """
-    Rank  Name           Time  Notes
-          Challenger  2.030 s  no adjustment helped
-       1  Ann         2.134 s
-       1  Bo          2.134 s
-       1  Di          2.134 s
-       4  Cy          2.808 s
-    """
-
-  _ = check_table(plain_course, expected, handed_in)
-}
-
-test "a drawing is refused if an entity hides its only line, or is undeclared" with scenarios {
-  (bend, ramp) = ("d='M100 100 300 400 1100 500'", "d='M100 100L1100 500'")
-  handed_in: List<(Text, Text)> = [
-    ("Ann.svg", ann),
-    ("Hid.svg", with_entities("<g style='&st0;'><path {ramp}/></g>")),
-    ("Odd.svg", with_entities("<path {bend}/><path style='&st9;' {ramp}/>")),
-  ]
-
-  expected = """
-    slide: Hid.svg: it has no line with one end near the start and the other near the finish
-    slide: Odd.svg: it's malformed, in line 3: the entity "st9" isn't declared as plain text
-
-    """
-
-  check_refused(plain_course, expected, handed_in)
 }
 
 // Each drawing is one path.
