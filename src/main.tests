@@ -14,7 +14,7 @@ pub fn with_course(course: Str, handed_in: [(Text, Text)] = [], scene: fn()) {
 const race_entries = "course.json race.svg --tries 0"
 pub const race_class = "course.json race.svg --drawings class --tries 0"
 
-fn saved(path: Str) -> Text { read_file(path) else panic("it was saved") }
+pub fn saved(path: Str) -> Text { read_file(path) else panic("it was saved") }
 
 // Holds a race with no adjustments, and checks its table. Returns its picture.
 pub fn check_table(course: Str, expected: Str, handed_in: [(Text, Text)] = []) -> Text {
@@ -297,61 +297,6 @@ test "a folder with no drawings adds no entries" with scenarios {
   _ = check_table(course, expected, [("notes.txt", "Due on Friday.")])
 }
 
-test "drawings may have curves and transforms" with scenarios {
-  obstacle = `"obstacles": [{"shape": "circle", "center": [2.4, 1.9], "radius": 0.65}]`
-  cubic = """
-    <?xml version='1.0' encoding='UTF-8' standalone='no'?>
-    <!-- saved by an editor -->
-    <svg xmlns='http://www.w3.org/2000/svg' xmlns:ed='urn:editor'
-      width='297mm' height='210mm' viewBox='0 0 297 210'>
-    <ed:view zoom='2'/>
-    <g transform='translate(10 20) scale(0.25)'>
-    <circle id='start' cx='100' cy='100' r='15'/>
-    <circle id='finish' cx='1100' cy='500' r='15'/>
-    </g>
-    <g ed:label='Layer &amp; ink' transform='translate(35,45)'>
-    <path style='fill:none;stroke:#000' transform='rotate(90)'
-      d='M0 0c30-20 55-60 67-110s28-90 33-140'/>
-    </g>
-    </svg>
-    """
-
-  handed_in: List<(Text, Text)> = [
-    ("Arc.svg", on_sheet("<path d='M100 100A1450 1450 0 0 0 1100 500'/>")),
-    (
-      "Quad.svg",
-      on_sheet("<g transform='matrix(2 0 0 -1 100 100)'><path d='M0 0Q79.5-400 500-400'/></g>"),
-    ),
-    ("Cubic.svg", cubic),
-  ]
-
-  expected = """
-    Rank  Name           Time  Notes
-          Challenger  2.047 s  no adjustment helped
-       1  Cubic       2.145 s
-       2  Arc         2.182 s
-       -  Quad        2.047 s  illegal: touches obstacle 1
-    """
-
-  _ = check_table(course_with(obstacle), expected, handed_in)
-}
-
-test "a line's ends are shifted onto the circles" with scenarios {
-  handed_in: List<(Text, Text)> = [
-    ("High.svg", on_sheet("<path d='M100 70L1080 520'/>")),
-    ("Off.svg", on_sheet("<path d='M130 90L330 390 1090 530'/>")),
-  ]
-
-  expected = """
-    Rank  Name           Time  Notes
-          Challenger  2.030 s  no adjustment helped
-       1  Off         2.140 s
-       2  High        2.808 s
-    """
-
-  _ = check_table(plain_course, expected, handed_in)
-}
-
 test "every refused drawing is named, and nothing is saved" with scenarios {
   handed_in: List<(Text, Text)> = [
     ("Ann.svg", ann),
@@ -411,38 +356,6 @@ test "a sheet is refused until it's drawn on" with scenarios {
   })
 }
 
-test "a wobble leaves straight lines and typed corners alone" with scenarios {
-  fields = """
-    "wobble": 0.05, "entries": [
-      \{"name": "Steps", "through": [[2, 2], [4, 1.79], [6, 1.46], [8, 1.29]], "lines": "straight"},
-      \{"name": "Ramp", "through": []}]
-    """
-
-  handed_in: List<(Text, Text)> = [("Ruler.svg", on_sheet("<path d='M100 100 600 300 1100 500'/>"))]
-
-  expected = """
-    Rank  Name           Time  Notes
-          Challenger  2.030 s  no adjustment helped
-       1  Steps       2.150 s
-       2  Ramp        2.808 s
-       2  Ruler       2.808 s
-    """
-
-  _ = check_table(course_with(fields), expected, handed_in)
-}
-
-test "a shaky drawing is timed and shown as it's steadied" with scenarios {
-  shaky = on_sheet("<path d='M100 100 300 176 500 264 700 336 900 424 1100 500'/>")
-  with_course(course_with(`"wobble": 0.05`), [("Ann.svg", shaky)], () => {
-    expect run_command(race_class).stdout.ends_with("   1  Ann         2.808 s\n")
-    shown = viewer.open(saved("race.svg")).scene()
-    pixels = shown.of_class("wire")[0].numbers("points")
-    for i in 0..pixels.size by 2 {
-      expect (pixels[i + 1] - pixels[1]).is_near(0.4 * (pixels[i] - pixels[0]), 0.2)
-    }
-  })
-}
-
 pub const lesson: Str = embed "../examples/lesson/course.json"
 const lesson_files = embed "../examples/lesson/drawings/"
 pub const lesson_drawings = lesson_files.map(((name, source)) => ("{name}", source.utf8_lossy()))
@@ -459,88 +372,6 @@ test "the lesson in README.md has the results that it gives" with scenarios {
 }
 
 // Each drawing is one path.
-fn paths(drawn: [(Str, Str)]) -> List<(Text, Text)> {
+pub fn paths(drawn: [(Str, Str)]) -> List<(Text, Text)> {
   drawn.map(((name, commands)) => ("{name}.svg", on_sheet("<path d='{commands}'/>")))
-}
-
-test "a corner takes the same time when a side is written as a curve" with scenarios {
-  handed_in = paths([
-    ("L", "M100 100L870.7 358.1L1100 500"),
-    ("Q", "M100 100L870.7 358.1Q870.7 358.1 1100 500"),
-    ("T", "M100 100L870.7 358.1T1100 500"),
-  ])
-
-  expected = """
-    Rank  Name           Time  Notes
-          Challenger  2.030 s  no adjustment helped
-       1  L           3.130 s
-       1  Q           3.130 s
-       1  T           3.130 s
-    """
-
-  _ = check_table(plain_course, expected, handed_in)
-}
-
-test "so does a corner in a dip, drawn from either end" with scenarios {
-  handed_in = paths([
-    ("Back", "M1100 500Q851.7 447.6 851.7 447.6L100 100"),
-    ("C", "M100 100L851.7 447.6C851.7 447.6 1100 500 1100 500"),
-    ("L", "M100 100L851.7 447.6L1100 500"),
-    ("T", "M100 100L851.7 447.6T1100 500"),
-  ])
-
-  expected = """
-    Rank  Name           Time  Notes
-          Challenger  2.030 s  no adjustment helped
-       1  Back        2.612 s
-       1  C           2.612 s
-       1  L           2.612 s
-       1  T           2.612 s
-    """
-
-  _ = check_table(plain_course, expected, handed_in)
-}
-
-const shaky_starts =
-  paths([("Flat", "M100 100h1Q700 220 1100 500"), ("Hook", "M100 100l1 -1Q700 220 1100 500")])
-
-test "a one-pixel shake at the start doesn't cost a student their finish" with scenarios {
-  steep = paths([("Steep", "M100 100l1 -1C400 220 500 600 1100 500")])
-  with_course(course_with("\"wobble\": {each(0.05, 0.1, 0.5)}"), shaky_starts + steep, () => {
-    rows = run_command(race_class).stdout.lines()[2..]
-    expect rows.size == 3
-    for row in rows {
-      limit = if row.contains("Steep") { 2.54 } else { 4.06 }
-      expect row.words().get(2)?.to_float() is some(time) and time <= limit
-    }
-  })
-}
-
-test "with no wobble, a shake at the start isn't forgiven" with scenarios {
-  expected = """
-    Rank  Name           Time  Notes
-          Challenger  2.030 s  no adjustment helped
-       -  Flat              -  never leaves the start
-       -  Hook              -  never leaves the start
-    """
-
-  _ = check_table(plain_course, expected, shaky_starts)
-}
-
-test "a line that really sets off too gently never leaves" with scenarios {
-  handed_in = paths([
-    ("Gentle", "M100 100Q700 130 1100 500"),
-    ("Hill", "M100 100Q400 -50 1100 500"),
-    ("Ruler", "M100 100L1100 500"),
-  ])
-
-  expected = """
-    Rank  Name           Time  Notes
-          Challenger  2.030 s  no adjustment helped
-       1  Ruler       2.808 s
-       -  Gentle            -  never leaves the start
-       -  Hill              -  never leaves the start
-    """
-
-  _ = check_table(course_with("\"wobble\": {each(0.05, 0.5, 500.0)}"), expected, handed_in)
 }
