@@ -1,4 +1,6 @@
-// These tests run the real main on a simulated machine.
+// These tests run the real main on a simulated machine. Its options, files and exit codes are
+// tested here. The tests in end_to_end/ take one subject each, and share the helpers that come
+// first.
 import tasks
 import server/scenarios { CommandResult, read_file, run_command, write_file }
 import ./viewer
@@ -42,7 +44,25 @@ pub fn course_with(fields: Str) -> Text {
 
 pub const plain_course = course_with(`"entries": []`)
 
-const class: [u8] = embed "../examples/class.json"
+// A drawing with these strokes. A pixel is a centimeter of `plain_course`.
+pub fn on_sheet(strokes: Str) -> Text {
+  """
+    <svg xmlns='http://www.w3.org/2000/svg' viewBox='0 0 1200 900'>
+    <circle id='start' cx='100' cy='100' r='15'/><circle id='finish' cx='1100' cy='500' r='15'/>
+    {strokes}</svg>
+    """
+}
+
+pub const ann = on_sheet("<polyline points='100,100 300,400 1100,500'/>")
+
+// Each drawing is one path.
+pub fn paths(drawn: [(Str, Str)]) -> List<(Text, Text)> {
+  drawn.map(((name, commands)) => ("{name}.svg", on_sheet("<path d='{commands}'/>")))
+}
+
+pub const lesson: Str = embed "../examples/lesson/course.json"
+const lesson_files = embed "../examples/lesson/drawings/"
+pub const lesson_drawings = lesson_files.map(((name, source)) => ("{name}", source.utf8_lossy()))
 
 const small = """
   \{"start": [0, 3], "finish": [4, 0], "friction": 0,
@@ -119,107 +139,7 @@ test "the saved picture has the printed results, for the options that were given
   })
 }
 
-test "smooth tracks with no hills keep their times" with scenarios {
-  course = """
-    \{"start": [0, 5], "finish": [10, 1], "friction": 0.08,
-     "obstacles": [
-       \{"shape": "circle", "center": [2.4, 1.9], "radius": 0.65},
-       \{"shape": "rectangle", "from": [6, 0.3], "to": [7.2, 1.2]}],
-     "entries": [
-       \{"name": "Ben", "through": [[1.2, 3.5], [4.5, 2.1]]},
-       \{"name": "Chloe", "through": [[0.7, 1.9], [3, 0.1], [6.5, -0.2]]},
-       \{"name": "Dev", "through": [[1.5, 2.4], [5, 0.8]]}]}
-    """
-
-  expected = """
-    Rank  Name           Time  Notes
-          Challenger  2.000 s  no adjustment helped
-       1  Ben         2.051 s
-       2  Chloe       2.058 s
-       -  Dev         1.978 s  illegal: touches obstacle 1
-    """
-
-  _ = check_table(course, expected)
-}
-
-test "a smooth track gets no steeper start than the line to its first place" with scenarios {
-  course = """
-    \{"start": [0, 5], "finish": [10, 0], "friction": 0.3,
-     "entries": [
-       \{"name": "Ann", "through": [[5, 4]]},
-       \{"name": "Bo", "through": [[5, 4]], "lines": "straight"},
-       \{"name": "Even", "through": [[2, 4], [7, 1.5]]},
-       \{"name": "Ramp", "through": [], "lines": "straight"}]}
-    """
-
-  expected = """
-    Rank  Name           Time  Notes
-          Challenger  2.496 s  no adjustment helped
-       1  Even        3.570 s
-       1  Ramp        3.570 s
-       -  Ann               -  never leaves the start
-       -  Bo                -  never leaves the start
-    """
-
-  _ = check_table(course, expected)
-}
-
-test "the picture runs until a slow winner finishes" with scenarios {
-  course = """
-    \{"start": [0, 5], "finish": [10, 1], "friction": 0,
-     "entries": [\{"name": "Slow", "through": [[5, 4.95]], "lines": "straight"}]}
-    """
-
-  expected = """
-    Rank  Name            Time  Notes
-          Challenger   1.839 s  no adjustment helped
-       1  Slow        11.391 s
-    """
-
-  page = viewer.open(check_table(course, expected))
-  expect page.of_class("note")[0].text.contains("The clock's 11.62 s")
-}
-
-test "two long names can be told apart in the picture" with scenarios {
-  course = """
-    \{"start": [0, 5], "finish": [10, 1], "friction": 0.1,
-     "entries": [
-       \{"name": "Alexandria Johnson", "through": [[2, 2]], "lines": "straight"},
-       \{"name": "Alexandria Johnston", "through": [[3, 2]], "lines": "straight"}]}
-    """
-
-  expected = """
-    Rank  Name                    Time  Notes
-          Challenger           2.030 s  no adjustment helped
-       1  Alexandria Johnson   2.134 s
-       2  Alexandria Johnston  2.171 s
-    """
-
-  expect viewer.open(check_table(course, expected)).board().results()
-    == ["|Challenger|2.030 s", "1|Alexandria Johnson|2.134 s", "2|Alexandria Johnston|2.171 s"]
-}
-
-test "a circle whose center is out of view has its number in view" with scenarios {
-  course = """
-    \{"start": [0, 5], "finish": [10, 1], "friction": 0.1,
-     "obstacles": [\{"shape": "circle", "center": [5, -20], "radius": 21}],
-     "entries": [
-       \{"name": "Low", "through": [[5, 0.5]], "lines": "straight"},
-       \{"name": "Ramp", "through": [], "lines": "straight"}]}
-    """
-
-  expected = """
-    Rank  Name           Time  Notes
-          Challenger  2.040 s  no adjustment helped
-       1  Ramp        2.808 s
-       -  Low         2.189 s  illegal: touches obstacle 1
-    """
-
-  shown = viewer.open(check_table(course, expected)).scene()
-  (circle, label) = (shown.of_class("obstacle")[0], shown.of_class("number")[0])
-  expect label.text == "1" and label.number("x") == circle.number("cx")
-  expect circle.number("cy") - circle.number("r") < label.number("y") < shown.number("height")
-}
+const class: [u8] = embed "../examples/class.json"
 
 // Changes one byte of a valid course, or cuts it off there.
 test "a damaged course is refused or raced, with no panic or hang" (position: u16, new_byte: u8?) {
@@ -231,23 +151,4 @@ test "a damaged course is refused or raced, with no panic or hang" (position: u1
     race = races.hold(course, Effort { adjustments: 20, seed: 1 })
     report.text(race).size + picture.svg(race).size
   })
-}
-
-pub fn on_sheet(strokes: Str) -> Text {
-  """
-    <svg xmlns='http://www.w3.org/2000/svg' viewBox='0 0 1200 900'>
-    <circle id='start' cx='100' cy='100' r='15'/><circle id='finish' cx='1100' cy='500' r='15'/>
-    {strokes}</svg>
-    """
-}
-
-pub const ann = on_sheet("<polyline points='100,100 300,400 1100,500'/>")
-
-pub const lesson: Str = embed "../examples/lesson/course.json"
-const lesson_files = embed "../examples/lesson/drawings/"
-pub const lesson_drawings = lesson_files.map(((name, source)) => ("{name}", source.utf8_lossy()))
-
-// Each drawing is one path.
-pub fn paths(drawn: [(Str, Str)]) -> List<(Text, Text)> {
-  drawn.map(((name, commands)) => ("{name}.svg", on_sheet("<path d='{commands}'/>")))
 }
