@@ -106,11 +106,16 @@ test "a bad course exits with 1, and a missing file with 2" with scenarios {
   })
 }
 
+test "a course with an unknown field is refused" with scenarios {
+  refusal = "slide: line 1: obstacle isn't allowed here. Did you mean obstacles?\n"
+  check_refused(course_with(`"obstacle": []`), refusal, [("Ann.svg", ann)])
+}
+
 test "the picture is saved, but never over the course" with scenarios {
   with_course(small, () => {
     expect run_command("course.json out.svg --tries 10").exit_code == 0
     expect read_file("out.svg") is some(svg) and svg.starts_with("<svg ")
-    expect run_command("course.json ./course.json")
+    expect run_command("course.json ./course.json {each("", "--sheet")}")
       == CommandResult { exit_code: 2, stderr: "slide: the picture would overwrite the course\n" }
     expect read_file("course.json") == small
   })
@@ -136,6 +141,24 @@ test "the saved picture has the printed results, for the options that were given
     }
 
     expect times.size == 3
+  })
+}
+
+test "a seed always gives the same race" with scenarios {
+  fields = """
+    "obstacles": [\{"shape": "circle", "center": [2.4, 1.9], "radius": 0.65}],
+    "entries": [\{"name": "Ann", "through": [[1, 3.2], [4, 2.2]], "lines": "straight"}]
+    """
+
+  expected = """
+    Rank  Name           Time  Notes
+          Challenger  2.041 s  down from 2.047 s after 54 adjustments
+       1  Ann         2.137 s
+    """
+
+  with_course(course_with(fields), () => {
+    expect run_command("course.json race.svg --tries 200 --seed 2")
+      == CommandResult { stdout: "{expected}\n" }
   })
 }
 

@@ -125,3 +125,21 @@ test "the challenger says when it has to go inside the clearance" with scenarios
 
   _ = check_table(with_cycloid(1.0, under_cycloid), expected)
 }
+
+test "the challenger follows an entry through a gap that the clearance shuts" with scenarios {
+  fields = """
+    "clearance": 1,
+    "obstacles": [
+      \{"shape": "rectangle", "from": [4, -500], "to": [5, 2]},
+      \{"shape": "rectangle", "from": [4, 2.5], "to": [5, 500]}],
+    "entries": [\{"name": "Ann", "through": [[4, 2.002], [5, 2.002]], "lines": "straight"}]
+    """
+
+  expected = """
+    Rank  Name           Time  Notes
+          Challenger  2.178 s  no adjustment helped; inside the clearance, as the best entry is
+       1  Ann         2.303 s
+    """
+
+  _ = check_table(course_with(fields), expected)
+}

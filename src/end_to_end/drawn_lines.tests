@@ -94,3 +94,19 @@ test "so does a corner in a dip, drawn from either end" with scenarios {
 
   _ = check_table(plain_course, expected, handed_in)
 }
+
+test "a corner with a short pen handle is slower than a sharp one" with scenarios {
+  handed_in = paths([
+    ("Sharp", "M100 100L300 270L1100 500"),
+    ("Handle", "M100 100L300 270C301 271 1100 500 1100 500"),
+  ])
+
+  expected = """
+    Rank  Name           Time  Notes
+          Challenger  2.930 s  no adjustment helped
+       1  Sharp       3.229 s
+       2  Handle      3.337 s
+    """
+
+  _ = check_table(`{"start": [0, 5], "finish": [10, 1], "friction": 0.3}`, expected, handed_in)
+}

@@ -48,6 +48,49 @@ test "a smooth track gets no steeper start than the line to its first place" wit
   _ = check_table(course, expected)
 }
 
+test "a course may run to the left, and an entry may both stall and be illegal" with scenarios {
+  course = """
+    \{"start": [10, 5], "finish": [0, 1], "friction": 0.2,
+     "obstacles": [
+       \{"shape": "rectangle", "from": [7, 3.9], "to": [6, 4.1]},
+       \{"shape": "circle", "center": [9, 4], "radius": 0.3}],
+     "entries": [
+       \{"name": "Shelf", "through": [[10, 4.5], [0, 4.5]], "lines": "straight"},
+       \{"name": "Both", "through": [[10, 4], [0, 4]], "lines": "straight"},
+       \{"name": "Dip", "through": [[8, 1]], "lines": "straight"},
+       \{"name": "Ramp", "through": [], "lines": "straight"}]}
+    """
+
+  expected = """
+    Rank  Name           Time  Notes
+          Challenger  2.337 s  no adjustment helped
+       1  Dip         2.592 s
+       2  Ramp        3.439 s
+       -  Shelf             -  stalls at (8.67, 4.50) after 1.485 s and sticks
+       -  Both              -  illegal: touches obstacle 1; stalls at (7.33, 4.00) after 2.100 s and sticks
+    """
+
+  _ = check_table(course, expected)
+}
+
+test "nobody reaches a finish that's above the start" with scenarios {
+  course = """
+    \{"start": [0, 5], "finish": [10, 6], "friction": 0,
+     "entries": [
+       \{"name": "Dip", "through": [[4, 2]], "lines": "straight"},
+       \{"name": "Ramp", "through": [], "lines": "straight"}]}
+    """
+
+  expected = """
+    Rank  Name        Time  Notes
+          Challenger     -  found no track that finishes
+       -  Dip            -  stalls at (8.50, 5.00) after 2.713 s and slides back
+       -  Ramp           -  never leaves the start
+    """
+
+  _ = check_table(course, expected)
+}
+
 test "the picture runs until a slow winner finishes" with scenarios {
   course = """
     \{"start": [0, 5], "finish": [10, 1], "friction": 0,

@@ -52,6 +52,24 @@ test "a one-pixel shake at the start doesn't cost a student their finish" with s
   })
 }
 
+test "an opening is only forgiven if it stays within half the wobble" with scenarios {
+  handed_in = paths([
+    ("Clean", "M100 100Q700 220 1100 500"),
+    ("Hook", "M100 100l1 -1Q700 220 1100 500"),
+    ("Far", "M100 100l0 -10Q700 220 1100 500"),
+  ])
+
+  expected = """
+    Rank  Name           Time  Notes
+          Challenger  2.030 s  no adjustment helped
+       1  Hook        3.913 s
+       2  Clean       3.940 s
+       -  Far               -  never leaves the start
+    """
+
+  _ = check_table(course_with(`"wobble": 0.05`), expected, handed_in)
+}
+
 test "with no wobble, a shake at the start isn't forgiven" with scenarios {
   expected = """
     Rank  Name           Time  Notes
