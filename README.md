@@ -1,14 +1,21 @@
 # The Fastest Slide
 
-Students draw the slide that they think gets a bead from one point to another soonest. This command
+Students design the slide that they think gets a bead from one point to another soonest. This command
 times each one with friction, ranks them, and refines a challenger track of its own around the same
-obstacles. It saves the race as an animated SVG, with energy bars and marks at equal intervals of
-time. Open that in a browser.
+obstacles. It saves the race as an animated SVG picture, with energy bars and marks at equal intervals
+of time.
+
+The teacher describes the *course* in a JSON file. A student's entry is either a *typed track*, which
+is a list of places in that file, or a *drawing*, which is an SVG file of their own.
+
+## Running a race
+
+From this folder, build the command, and give it a course and a name for the picture:
 
     stet build -o tmp/slide
     tmp/slide examples/class.json tmp/race.svg
 
-prints
+It prints the results:
 
     Rank  Name           Time  Notes
           Challenger  1.991 s  down from 2.000 s after 508 adjustments
@@ -20,13 +27,18 @@ prints
        -  Emi               -  stalls at (4.74, 4.23) after 1.806 s and slides back
        -  Dev         1.978 s  illegal: touches obstacle 1
 
-To print the picture, name `/dev/stdout` as its file. The results then go to standard error.
+Open tmp/race.svg in a browser to watch the race. To print the picture instead, name `/dev/stdout` as
+its file. The results then go to standard error.
 
 `--tries N` sets how many adjustments the challenger tries on each track that it starts from (20,000
-by default), and `--seed N` chooses different ones. The exit code is 1 for a mistake in the course
-or a drawing, and 2 for a wrong option or a file or folder that can't be read or written. A class
-of 30 takes about 2 seconds, or 5 to 8 if the challenger has to give up some of its clearance. A
-thousand obstacles take a minute or two. With a clearance they take about four, and several times
+by default), and `--seed N` chooses different ones. The challenger isn't always the best track
+possible. With no entry to start from, it can be 6% off, even on a simple course.
+
+The exit code is 1 for a mistake in the course or a drawing, and 2 for a wrong option or a file or
+folder that can't be read or written.
+
+A class of 30 takes about 2 seconds, or 5 to 8 if the challenger has to give up some of its clearance.
+A thousand obstacles take a minute or two. With a clearance they take about four, and several times
 that if the challenger has to give way.
 
 ## A lesson, from sheet to race
@@ -36,26 +48,36 @@ that if the challenger has to give way.
 
        tmp/slide examples/lesson/course.json tmp/sheet.svg --sheet
 
+   Take care with the name, since `--sheet` overwrites a drawing that's named as its picture. Look at
+   the sheet before you hand it out, since its view can hide the only way past a tall wall.
+
 2. Each student opens a copy in an SVG editor, and draws one unbroken line from Start to Finish with
    the pencil or the pen. They save it as SVG under their own name, such as `Ann.svg`.
    - The line has to be a `path` or a `polyline`. A brush that paints a filled outline won't do.
    - It may go in either direction. Each end has to be within 5% of the distance between the two
-     circles, and is then shifted onto its circle's center. If several lines fit, the last counts.
+     circles, and is then shifted onto its circle's center. That moves the whole line a little, which
+     can change whether it's legal.
+   - If several lines fit, the last counts. So if the last attempt is in two strokes, an earlier whole
+     one is raced.
    - A hidden line is passed over. That's one inside `defs`, or where it or an element around it has
      a `display` of `none`, as an attribute or in its `style` attribute. No other way of hiding is
      looked for, so a line still counts if it's transparent, or hidden by `visibility` or a style sheet.
+     A line in a `clipPath` or a `symbol` counts too. So does one whose style has `/*` inside a `url()`
+     before its `display:none`.
    - In those two attributes, an XML entity stands for the plain text that the file declares for it.
      The drawing is refused if one there is undeclared, external or built from other entities.
    - The two circles have to stay, since the line is measured by them. They count even when hidden.
 
 3. Put the files in one folder. [examples/lesson/drawings](examples/lesson/drawings) has three: Ann
    drew freehand, Bo drew curves with the pen, and Cy drew a peak, starting from the finish.
+   A name has to end in a lowercase `.svg`, so `Ed.SVG` is passed over without a word. Check that it's
+   the right folder, since a drawing that was made for another course is turned and scaled to fit.
 
 4. Race them. The picture has to be saved outside that folder. A link counts as where it leads.
 
        tmp/slide examples/lesson/course.json tmp/race.svg --drawings examples/lesson/drawings
 
-   prints
+   This prints:
 
        Rank  Name           Time  Notes
              Challenger  2.031 s  down from 2.808 s after 865 adjustments
@@ -80,7 +102,8 @@ or its bead never leaves. A wobble of 0 forgives nothing.
 
 Start with half a percent of the distance from start to finish, which is about 3 pixels of the sheet:
 0.05 for a course of 10 m, or 0.001 for one the size of A4. If a track still looks shaky in the race,
-double it. Keep it well below the smallest hill that should count. In the lesson above:
+double it. Keep it well below the smallest hill that should count. A large wobble can also flatten a
+clean S-curve, and so make it quicker. These are the lesson's times with four wobbles:
 
 | Wobble | Ann | Bo | Cy | |
 |-|-|-|-|-|
@@ -98,7 +121,7 @@ obstacle. In the lesson above, `"clearance": 0.25` shows a plain gap, and the ch
 
 - Distance is to an obstacle's nearest point, so past a rectangle's corner it's from that corner. A
   gap has to be wider than twice the clearance, with some room to spare.
-- Entries are judged as before, so only touching makes one illegal. Obstacles are drawn at their true
+- The clearance doesn't apply to entries, so only touching makes one illegal. Obstacles are drawn at their true
   size.
 - The course is refused if its start or its finish is no further than the clearance from an obstacle.
 - **The challenger is still never slower than the best legal entry.** If that entry goes inside the
@@ -108,7 +131,7 @@ obstacle. In the lesson above, `"clearance": 0.25` shows a plain gap, and the ch
   entry is". In the lesson, Ann forces that at a clearance of 0.5, 1 or 2, and each time the
   challenger keeps 0.46 m. A small `--tries` makes it likelier.
 
-## The course
+## Writing a course
 
     {
       "title": "Friday's race",
@@ -129,7 +152,8 @@ obstacle. In the lesson above, `"clearance": 0.25` shows a plain gap, and the ch
   to 1. The title, the obstacles and the entries may be left out. So may `"wobble"` and
   `"clearance"`, which are each from 0 (the default) to 500 meters. The clearance is rounded to
   micrometers, as places are.
-- A track runs from the start, through its places, to the finish. It's a smooth curve, unless
+- Keep the title under about 80 letters. A very long one runs off the picture.
+- A typed track runs from the start, through its places, to the finish. It's a smooth curve, unless
   `"lines"` is `"straight"`. It may double back or loop.
 - Between two neighboring places, counting the start and the finish, a smooth track is never higher
   than the higher of them. It may dip below both. So the top of a hump or a loop needs a place of
