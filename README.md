@@ -121,8 +121,8 @@ obstacle. In the lesson above, `"clearance": 0.25` shows a plain gap, and the ch
 
 - Distance is to an obstacle's nearest point, so past a rectangle's corner it's from that corner. A
   gap has to be wider than twice the clearance, with some room to spare.
-- The clearance doesn't apply to entries, so only touching makes one illegal. Obstacles are drawn at their true
-  size.
+- The clearance doesn't apply to entries, so only touching makes one illegal. Obstacles are drawn at
+  their true size.
 - The course is refused if its start or its finish is no further than the clearance from an obstacle.
 - **The challenger is still never slower than the best legal entry.** If that entry goes inside the
   clearance, and the challenger finds no clear track that's as quick, it gives up some of the
@@ -167,104 +167,109 @@ obstacle. In the lesson above, `"clearance": 0.25` shows a plain gap, and the ch
 The bead is a point that's threaded on the wire, and starts from rest, with g = 9.81 m/s². Friction
 is in proportion to how hard the wire presses on it, so a dip or a corner costs more than a hump.
 
-## How far to trust it
+## What is proved, and what is only tested
 
-Proved, for every run that ends without a crash:
+The program's main rules are proved, for every run that ends without a crash:
 
-- A bead's height, motion and heat always add up to the energy that it started with. So no bead is
-  ever higher than its start, less what friction has taken, even as it slides back.
-- A bead gets a time exactly when it reaches every point of its track without stopping on the way.
-  With no friction, it always gets one if its track stays below the start. A stall is placed where
-  the bead first stops.
-- In every frame, a bead is within 3 micrometers of its track. A frame only marks it as finished if
-  it got a time and is at the finish. A frame only marks it as stalled if it got no time, and it's
-  then no higher than where it first stopped.
-- A track through a student's typed places keeps the start and the finish as its ends.
-- Before steadying, a typed smooth track passes through its places in order, apart from any that it
-  skips as too crowded. Between two of them it's never higher than the higher one, because any point
-  of its curve above that is left out. That the curve stays low by itself, and which places are
-  skipped, are only tested.
-- With no friction, a typed entry finishes if its places and the finish are all below the start.
-- A steadied track keeps its ends. Every point of it is within the wobble of the unsteadied track,
-  and the reverse. A bead that finished still does, and no later. The entry is as legal as it was,
-  and its note names the same obstacle. These hold because each steadied track is checked on every
-  run, and the unsteadied one is raced if it fails. That steadying removes any shake is only tested,
-  and one that's left in can still stall a bead.
-- Steadying changes nothing if the wobble is 0, or for an entry that was read as typed straight.
-- Unless a drawing is refused, the race gains as many entries as there were drawings read. Which files
-  are read, and that each entry gets its own file's name and line, are only tested.
-- An entry is illegal exactly when some point of its track is in an obstacle or on its edge. The
-  obstacle that's named is the first of those in the list.
-- The challenger's track joins the start to the finish, and no part of it touches an obstacle. It's
-  timed just as the entries are.
-- If any legal entry finishes, there's a challenger, and it's no slower.
-- Every point of the challenger's track is more than the clearance from every obstacle, unless an
-  entry that's ranked first goes inside the clearance, and the search finds no clear track that's as
-  quick as the best entry. How well it searches is only tested.
-- When the challenger gives way, it still keeps the smallest gap that a first-ranked entry leaves at
-  any obstacle, to the micrometer. That's one distance for the whole course, so it may pass close to
-  an obstacle that those entries stay far from. That it keeps more where it can is only tested.
-- A clearance has no part in timing an entry, ranking it or judging whether it's legal. That it has
-  no part in shaping the entry's track is only tested.
-- Just the legal finishers are ranked. A rank is one more than the number of them with a quicker
-  rounded time, so two share a rank exactly when their times round to the same millisecond.
-- The picture is drawn from a list that has each entry once, with its own track, result, rank and
-  legality, and with frames of that track. The text for a stalled bead's time has no number in it,
-  in the table or the picture.
+1. **No bead climbs higher than its energy allows.** Its height, motion and heat always add up to the
+   energy that it started with, even as it slides back.
+2. **A bead that stalls gets no finishing time.** A bead gets a time exactly when it reaches every
+   point of its track without stopping on the way.
+3. **The challenger avoids every obstacle.** Its track joins the start to the finish, no part of it
+   touches an obstacle, and it's timed just as the entries are.
+4. **The challenger is never slower than the best legal entry.** If any legal entry finishes, there is
+   a challenger.
+5. **Entries with equal rounded times share a rank.** Just the legal finishers are ranked, and a rank
+   is one more than the number of them with a quicker time, to the millisecond.
 
 The proofs start from the course and the drawings once they've been read, and stop before the results
 are laid out as a table or as SVG. They take the seconds and friction's losses as they're estimated,
-so they'd hold even if friction took nothing. A curved track is the few hundred straight pieces that
-its curve is cut into.
+so they'd hold even if friction took nothing. To them, a curved track is the few hundred straight
+pieces that it's cut into. That no course makes the program crash or hang is only tested.
 
-Only tested:
+### Times and stalls
 
-- The times, how much friction takes, whether a stalled bead slides back, and how far along its
-  track a bead is at each moment. They're compared with textbook formulas on generated zigzags, and
-  with Newton's law in small steps. Finishing times on wavy tracks agree to 2 ms, and places on
-  loops and slides back agree to 1 cm.
-- That rounding never lets a bead off any friction, on generated tracks that only just stall.
-- That a smooth track's pieces take the time of its curve. On generated drawings, the time is within
-  1 ms of the true one for a slightly different friction: by 0.0005 plus 0.5%, or 5% with a hairpin,
-  and a little more if the curve bends tightly at the start. For most drawings that means a
-  millisecond or two. A bead that only just sets off, or only just clears a hump, can be out by much
-  more, and may finish where it should stall, or the reverse.
-- That a drawn corner is timed as accurately as a curve with no hairpin, if it has short pen handles
-  or is rounded by a few pixels. That straight sides take the same time however they're written.
-- That a smooth track sets off steeply enough, to within a few micrometers on its first piece. That
-  it has no corner, unless its places are crowded or turn by over 150 degrees. That a curve which
-  obeys both rules by itself is left alone.
-- The sheet, and reading a drawing: its XML, paths and transforms, which stroke counts or is hidden,
-  the shift of its ends, and what's refused. The tests' drawings imitate an editor's, and none was
-  saved by one.
-- Which courses a clearance refuses, the challenger's note about it, and that it doesn't change how
-  obstacles are drawn.
-- That steadying removes shakes. A curve that's traced to the millimeter on A4 takes within 1% of its
-  true time, or 2% for each obstacle that it skims. Four shapes drawn with waves, zigzags or curls
-  take within 1% of their clean times, and with random shakes 1.5%. The difference can be a few
-  percent where a track sets off very gently, since a small change there counts for a lot.
-- That an opening shake is forgiven, and doesn't start a bead on a line that's too gentle. Generated
-  ones cost a parabola under 1% of its time, at wobbles of up to 2% of the course's width. One can
-  cost 5% beside an obstacle, and more on a gentle line that goes on shaking or has a larger wobble.
-  Where a shake's end is unclear, the cut may go on as far as half the wobble, and so start a bead on
-  a line that only gets steep enough there.
-- That the frames mark a bead as finished or stalled at the moment that was timed.
-- That the table and the picture show what was worked out. Tests read both back, for hand-made and
-  generated races from millimeters to hundreds of meters across. They compare each rank, time,
-  obstacle, track and mark, and every frame of each bead, energy bar and the clock. No test opens a
-  browser. Between two frames a browser moves a bead in a straight line, which can cut a corner.
-- That the picture runs until every entry that's ranked first has finished, for up to 10 minutes.
-- That a name of up to 30 columns is whole in the picture, and clear of its bar. The room for it is
-  an estimate, for Helvetica, Arial and DejaVu Sans. A name full of very wide symbols may overrun it.
-- That each obstacle in view has its number in view and clear of other text, with up to four
-  obstacles together. In a dense crowd of them, numbers can overlap.
-- How good the challenger is. With no friction or obstacles, it comes within 0.1% of the cycloid,
-  which is the best possible. If no legal entry finishes, it may miss a very tight route, and then
-  says that it found none. Beside a circle, that can be a gap that leaves a few percent of the radius
-  free. It may also miss a clear track that would match the best entry, and so give way needlessly.
-  Its search favors tracks whose friction is underestimated, so its time can be about 0.1% too quick,
-  or 0.2% with a friction of 1.
-- Reading the course, the rest of a curve's shape, and the order of the rows.
-- That no course makes the program crash or hang.
+It's proved that a stall is placed where the bead first stops, and that with no friction a bead
+finishes any track that stays below its start.
 
-Checked on every run: each entry's track has the course's own start and finish.
+The times themselves are only tested, as are friction's losses, sliding back and where a bead is at
+each moment. They're compared with textbook formulas and with Newton's law in small steps. Times on
+wavy tracks agree to 2 ms, and places on loops and slides back agree to 1 cm. On tracks that only just
+stall, tests check that rounding never lets a bead off any friction.
+
+That a curve's pieces take the curve's own time is also only tested. A typed curve's time is within 1
+ms of the true one for a friction that differs by 0.0005 plus 0.5%, or 5% with a hairpin, and a
+little more if it bends tightly at the start. That's usually a millisecond or two. A drawn corner
+that's rounded or has short pen handles does as well as a curve with no hairpin, and straight sides
+take the same time however they're written. But a bead that only just sets off or clears a hump can
+be out by much more, and may finish where it should stall, or the reverse.
+
+### Typed tracks and drawings
+
+It's proved that a typed track keeps the start and the finish as its ends, and that with no friction
+it finishes if its places and the finish are all below the start. Before steadying, a smooth one
+passes through its places in order, apart from any that it skips as too crowded. Between two of them
+it's never higher than the higher one, because any point of its curve above that is left out. The
+rest of its shape is only tested: that it stays low by itself, sets off steeply enough, is otherwise
+left alone, and has no corner unless its places are crowded or turn by over 150 degrees.
+
+It's proved that unless a drawing is refused, the race gains as many entries as there were drawings
+read. That each entry's track has the course's own start and finish is checked on every run. Reading
+the course, the sheet, and all the rest of reading drawings are only tested. That includes which files
+and lines count, the shift of a line's ends and what's refused. The tests' drawings imitate an
+editor's, and none was saved by one.
+
+### Steadying
+
+It's proved that a steadied track keeps its ends, and that every point of it is within the wobble of
+the unsteadied track, and the reverse. A bead that finished still does, and no later. The entry is as
+legal as it was, and its note names the same obstacle. These hold because each steadied track is
+checked on every run, and the unsteadied one is raced if it fails. It's also proved that nothing
+changes if the wobble is 0, or for an entry that was read as typed straight.
+
+That steadying removes any shake is only tested, and one that's left in can still stall a bead. The
+shaky lines in the tests come within 1% of their clean times, or 1.5% with random shakes, or 2% for
+each obstacle that they skim. An opening shake costs a parabola under 1%, at wobbles of up to 2% of
+the course's width, and up to 5% beside an obstacle. A line that sets off very gently can lose more,
+above all if it goes on shaking or the wobble is larger. Tests check that cutting off an opening
+doesn't start a bead on a line that's too gentle. But where a shake's end is unclear, the cut may go
+on as far as half the wobble, and so start a bead on a line that only gets steep enough there.
+
+### Obstacles, the clearance and the challenger
+
+It's proved that an entry is illegal exactly when some point of its track is in an obstacle or on its
+edge, and that the obstacle that's named is the first of those in the list. It's also proved that a
+clearance has no part in timing an entry, ranking it or judging whether it's legal.
+
+The challenger is proved to stay more than the clearance from every obstacle, unless an entry that's
+ranked first goes inside it, and the search finds no clear track that's as quick as the best entry.
+It then still keeps the smallest gap that a first-ranked entry leaves at any obstacle, to the
+micrometer. That's one distance for the whole course, so it may pass close to an obstacle that those
+entries stay far from. That it keeps more where it can is only tested. So are its note, which courses
+a clearance refuses, and that a clearance changes neither an entry's shape nor how obstacles are
+drawn.
+
+The quality of the challenger's search is only tested. With no friction or obstacles, it comes within
+0.1% of the cycloid, which is the best possible. If no legal entry finishes, it may miss a very tight
+route, such as a gap beside a circle that leaves a few percent of the radius free, and say that it
+found none. It may also miss a clear track, and so give way needlessly. Its search favors tracks
+whose friction is underestimated, so its time can be about 0.1% too quick, or 0.2% with a friction of
+1.
+
+### The table and the picture
+
+It's proved that the picture is drawn from a list that has each entry once, with its own track,
+result, rank, legality and frames. In every frame, a bead is within 3 micrometers of its track. It's
+only marked as finished if it got a time and is at the finish, and only as stalled if it got no time
+and is no higher than where it first stopped. The text for a stalled bead's time has no number in it.
+
+The rest is only tested, by reading the table and the picture back for races from millimeters to
+hundreds of meters across. The tests compare the order of the rows, each rank, time, obstacle, track
+and mark, and every frame of each bead, energy bar and the clock. They check that a bead finishes or
+stalls at the moment that was timed, and that the picture runs until every winner has finished, for
+up to 10 minutes. They check that a name of up to 30 columns is whole and clear of its bar, and that
+up to four obstacles together have their numbers in view and clear of other text.
+
+No test opens a browser, which moves a bead in a straight line between frames, and so can cut a
+corner. The room for a name is an estimate, for Helvetica, Arial and DejaVu Sans, and very wide
+symbols may overrun it. In a dense crowd of obstacles, their numbers can overlap.
