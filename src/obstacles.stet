@@ -249,7 +249,6 @@ pub fn room_kept(points: [Point], obstacles: [Obstacle], most: Distance) -> Dist
     if is_clear(points, obstacles, middle) { kept = middle } else { too_much = middle }
   }
 
-  proof clear_by_nothing(points, obstacles)
   prove every more in too_much..=most { not keeps_clear(points, obstacles, more) } by {
     clear_by_less(points, obstacles, more)
   }
